@@ -1,0 +1,135 @@
+// A mold whose channels form a tree, with a cavity at each tip.
+import ./melt
+import ./mold_file { CavityEntry, ChannelEntry, Flow, Length, MoldFile, Pressure, Thickness }
+import ./mold_file { Volume, Wall }
+
+const default_together_share = 0.01
+
+pub type Mold {
+  pub readonly flow_cm3_per_s: Flow,
+  pub readonly max_pressure_mpa: Pressure,
+  pub readonly together_s: F64,  // Cavities that fill within this time count as filling together.
+  pub readonly cutters_mm: List<Thickness>,  // Narrowest first, with no repeats.
+  pub readonly melt: melt.Curve,
+  pub readonly channels: List<Channel>,  // The sprue is first, and each follows its feeder.
+  pub readonly cavities: List<Cavity>,
+}
+
+pub data Channel {
+  name: Text,
+  feeder: Size?,
+  length_mm: Length,
+  narrowest: Size,  // The first and last of the mold's cutters that may cut it.
+  widest: Size,
+  feeds: Outlet,
+}
+
+pub type Outlet = channels(List<Size>) | cavity(Size)
+pub data Cavity { name: Text, gate: Size, volume_cm3: Volume, wall: Wall? }
+
+pub data Invalid { message: Text }
+
+pub fn Mold.new(file: MoldFile) -> Mold {
+  claim if succeeds { result.max_pressure_mpa == file.machine.max_pressure_mpa }
+  claim if succeeds {
+    every cutter in result.cutters_mm { file.cutters_mm.has(cutter) }
+  }
+
+  curve = melt.Curve(file.melt) catch fault { fail Invalid { message: "melt: {fault.message}" } }
+  if file.channels.is_empty() { fail Invalid { message: "channels: there are none" } }
+
+  var cutters_mm = file.cutters_mm.sorted()
+  cutters_mm.dedup()
+
+  var channels = List<Channel>(), positions = Map<Text, Size>()
+  for entry in file.channels {
+    add_channel(edit channels, edit positions, entry, cutters_mm)
+  }
+
+  var cavities = List<Cavity>(), cavity_names = Set<Text>()
+  for entry in file.cavities {
+    if not cavity_names.add(entry.name) { fail invalid_cavity(entry, "its name is used twice") }
+    add_cavity(edit cavities, edit channels, positions, entry)
+  }
+
+  if channels.first_where(channel => channel.is_dead_end()) is some(channel) {
+    fail invalid_channel(channel.name, "it feeds nothing")
+  }
+
+  flow_cm3_per_s = file.machine.flow_cm3_per_s
+  cavities_s = cavities.sum(cavity => F64(cavity.volume_cm3)) / flow_cm3_per_s
+  Mold {
+    flow_cm3_per_s,
+    max_pressure_mpa: file.machine.max_pressure_mpa,
+    together_s: file.together_s else (default_together_share * cavities_s),
+    cutters_mm,
+    melt: curve,
+    channels,
+    cavities,
+  }
+}
+
+fn Channel.is_dead_end(self) -> Bool { @feeds is :channels([]) }
+
+fn invalid_channel(name: Str, reason: Str) -> Invalid {
+  Invalid { message: "channel \"{name}\": {reason}" }
+}
+
+fn invalid_cavity(entry: CavityEntry, reason: Str) -> Invalid {
+  Invalid { message: "cavity \"{entry.name}\": {reason}" }
+}
+
+fn add_channel(
+  edit channels: List<Channel>,
+  edit positions: Map<Text, Size>,
+  entry: ChannelEntry,
+  cutters_mm: [Thickness],
+) {
+  name = entry.name
+  if positions.has(name) { fail invalid_channel(name, "its name is used twice") }
+
+  var feeder: Size? = none
+  if entry.from is some(from) {
+    position =
+      positions.get(from) else fail invalid_channel(name, "no channel above it is named \"{from}\"")
+    feeder = position
+    count = channels.size
+    if edit channels[position].feeds is :channels(fed) { fed.push(count) }
+  } else if not channels.is_empty() {
+    fail invalid_channel(name, "it needs a \"from\", since only the first channel is the sprue")
+  }
+
+  narrowest = cutters_mm.find_where(cutter => allows(entry, cutter))
+    else fail invalid_channel(name, "no cutter fits it")
+  widest = cutters_mm.find_last_where(cutter => allows(entry, cutter))
+    else panic("the narrowest cutter fits")
+  positions[name] = channels.size
+  channels.push(Channel {
+    name,
+    feeder,
+    length_mm: entry.length_mm,
+    narrowest,
+    widest,
+    feeds: :channels([]),
+  })
+}
+
+fn allows(entry: ChannelEntry, cutter: Thickness) -> Bool {
+  (entry.min_mm else cutter) <= cutter <= (entry.max_mm else cutter)
+}
+
+fn add_cavity(
+  edit cavities: List<Cavity>,
+  edit channels: List<Channel>,
+  positions: Map<Text, Size>,
+  entry: CavityEntry,
+) {
+  gate = positions.get(entry.from)
+    else fail invalid_cavity(entry, "no channel is named \"{entry.from}\"")
+  if not channels[gate].is_dead_end() {
+    fail invalid_cavity(entry, "\"{entry.from}\" feeds something else, so give it its own gate")
+  }
+
+  channels[gate].feeds = :cavity(cavities.size)
+  cavities.push(Cavity { name: entry.name, gate, volume_cm3: entry.volume_cm3, wall: entry.wall })
+}

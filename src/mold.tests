@@ -1,0 +1,64 @@
+import json
+import ./samples { fork_json, mold_of, remote_json }
+
+test "a file becomes a tree, with the cutters that may cut each channel" {
+  mold = mold_of(fork_json)
+  expect mold.cutters_mm == [2.0, 3.0, 4.0]
+  expect mold.channels.map(channel => (channel.narrowest, channel.widest))
+    == [(2, 2), (0, 2), (0, 1)]
+  expect mold.channels.map(channel => channel.feeder) == [none, 0, 0]
+  expect mold.channels.map(channel => channel.feeds) == [:channels([1, 2]), :cavity(0), :cavity(1)]
+  expect mold.cavities.map(cavity => cavity.gate) == [1, 2]
+  expect mold_of(remote_json).cavities.size == 4
+}
+
+test "together is 1% of the cavities' time, unless the file says" {
+  expect mold_of(fork_json).together_s.is_near(0.017, 1e-12)
+  expect mold_of(fork_json.replace(`"melt"`, `"together_s": 0.2, "melt"`)).together_s == 0.2
+}
+
+fn refusal(part: Str, replacement: Str) -> Text {
+  _ = mold_of(fork_json.replace(part, replacement)) catch e {
+    return match e {
+      Invalid(invalid) => invalid.message
+      json.Error(error) => "{error}"
+    }
+  }
+
+  "accepted"
+}
+
+test "channels that aren't a tree are refused" {
+  expect refusal(`"name": "b"`, `"name": "a"`) == `channel "a": its name is used twice`
+  expect refusal(`"a", "from": "sprue"`, `"a", "from": "a"`)
+    == `channel "a": no channel above it is named "a"`
+  expect refusal(`"sprue", "length_mm": 50`, `"sprue", "from": "b", "length_mm": 50`)
+    == `channel "sprue": no channel above it is named "b"`
+  expect refusal(`"a", "from": "sprue"`, `"a"`)
+    == `channel "a": it needs a "from", since only the first channel is the sprue`
+  expect refusal(`3.5 }`, `3.5 }, { "name": "c", "from": "sprue", "length_mm": 1 }`)
+    == `channel "c": it feeds nothing`
+}
+
+test "each cavity needs its own name and its own gate" {
+  expect refusal(`"small"`, `"big"`) == `cavity "big": its name is used twice`
+  expect refusal(`"from": "b"`, `"from": "c"`) == `cavity "small": no channel is named "c"`
+  gate = each("a", "sprue")
+  expect refusal(`"from": "b"`, "\"from\": \"{gate}\"")
+    == "cavity \"small\": \"{gate}\" feeds something else, so give it its own gate"
+}
+
+test "a channel that the shop can't cut is refused" {
+  expect refusal(`"min_mm": 4`, `"min_mm": 4.5`) == `channel "sprue": no cutter fits it`
+  expect refusal(`3.5`, `2, "min_mm": 3`) == `channel "b": no cutter fits it`
+  expect refusal(`[4, 2, 3, 2]`, `[]`) == `channel "sprue": no cutter fits it`
+}
+
+test "a bad number, curve or field says where it is" {
+  expect refusal(`"volume_cm3": 1 `, `"volume_cm3": 0 `)
+    == `"cavities[1].volume_cm3": must be from 0.001 to 100000`
+  expect refusal(`{ "shear_per_s": 1, "viscosity_pa_s": 100 }`, "")
+    == "melt: needs at least one point"
+  expect refusal(`"max_mm"`, `"maximum"`)
+    == `"channels[2]": line 8: the name at column 54 isn't allowed here`
+}
