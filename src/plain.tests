@@ -53,7 +53,14 @@ fn pour(edit nodes: [Node], at: Size, flow: F64, edit fronts: List<Size>) {
 
 // Returns the pressure at the node's inlet `ahead_s` from now, and moves flow away from the
 // children that need more pressure than their siblings. `mismatch` is the worst such difference.
-fn nudge(mold: Mold, edit nodes: [Node], at: Size, ahead_s: F64, edit mismatch: F64) -> F64 {
+fn nudge(
+  mold: Mold,
+  edit nodes: [Node],
+  at: Size,
+  ahead_s: F64,
+  pull: F64,
+  edit mismatch: F64,
+) -> F64 {
   flow = nodes[at].flow
   loss = nodes[at].passage.loss(mold.melt, flow)
   if nodes[at].full_at_s is none {
@@ -62,18 +69,18 @@ fn nudge(mold: Mold, edit nodes: [Node], at: Size, ahead_s: F64, edit mismatch: 
 
   open = nodes[at].children.filter(child => has_room(nodes, child))
   if open is [only] {
-    return loss + nudge(mold, edit nodes, only, ahead_s, edit mismatch)
+    return loss + nudge(mold, edit nodes, only, ahead_s, pull, edit mismatch)
   }
 
   var needs = List<F64>(), mean = 0.0
   for i, child in open {
-    needs.push(nudge(mold, edit nodes, child, ahead_s, edit mismatch))
+    needs.push(nudge(mold, edit nodes, child, ahead_s, pull, edit mismatch))
     mean += needs[i] * nodes[child].flow / flow
   }
 
   for i, child in open {
     mismatch = max(mismatch, (needs[i] / mean - 1.0).abs())
-    nodes[child].share = nodes[child].flow / flow * (mean / needs[i]).pow(0.7)
+    nodes[child].share = nodes[child].flow / flow * (mean / needs[i]).pow(pull)
   }
 
   loss + mean
@@ -87,14 +94,15 @@ fn step_s(node: Node) -> F64 {
 pub fn fill(mold: Mold, design: [Size]) -> Shot {
   var nodes = nodes_of(mold, design), now_s = 0.0, peak_mpa = 0.0, fronts = List<Size>()
   while has_room(nodes, 0) {
-    var step = 0.0, mismatch = 1.0
+    var step = 0.0, mismatch = 1.0, pull = 0.7
     while mismatch > 1e-5 {
       fronts.clear()
       pour(edit nodes, 0, mold.flow_cm3_per_s, edit fronts)
       step = fronts.map(front => step_s(nodes[front])).min() else panic("something has room")
       mismatch = 0.0
-      pressure = nudge(mold, edit nodes, 0, step / 2.0, edit mismatch)
+      pressure = nudge(mold, edit nodes, 0, step / 2.0, pull, edit mismatch)
       if mismatch <= 1e-5 { peak_mpa = max(peak_mpa, pressure) }
+      pull = max(0.999 * pull, 0.1)  // Gentler nudges stop a swing that won't die down.
     }
 
     now_s += step
