@@ -7,7 +7,7 @@ test "the pieces follow the curve, at its corners and far past its ends" {
     shear = F32(10.0.pow(F64(step) / 100.0))
     piece = pieces[position(shear)]
     expected = curve.stress(F64(shear))
-    expect F64(piece.base + piece.slope * shear).is_near(expected, expected * 1e-3)
+    expect F64(piece.base + piece.slope * shear).is_near(expected, expected * 2e-4)
   }
 
   expect pieces[position(0.0)].base == 0.0

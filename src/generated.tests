@@ -1,0 +1,93 @@
+// Random molds and designs.
+import random { Rng }
+import ./melt { Point }
+import ./mold { Mold }
+import ./mold_file { CavityEntry, ChannelEntry, Machine, MoldFile, Wall }
+import ./passage { Design }
+
+// An extreme mold draws each number from the whole range that a file may have.
+pub type Kind = realistic | extreme
+
+type Maker { rng: Rng, kind: Kind, channels: List<ChannelEntry>, cavities: List<CavityEntry> }
+
+// Each power of ten is as likely as another, and an extreme mold often takes a range's ends.
+fn Maker.number(edit self, realistic: (F64, F64), extreme: (F64, F64)) -> F64 {
+  (low, high) = if @kind is :realistic { realistic } else { extreme }
+  if @kind is :extreme and @rng.chance(0.2) {
+    return if @rng.chance(0.5) { low } else { high }
+  }
+
+  (low * (high / low).pow(@rng.float())).clamp(low, high)
+}
+
+fn Maker.length(edit self) -> F64 { @number((1.0, 200.0), (0.01, 10_000.0)) }
+fn Maker.thickness(edit self) -> F64 { @number((0.6, 8.0), (0.05, 100.0)) }
+
+// The slopes are in no order, so the curve has corners of both kinds.
+fn Maker.curve(edit self) -> List<Point> {
+  var shear = @number((1.0, 100.0), (0.001, 1e8)), viscosity = @number((100.0, 1e4), (0.001, 1e7))
+  var points = List<Point>()
+  while shear <= 1e8 and viscosity >= 0.001 and points.size < 6 {
+    points.push(Point { shear_per_s: shear, viscosity_pa_s: viscosity })
+    ratio = @number((3.0, 20.0), (1.01, 1e4))
+    shear *= ratio
+    viscosity *= ratio.pow(@number((0.2, 0.9), (0.1001, 1.0)) - 1.0)
+  }
+
+  points
+}
+
+fn Maker.grow(edit self, from: Text?, cavity_count: Int) {
+  name = "c{@channels.size}"
+  length_mm = @length()
+  @channels.push(ChannelEntry { name, from, length_mm, min_mm: none, max_mm: none })
+  if @rng.chance(0.3) { return @grow(name, cavity_count) }
+
+  if cavity_count == 1 {
+    volume_cm3 = @number((0.2, 200.0), (0.001, 100_000.0))
+    wall = Wall { thickness_mm: @thickness(), flow_length_mm: @length() }
+    has_wall = @rng.chance(0.6)
+    @cavities.push(CavityEntry {
+      name,
+      from: name,
+      volume_cm3,
+      wall: if has_wall { wall } else { none },
+    })
+
+    return
+  }
+
+  var left = cavity_count
+  while left > 0 {
+    part = 1 + @rng.below(min(left, cavity_count - 1))
+    @grow(name, part)
+    left -= part
+  }
+}
+
+pub fn any_file(edit rng: Rng, kind: Kind, cavity_count: Int) -> MoldFile {
+  var maker = Maker { rng: random.new(rng.next()), kind, channels: [], cavities: [] }
+  maker.grow(none, cavity_count)
+  flow_cm3_per_s = maker.number((5.0, 300.0), (0.01, 100_000.0))
+  max_pressure_mpa = maker.number((20.0, 250.0), (1e-6, 1e12))
+  var cutters_mm = List<mold_file.Thickness>()
+  for _ in 0..4 { cutters_mm.push(maker.thickness()) }
+  melt = maker.curve()
+  MoldFile {
+    machine: Machine { flow_cm3_per_s, max_pressure_mpa },
+    cutters_mm,
+    melt,
+    channels: maker.channels,
+    cavities: maker.cavities,
+    together_s: none,
+  }
+}
+
+pub fn any_designs(edit rng: Rng, mold: Mold, count: Int) -> List<Design> {
+  var designs = List<Design>()
+  for _ in 0..count {
+    designs.push(mold.channels.map(channel => Size(rng.between(channel.narrowest, channel.widest))))
+  }
+
+  designs
+}

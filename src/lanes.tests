@@ -1,0 +1,81 @@
+import random
+import ./generated { Kind }
+import ./plain
+import ./samples { fork_json, mold_of, remote_json }
+
+fn expect_plain_times(mold: Mold, design: Design, times: [F64]) {
+  allowed = tolerance * passage.shot_s(mold, design)
+  expected = plain.fill(mold, design).full_at_s
+  for cavity, time in times { expect time.is_near(expected[cavity], allowed) }
+}
+
+test "each design of the fork fills as the plain version says" {
+  mold = mold_of(fork_json)
+  var designs = List<Design>()
+  for a in 0..=2 {
+    for b in 0..=1 { designs.push([2, a, b]) }
+  }
+
+  for lane, times in Filler(mold).fill(mold, designs) {
+    expect_plain_times(mold, designs[lane], times)
+  }
+}
+
+fn any_case(seed: Int, kind: Kind) -> (Mold, List<Design>) {
+  var rng = random.new(seed)
+  cavity_count = 1 + rng.below(8)
+  mold = Mold(generated.any_file(edit rng, kind, cavity_count))
+  designs = generated.any_designs(edit rng, mold, lane_count)
+  (mold, designs)
+}
+
+test "random molds fill as the plain version says" (seed: u32, kind: Kind, lane: u8) {
+  (mold, designs) = any_case(seed, kind)
+  at = Int(lane) % lane_count
+  expect_plain_times(mold, designs[at], Filler(mold).fill(mold, designs)[at])
+}
+
+// Earlier ways of choosing the step were too coarse on the first three, and crawled on the others.
+test "molds with starved branches fill as the plain version says" {
+  (mold, designs) = any_case(each(492, 588, 1616, 232, 6703, 6972), :extreme)
+  times = Filler(mold).fill(mold, designs)
+  for lane in 0..2 { expect_plain_times(mold, designs[lane], times[lane]) }
+}
+
+test "a design's times don't depend on its lane or its neighbors" {
+  mold = mold_of(remote_json)
+  filler = Filler(mold)
+  var rng = random.new(1)
+  designs = generated.any_designs(edit rng, mold, lane_count)
+  for lane, times in filler.fill(mold, designs) {
+    expect filler.fill(mold, designs[lane..lane + 1]) == [times]
+  }
+}
+
+// This meters the plastic from outside, so that it doesn't rely on what the lanes say they hold.
+test "a full cavity takes no more plastic, and each gets its volume" (seed: u32, kind: Kind) {
+  (mold, designs) = any_case(seed, kind)
+  filler = Filler(mold)
+  var batch = filler.load(mold, designs)
+  var metered = List.filled(filler.tree.size, [0.0; lane_count])
+  while batch.run_round(filler.pieces) {
+    for at, branch in batch.branches {
+      if filler.tree[at].cavity is none { continue }
+      cavity = batch.segments[branch.end_segment - 1]
+      for k in 0..lane_count {
+        expect cavity.held[k] <= cavity.volume[k]
+        if cavity.held[k] == cavity.volume[k] { expect branch.flow[k] == 0.0 }
+        metered[at][k] += F64(branch.flow[k] * branch.reached[k] * batch.clocks.taken[k])
+      }
+    }
+  }
+
+  for at, branch in filler.tree {
+    cavity = mold.cavities[branch.cavity else continue]
+    for k, design in designs {
+      runners = branch.channels.sum(c => passage.of_channel(mold, c, design[c]).volume_cm3)
+      volume = runners + cavity.volume_cm3
+      expect (metered[at][k] * mold.flow_cm3_per_s).is_near(volume, 1e-4 * volume)
+    }
+  }
+}
