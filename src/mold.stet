@@ -25,7 +25,13 @@ pub data Channel {
 }
 
 pub type Outlet = channels(List<Size>) | cavity(Size)
-pub data Cavity { name: Text, gate: Size, volume_cm3: Volume, wall: Wall? }
+
+pub data Cavity {
+  name: Text,
+  route: List<Size>,  // The channels from its gate back to the sprue.
+  volume_cm3: Volume,
+  wall: Wall?,
+}
 
 pub data Invalid { message: Text }
 
@@ -131,5 +137,7 @@ fn add_cavity(
   }
 
   channels[gate].feeds = :cavity(cavities.size)
-  cavities.push(Cavity { name: entry.name, gate, volume_cm3: entry.volume_cm3, wall: entry.wall })
+  var route: List<Size> = [gate]
+  while channels[route[route.size - 1]].feeder is some(feeder) { route.push(feeder) }
+  cavities.push(Cavity { name: entry.name, route, volume_cm3: entry.volume_cm3, wall: entry.wall })
 }

@@ -8,7 +8,7 @@ test "a file becomes a tree, with the cutters that may cut each channel" {
     == [(2, 2), (0, 2), (0, 1)]
   expect mold.channels.map(channel => channel.feeder) == [none, 0, 0]
   expect mold.channels.map(channel => channel.feeds) == [:channels([1, 2]), :cavity(0), :cavity(1)]
-  expect mold.cavities.map(cavity => cavity.gate) == [1, 2]
+  expect mold.cavities.map(cavity => cavity.route) == [[1, 0], [2, 0]]
   expect mold_of(remote_json).cavities.size == 4
 }
 

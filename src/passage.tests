@@ -11,7 +11,7 @@ test "a channel loses what Hagen and Poiseuille say" {
 test "a cavity with a wall loses what a slit does, and one without loses nothing" {
   curve = mold_of(fork_json).melt
   wall = Wall { thickness_mm: 2.0, flow_length_mm: 100.0 }
-  plate = Cavity { name: "plate", gate: 0, volume_cm3: 10.0, wall }  // It's 50 mm wide.
+  plate = Cavity { name: "plate", route: [0], volume_cm3: 10.0, wall }  // It's 50 mm wide.
   pascals = 12.0 * 100.0 * 0.1 * 10e-6 / (0.05 * 0.002.powi(3))
   expect of_cavity(plate).loss(curve, 10.0).is_near(pascals / 1e6, 1e-9)
   expect of_cavity(Cavity { ..plate, wall: none }).loss(curve, 10.0) == 0.0

@@ -1,0 +1,75 @@
+// Fills designs on all cores, and says what came of each.
+import parallel
+import ./lanes { lane_count }
+import ./mold { Mold }
+import ./passage { Design }
+
+pub data Outcome {
+  design: Design,
+  full_at_s: List<F64>,  // For each cavity.
+  spread_s: F64,         // From the first cavity's filling to the last's.
+  peak_mpa: F64,
+  waste_cm3: F64,
+}
+
+pub type Bench {
+  filler: lanes.Filler,
+  // The pressure lost in a passage that's full and carries the machine's whole flow.
+  channel_losses: List<List<F64>>,  // For each channel and each cutter.
+  cavity_losses: List<F64>,
+}
+
+pub fn Bench.new(mold: Mold) -> Bench {
+  flow = mold.flow_cm3_per_s
+  channel_losses = List.filled_by(mold.channels.size, channel => {
+    List.filled_by(mold.cutters_mm.size, cutter => {
+      passage.of_channel(mold, channel, cutter).loss(mold.melt, flow)
+    })
+  })
+
+  cavity_losses = mold.cavities.map(cavity => passage.of_cavity(cavity).loss(mold.melt, flow))
+  Bench { filler: lanes.Filler(mold), channel_losses, cavity_losses }
+}
+
+// Returns the outcomes in the designs' order.
+pub fn Bench.run(self, mold: Mold, designs: [Design]) -> List<Outcome> {
+  batches = parallel.filled_by(designs.size.ceil_div(lane_count), batch => {
+    @run_batch(mold, designs[batch * lane_count..].first_items(lane_count))
+  })
+
+  var outcomes = List<Outcome>()
+  for batch in take batches { outcomes.append(batch) }
+  outcomes
+}
+
+fn Bench.run_batch(self, mold: Mold, designs: [Design]) -> List<Outcome> {
+  var outcomes = List<Outcome>()
+  times = @filler.fill(mold, designs)
+  for lane, full_at_s in take times {
+    design = designs[lane]
+    first_s = full_at_s.min() else panic("a mold has a cavity")
+    last_s = full_at_s.max() else panic("a mold has a cavity")
+    late_s = min(last_s, (1.0 - lanes.tolerance) * passage.shot_s(mold, design))
+    peak_mpa = @peak_mpa(mold, design, full_at_s, late_s)
+    waste_cm3 = passage.waste_cm3(mold, design)
+    outcomes.push(Outcome { design, full_at_s, spread_s: last_s - first_s, peak_mpa, waste_cm3 })
+  }
+
+  outcomes
+}
+
+// The pressure peaks at the very end, when the last cavity's route is full and carries the whole
+// flow. Before that, the same route is emptier or carries less. So the peak needs no stepping, and
+// has none of its error. Any cavity that fills from `late_s` on might really be the last, so this
+// takes the worst of them.
+fn Bench.peak_mpa(self, mold: Mold, design: [Size], full_at_s: [F64], late_s: F64) -> F64 {
+  var peak = 0.0
+  for at, cavity in mold.cavities {
+    if full_at_s[at] < late_s { continue }
+    var pressure = @cavity_losses[at]
+    for channel in cavity.route { pressure += @channel_losses[channel][design[channel]] }
+    peak = max(peak, pressure)
+  }
+
+  peak
+}
