@@ -4,12 +4,14 @@ import ./lanes { lane_count }
 import ./mold { Mold }
 import ./passage { Design }
 
+pub type Amount = F64 where it >= 0.0  // So it isn't a NaN, and designs can always be compared.
+
 pub data Outcome {
   design: Design,
   full_at_s: List<F64>,  // For each cavity.
-  spread_s: F64,         // From the first cavity's filling to the last's.
-  peak_mpa: F64,
-  waste_cm3: F64,
+  spread_s: Amount,      // From the first cavity's filling to the last's.
+  peak_mpa: Amount,
+  waste_cm3: Amount,
 }
 
 pub type Bench {
