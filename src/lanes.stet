@@ -66,7 +66,7 @@ type Clocks {
   stride: Row,           // The longest step that's accurate enough at present.
   planned: Row = zeros,  // The step that the flows are being balanced for.
   taken: Row = zeros,    // The step that this round decided to take, or 0.
-  tries: Row = zeros,    // The rounds since the last step.
+  tries: Row = zeros,    // The rounds since the step was planned.
 }
 
 // What a round found in each lane, as the largest over its branches.
@@ -341,7 +341,7 @@ inline fn rebalance(edit tree: [Branch], tries: Row) -> Findings {
   Findings { change, drift, pace }
 }
 
-// Chooses a step for each lane that has just taken one.
+// Chooses a step for each lane that has just taken one, or found its last plan too long.
 inline fn Clocks.plan(edit self, pace: Row) {
   for k in 0..lane_count {
     fresh = smaller(@stride[k], 1.0 / pace[k])
@@ -363,13 +363,12 @@ inline fn Clocks.decide(edit self, found: Findings, moving: Row) {
 
     @taken[k] = if is_taken { step } else { 0.0 }
     @now[k] += @taken[k]
-    @tries[k] = if is_taken | (moving[k] == 0.0) { 0.0 } else { @tries[k] + 1.0 }
+    @tries[k] = if is_taken | is_shortened | (moving[k] == 0.0) { 0.0 } else { @tries[k] + 1.0 }
 
     // The error goes as the square of the step.
     accurate = 0.7 * step / error.sqrt()
     grown = if is_taken { smaller(4.0 * @stride[k], @longest[k]) } else { @stride[k] }
     @stride[k] = if is_taken | is_shortened { smaller(accurate, grown) } else { grown }
-    @planned[k] = if is_shortened { smaller(step, accurate) } else { planned }
   }
 }
 
