@@ -1,4 +1,4 @@
-// balance MOLD.json
+// balance MOLD.json [--designs N]
 import cli
 import io
 import json
@@ -11,10 +11,11 @@ import ./search
 
 // Picks the cutters that make a family mold's cavities fill together.
 data Options {
-  mold: cli.FileOrDash,  // the mold's JSON file, or - for standard input
+  mold: cli.FileOrDash,              // the mold's JSON file, or - for standard input
+  designs: search.Budget = 100_000,  // try at most N designs
 }
 
-Options is cli.Cli { mold as "MOLD" }
+Options is cli.Cli { mold as "MOLD", designs as "-n --designs N" }
 
 table Failure | exit_code: u8 {
   over_limit  | 1
@@ -33,7 +34,7 @@ fn main() -> u8 {
     return stop(:bad_input, "{e}")
   }
 
-  advice = search.advise(mold_file.parse(source)) catch e {
+  advice = search.advise(mold_file.parse(source), options.designs) catch e {
     return match e {
       json.Error(error) => stop(:bad_input, "{error}")
       mold.Invalid(invalid) => stop(:bad_input, invalid.message)

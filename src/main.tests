@@ -59,3 +59,10 @@ test "bad input is refused with its reason" with scenarios {
     expect run_command("-", input: "\{").exit_code == 2
   })
 }
+
+test "--designs limits the search, and the report says that it wasn't complete" with scenarios {
+  with_tool(() => {
+    expect run_command("fork.json --designs 5").stdout.starts_with("Tried 5 of the designs")
+    expect run_command("fork.json --designs 0").exit_code == 2
+  })
+}

@@ -39,6 +39,13 @@ pub fn Passage.loss(self, curve: melt.Curve, flow_cm3_per_s: F64) -> F64 {
   @drag * curve.stress(@shear_per_cm3 * flow_cm3_per_s)
 }
 
+// What a channel would lose with each of the mold's cutters.
+pub fn losses_by_cutter(mold: Mold, channel: Size, flow_cm3_per_s: F64) -> List<F64> {
+  List.filled_by(mold.cutters_mm.size, cutter => {
+    of_channel(mold, channel, cutter).loss(mold.melt, flow_cm3_per_s)
+  })
+}
+
 // The plastic that's left in the channels, and thrown away after each shot.
 pub fn waste_cm3(mold: Mold, design: [Size]) -> F64 {
   var total = 0.0

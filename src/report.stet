@@ -22,8 +22,12 @@ pub fn over_limit(advice: Advice) -> Text {
 }
 
 fn searched(advice: Advice) -> Text {
-  if advice.tried == 1 { return "Tried the only design." }
-  "Tried all {advice.tried.with_commas()} designs."
+  count = advice.tried.with_commas()
+  if not advice.tried_all {
+    return "Tried {count} of the designs (--designs tries more)."
+  }
+
+  if advice.tried == 1 { "Tried the only design." } else { "Tried all {count} designs." }
 }
 
 fn cutter_table(mold: Mold, chosen: Recommendation) -> Text {

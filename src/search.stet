@@ -1,4 +1,5 @@
 // Tries a mold's designs, and recommends one.
+import ./breeding { Breeder }
 import ./choice
 import ./mold { Mold }
 import ./mold_file { MoldFile, Thickness }
@@ -7,9 +8,13 @@ import ./trial { Bench, Outcome }
 
 const designs_per_round = 4096
 
+// The most designs to try.
+pub type Budget = Int where it >= 1
+
 pub data Advice {
   mold: Mold,
   tried: Int,
+  tried_all: Bool,
   lowest_peak_mpa: F64,
   recommended: Recommendation?,  // None if every design that was tried is over the limit.
 }
@@ -26,7 +31,7 @@ type Search {
 }
   claim if @best is some(best) { best.peak_mpa <= @mold.max_pressure_mpa }
 
-pub fn advise(file: MoldFile) -> Advice {
+pub fn advise(file: MoldFile, budget: Budget) -> Advice {
   claim if succeeds and result.recommended is some(chosen) {
     every diameter in chosen.diameters_mm { file.cutters_mm.has(diameter) }
   }
@@ -37,12 +42,29 @@ pub fn advise(file: MoldFile) -> Advice {
 
   mold = Mold(file)
   var search = Search { mold, bench: Bench(mold) }
-  search.try_every_design()
+  tried_all = count_designs(mold) is some(count) and count <= budget
+  if tried_all { search.try_every_design() } else { search.breed_designs(budget) }
   recommended = search.best.map(outcome => {
     Recommendation { diameters_mm: outcome.design.map(cutter => mold.cutters_mm[cutter]), outcome }
   })
 
-  Advice { mold, tried: search.tried, lowest_peak_mpa: search.lowest_peak_mpa, recommended }
+  Advice {
+    mold,
+    tried: search.tried,
+    tried_all,
+    lowest_peak_mpa: search.lowest_peak_mpa,
+    recommended,
+  }
+}
+
+// Returns none if there are more than an Int can hold.
+fn count_designs(mold: Mold) -> Int? {
+  var count = 1
+  for channel in mold.channels {
+    count = try count.checked_mul(channel.widest - channel.narrowest + 1)
+  }
+
+  count
 }
 
 fn Search.try_designs(edit self, designs: [Design]) -> List<Outcome> {
@@ -57,6 +79,15 @@ fn Search.try_designs(edit self, designs: [Design]) -> List<Outcome> {
   }
 
   outcomes
+}
+
+fn Search.breed_designs(edit self, budget: Budget) {
+  var breeder = Breeder(@mold, budget)
+  while @tried < budget {
+    designs = breeder.propose(@mold, min(breeding.generation_size, budget - @tried))
+    outcomes = @try_designs(designs)
+    breeder.learn(@mold, outcomes)
+  }
 }
 
 fn Search.try_every_design(edit self) {

@@ -1,6 +1,9 @@
-import ./samples { fork_json }
+import random
+import ./generated { Kind }
+import ./plain
+import ./samples { fork_json, remote_json }
 
-fn advice_for(source: Str) -> Advice { advise(mold_file.parse(source)) }
+fn advice_for(source: Str) -> Advice { advise(mold_file.parse(source), 10_000) }
 
 // Where nothing thins, a channel's flow goes as the fourth power of its diameter.
 test "a cavity that's 16 times as large gets a channel that's twice as wide" {
@@ -36,4 +39,37 @@ test "the best design of all wins, over several rounds" {
   outcomes = Bench(advice.mold).run(advice.mold, designs)
   together = outcomes.filter(it => it.peak_mpa <= 100.0 and it.spread_s <= advice.mold.together_s)
   expect advice.recommended?.outcome == together.min_by(it => it.waste_cm3).map(it => it)
+}
+
+test "the budget is kept to, even when it's one short of every design" {
+  budget = each(1, 5, 6, 7)
+  advice = advise(mold_file.parse(fork_json), budget)
+  expect (advice.tried, advice.tried_all) == (min(budget, 6), budget >= 6)
+}
+
+test "a few thousand designs balance the example, and always in the same way" {
+  file = mold_file.parse(remote_json)
+  advice = advise(file, 2000)
+  chosen = advice.recommended else panic("the example can be run")
+  expect chosen.outcome.spread_s <= advice.mold.together_s
+  expect advise(file, 2000).recommended == chosen
+}
+
+test "what's recommended for a random mold holds up in the plain version" (seed: u32, kind: Kind) {
+  var rng = random.new(seed)
+  cavity_count = 1 + rng.below(4)
+  file = generated.any_file(edit rng, kind, cavity_count)
+  advice = advise(file, 300)
+  expect (advice.recommended is none) == (advice.lowest_peak_mpa > file.machine.max_pressure_mpa)
+
+  chosen = advice.recommended else return
+  expect chosen.diameters_mm.size == file.channels.size
+  expect chosen.diameters_mm.all(diameter => file.cutters_mm.has(diameter))
+
+  shot = plain.fill(advice.mold, chosen.outcome.design)
+  expect shot.peak_mpa <= file.machine.max_pressure_mpa * (1.0 + 1e-4)
+  allowed = 0.0025 * passage.shot_s(advice.mold, chosen.outcome.design)
+  for cavity, time in chosen.outcome.full_at_s {
+    expect time.is_near(shot.full_at_s[cavity], allowed)
+  }
 }

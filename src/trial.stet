@@ -23,12 +23,8 @@ pub type Bench {
 
 pub fn Bench.new(mold: Mold) -> Bench {
   flow = mold.flow_cm3_per_s
-  channel_losses = List.filled_by(mold.channels.size, channel => {
-    List.filled_by(mold.cutters_mm.size, cutter => {
-      passage.of_channel(mold, channel, cutter).loss(mold.melt, flow)
-    })
-  })
-
+  channel_losses =
+    List.filled_by(mold.channels.size, at => passage.losses_by_cutter(mold, at, flow))
   cavity_losses = mold.cavities.map(cavity => passage.of_cavity(cavity).loss(mold.melt, flow))
   Bench { filler: lanes.Filler(mold), channel_losses, cavity_losses }
 }

@@ -1,0 +1,134 @@
+// Proposes designs when there are too many to try them all. Each generation is bred from the most
+// promising designs so far. This only decides what's tried, and src/choice decides what wins.
+import random { Rng }
+import ./mold { Mold }
+import ./passage { Design }
+import ./steady
+import ./trial { Outcome }
+
+pub const generation_size = 256
+
+// What 1% more waste costs, beside 1% more spread. With much less, the search settles among fat
+// runners, which are too free to steer the flow.
+const waste_weight = 0.7
+const overload_weight = 30.0
+
+type Parent { cost: F64, outcome: Outcome }
+
+pub type Breeder {
+  rng: Rng,
+  model: steady.Model,
+  parents: List<Parent>,  // The most promising is first.
+  parent_count: Size,
+  seen: Set<u64>,  // The fingerprints of the designs that have been proposed.
+}
+
+// The seed is fixed, so a mold always gets the same answer.
+pub fn Breeder.new(mold: Mold, budget: Int) -> Breeder {
+  // A longer search keeps more parents, so that it doesn't settle long before it ends.
+  parent_count = (budget / 128).clamp(64, 4096)
+  Breeder { rng: random.new(1), model: steady.Model(mold), parents: [], parent_count, seen: Set() }
+}
+
+// Returns designs that it hasn't returned before. The mold must have that many left.
+pub fn Breeder.propose(edit self, mold: Mold, count: Size) -> List<Design> {
+  var designs = List<Design>()
+  for i in 0..count {
+    var design = if @parents.is_empty() { graded(mold, F64(i) / F64(count)) } else { @child(mold) }
+
+    while not @seen.add(fingerprint(design)) { @shake(mold, edit design) }
+    designs.push(design)
+  }
+
+  designs
+}
+
+pub fn Breeder.learn(edit self, mold: Mold, take outcomes: List<Outcome>) {
+  for outcome in take outcomes { @parents.push(Parent { cost: cost(mold, outcome), outcome }) }
+  @parents.sort_by(parent => parent.cost)
+  @parents.truncate(@parent_count)
+}
+
+// Lower is more promising. This has the same aims as the final choice, but slopes where that has
+// cliffs, so a near miss is kept to breed from, and so is a gain in any one cavity.
+fn cost(mold: Mold, outcome: Outcome) -> F64 {
+  last_s = outcome.full_at_s.max() else panic("a mold has a cavity")
+  mean_lead_s = last_s - outcome.full_at_s.sum() / F64(outcome.full_at_s.size)
+  imbalance = max(0.5 * outcome.spread_s + mean_lead_s, 1e-9)
+  miss = max(imbalance, max(mold.together_s, outcome.spread_s))
+  overload = max(outcome.peak_mpa / mold.max_pressure_mpa, 1.0)
+  miss.ln() + waste_weight * outcome.waste_cm3.ln() + overload_weight * overload.ln()
+}
+
+// Every channel is the same part of the way from its widest cutter to its narrowest.
+fn graded(mold: Mold, part: F64) -> Design {
+  mold.channels.map(channel => {
+    Size(channel.widest - Int(part * F64(channel.widest - channel.narrowest + 1)))
+  })
+}
+
+fn Breeder.pick_parent(edit self) -> Size {
+  min(@rng.below(@parents.size), @rng.below(@parents.size))
+}
+
+fn Breeder.child(edit self, mold: Mold) -> Design {
+  mother = @pick_parent()
+  var design = copy @parents[mother].outcome.design
+  if @rng.chance(0.3) {
+    father = @pick_parent()
+    graft(mold, edit design, @parents[father].outcome.design, @rng.below(design.size))
+    return design
+  }
+
+  while @rng.chance(0.5) { @shake(mold, edit design) }
+  if @rng.chance(0.8) {
+    even_out(edit @rng, @model, mold, edit design, @parents[mother].outcome)
+  }
+
+  design
+}
+
+// Refits cavities so that they make up for what has changed since the parent, and so that those
+// that were early get more resistance, and those that were late get less.
+fn even_out(edit rng: Rng, model: steady.Model, mold: Mold, edit design: [Size], parent: Outcome) {
+  before = mold.cavities.map(cavity => model.route_mpa(parent.design, cavity))
+  after = mold.cavities.map(cavity => model.route_mpa(design, cavity))
+  count = F64(mold.cavities.size)
+  mean_s = parent.full_at_s.sum() / count
+  mean_mpa = before.sum() / count
+  gain = 2.0 * rng.float()
+  drift = if rng.chance(0.3) { 0.05 * rng.normal() * mean_mpa } else { 0.0 }
+  shift = (after.sum() - before.sum()) / count * rng.float() + drift
+  share = rng.float()
+  for at, cavity in mold.cavities {
+    if drift == 0.0 and after[at] == before[at] and not rng.chance(share * share) { continue }
+    lead = 1.0 - parent.full_at_s[at] / mean_s
+    model.refit(mold, edit design, cavity, before[at] * (1.0 + gain * lead) + shift)
+  }
+}
+
+// Takes the donor's cutters for a channel and all that it feeds.
+fn graft(mold: Mold, edit design: [Size], donor: [Size], root: Size) {
+  var pending: List<Size> = [root]
+  while pending.pop() is some(at) {
+    design[at] = donor[at]
+    if mold.channels[at].feeds is :channels(fed) { pending.extend(fed) }
+  }
+}
+
+// Changes any channel by a size, if it has a cutter in that direction.
+fn Breeder.shake(edit self, mold: Mold, edit design: [Size]) {
+  at = @rng.below(design.size)
+  channel = mold.channels[at]
+  next = design[at] + if @rng.chance(0.5) { 1 } else { -1 }
+  if channel.narrowest <= next <= channel.widest { design[at] = next }
+}
+
+fn fingerprint(design: [Size]) -> u64 {
+  var hash: u64 = 1
+  for cutter in design {
+    hash = ((hash ^ u64(cutter)) *% 0x9e37_79b9_7f4a_7c15).rotate_left(29)
+  }
+
+  hash
+}
