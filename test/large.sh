@@ -1,0 +1,40 @@
+#!/bin/sh
+# Balances 16 unequal cavities with the default number of designs, on the real vector code.
+set -eu
+
+awk 'function grow(from, depth,    side, name) {
+  for (side = 0; side < 2; side++) {
+    name = from side
+    length_mm = 20 + (++count * 17) % 41
+    channels = channels sprintf(",{\"name\":\"%s\",\"from\":\"%s\",\"length_mm\":%d,\"min_mm\":2}",
+      name, from, length_mm)
+    if (depth > 1) { grow(name, depth - 1); continue }
+    channels = channels sprintf(",{\"name\":\"%sg\",\"from\":\"%s\",\"length_mm\":1,\"max_mm\":2.5}",
+      name, name)
+    cavities = cavities comma sprintf("{\"name\":\"part-%s\",\"from\":\"%sg\",\"volume_cm3\":%d,%s}",
+      name, name, 3 + (count * 7) % 16, "\"wall\":{\"thickness_mm\":2,\"flow_length_mm\":80}")
+    comma = ","
+  }
+}
+BEGIN {
+  grow("s", 4)
+  print "{\"machine\":{\"flow_cm3_per_s\":130,\"max_pressure_mpa\":150},"
+  print "\"cutters_mm\":[0.8,1,1.2,1.5,1.8,2,2.5,3,3.5,4,4.5,5,6,7,8],"
+  print "\"melt\":[{\"shear_per_s\":10,\"viscosity_pa_s\":2400},"
+  print "{\"shear_per_s\":1000,\"viscosity_pa_s\":220},{\"shear_per_s\":1e5,\"viscosity_pa_s\":8.5}],"
+  print "\"channels\":[{\"name\":\"s\",\"length_mm\":60,\"min_mm\":5}" channels "],"
+  print "\"cavities\":[" cavities "]}"
+}' > mold.json
+
+"$PROGRAM" mold.json > out
+cat out
+grep -q '^Tried 100,000 of the designs' out
+test "$(grep -cE '^s[01g]* +(0.8|1|1.2|1.5|1.8|2|2.5|3|3.5|4|4.5|5|6|7|8) mm$' out)" = 47
+test "$(grep -c ' part-' out)" = 16
+grep -q ' s, within the ' out
+awk '/^Peak pressure/ { ok = $3 <= 150 } END { exit !ok }' out
+
+# However the cores share the work, the answer is the same.
+"$PROGRAM" mold.json --designs 5000 > first
+"$PROGRAM" mold.json --designs 5000 > second
+cmp first second
