@@ -40,6 +40,14 @@ pub fn advise(file: MoldFile, budget: Budget) -> Advice {
     chosen.outcome.peak_mpa <= file.machine.max_pressure_mpa
   }
 
+  // The diameters are those of the design whose pressure was checked.
+  claim if succeeds and result.recommended is some(chosen) {
+    chosen.diameters_mm.size == chosen.outcome.design.size
+      and every at, cutter in chosen.outcome.design {
+        result.mold.cutters_mm.get(cutter) == chosen.diameters_mm[at]
+      }
+  }
+
   mold = Mold(file)
   var search = Search { mold, bench: Bench(mold) }
   tried_all = count_designs(mold) is some(count) and count <= budget
