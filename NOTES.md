@@ -15,3 +15,19 @@
 3. A full cavity takes no more plastic, and no plastic goes missing.
 4. Each filling time is within 0.25% of the shot's time of what a plain version works out.
 5. No design that was tried, and that my machine can run, is better than the one that I'm given.
+
+## Other rules
+- The same file and `--designs` always give the same answer. A larger `--designs` is a different
+  search, and now and then finds a worse design.
+- If no design fills together, the closest is still recommended, and the report says "NOT within".
+- Evenness is judged by time alone. The last cavity gets the whole flow, so a tiny one can be far
+  from full when the others finish, and still count as together.
+- Of equally good designs, the first that was tried wins.
+- The sprue and the gates are channels like any other, so they take their diameters from the
+  cutters, and count as waste.
+- The melt's curve is straight between its points on log-log paper, level below the first, and goes
+  on at its last slope. It's refused if viscosity rises, or falls more than 7.9-fold for tenfold
+  shear, since the flow then has no clear balance.
+- Numbers far outside any real mold's are refused, with their range, so that the lanes' 32-bit
+  floats hold them. So is an unknown field.
+- Pressures are shown rounded up.
