@@ -1,6 +1,7 @@
 import random
 import ./generated { Kind }
 import ./plain
+import ./plain_steps
 import ./samples { fork_json, mold_of, remote_json }
 
 fn expect_plain_times(mold: Mold, design: Design, times: [F64]) {
@@ -35,11 +36,20 @@ test "random molds fill as the plain version says" (seed: u32, kind: Kind, lane:
   expect_plain_times(mold, designs[at], Filler(mold).fill(mold, designs)[at])
 }
 
+test "the lanes take the plain steps, to the last bit" (seed: u32, kind: Kind, lane: u8) {
+  (mold, designs) = any_case(seed, kind)
+  at = Int(lane) % lane_count
+  expect Filler(mold).fill(mold, designs)[at] == plain_steps.fill(mold, designs[at])
+}
+
 // Earlier ways of choosing the step were too coarse on the first three, and crawled on the others.
 test "molds with starved branches fill as the plain version says" {
   (mold, designs) = any_case(each(492, 588, 1616, 232, 6703, 6972), :extreme)
   times = Filler(mold).fill(mold, designs)
-  for lane in 0..2 { expect_plain_times(mold, designs[lane], times[lane]) }
+  for lane in 0..2 {
+    expect_plain_times(mold, designs[lane], times[lane])
+    expect times[lane] == plain_steps.fill(mold, designs[lane])
+  }
 }
 
 test "a design's times don't depend on its lane or its neighbors" {

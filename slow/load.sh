@@ -1,0 +1,56 @@
+#!/bin/sh
+# Times a shop's family molds, and checks that each report is still the same, byte for byte.
+#
+#     stet build && PROGRAM=tmp/main slow/load.sh
+set -eu
+folder=$(mktemp -d)
+trap 'rm -r "$folder"' EXIT
+
+# Prints a mold of $1 cavities, which a tree of two-way forks feeds.
+family_mold() {
+  awk -v count="$1" 'function between(low, high) {
+    seed = (seed * 16807) % 2147483647
+    return low + seed % (high - low + 1)
+  }
+  function grow(from, tips,    side, name, volume) {
+    for (side = 0; side < 2; side++) {
+      name = from side
+      channels = channels sprintf(channel, name, from, between(20, 70))
+      if (tips > 2) { grow(name, tips / 2); continue }
+      channels = channels sprintf(channel, name "g", name, 1)
+      volume = between(2, 24)
+      total += volume
+      cavities = cavities comma sprintf(cavity, name, name, volume, between(15, 22), 30 + 4 * volume)
+      comma = ","
+    }
+  }
+  BEGIN {
+    seed = 12345 * count
+    channel = ",{\"name\":\"%s\",\"from\":\"%s\",\"length_mm\":%d}"
+    cavity = "{\"name\":\"part-%s\",\"from\":\"%sg\",\"volume_cm3\":%d," \
+      "\"wall\":{\"thickness_mm\":%de-1,\"flow_length_mm\":%d}}"
+    point = "{\"shear_per_s\":%s,\"viscosity_pa_s\":%s}"
+    grow("s", count)
+    printf "{\"machine\":{\"flow_cm3_per_s\":%d,\"max_pressure_mpa\":160},", total * 0.85
+    print "\"cutters_mm\":[0.8,1,1.2,1.5,1.8,2,2.5,3,3.5,4,4.5,5,6,7,8],"
+    printf "\"melt\":[" point "," point "," point "," point "," point "],",
+      10, 2400, 100, 900, 1000, 220, 10000, 44, 100000, "8.5"
+    print "\"channels\":[{\"name\":\"s\",\"length_mm\":60}" channels "],"
+    print "\"cavities\":[" cavities "]}"
+  }'
+}
+
+# Takes the cavities, the designs, and the checksum of the report.
+run() {
+  family_mold "$1" > "$folder/mold.json"
+  env time -f "$1 cavities, $2 designs: %e s, %M KB" \
+    "$PROGRAM" "$folder/mold.json" --designs "$2" > "$folder/report"
+  sum=$(cksum < "$folder/report" | cut -d ' ' -f 1)
+  test "$sum" = "$3" || { echo "the report has changed, to $sum:"; cat "$folder/report"; exit 1; }
+}
+
+run 4 100000 2954260632
+run 8 100000 3670526974
+run 16 100000 1361668729
+run 32 100000 401689545
+run 8 1000000 2288149022
