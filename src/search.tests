@@ -1,6 +1,7 @@
 import random
 import ./generated { Kind }
 import ./plain
+import ./plain_search
 import ./samples { fork_json, remote_json }
 
 fn advice_for(source: Str) -> Advice { advise(mold_file.parse(source), 10_000) }
@@ -72,4 +73,27 @@ test "what's recommended for a random mold holds up in the plain version" (seed:
   for cavity, time in chosen.outcome.full_at_s {
     expect time.is_near(shot.full_at_s[cavity], allowed)
   }
+}
+
+fn expect_plain_answer(file: MoldFile, budget: Budget) {
+  advice = advise(file, budget)
+  (best, lowest_peak_mpa) = plain_search.search(advice.mold, budget)
+  expect advice.recommended?.outcome == best
+  if best is none { expect advice.lowest_peak_mpa == lowest_peak_mpa }
+}
+
+test "the example gets the plain search's answer, with a machine that's strong or weak" {
+  set_time_limit(120s)
+  source = (remote_json.utf8() else panic("it's text")).replace("110", each("110", "85", "20"))
+  expect_plain_answer(mold_file.parse(source), 2000)
+}
+
+test "a random mold gets the plain search's answer" (seed: u32, kind: Kind) {
+  var rng = random.new(seed)
+  cavity_count = 1 + rng.below(4)
+  var file = generated.any_file(edit rng, kind, cavity_count)
+  for cutter in generated.any_file(edit rng, kind, 1).cutters_mm { file.cutters_mm.push(cutter) }
+  if rng.chance(0.5) { file.machine.max_pressure_mpa = 1e12 }
+  if rng.chance(0.5) { file.together_s = rng.float().powi(4) }
+  expect_plain_answer(file, 300 + rng.below(900))
 }

@@ -1,0 +1,162 @@
+// The search with no shortcuts: it fills every design to the end, one generation after another,
+// and works everything out afresh. The real one must recommend the same design. Keep it apart from
+// src/search, src/breeding and src/steady.
+import random { Rng }
+import ./choice
+import ./mold { Cavity, Mold }
+import ./passage { Design }
+import ./trial { Bench, Outcome }
+
+type Breeder { mold: Mold, rng: Rng, losses: List<List<F64>>, parents: List<Outcome> = [] }
+
+// Returns the best of the designs that are tried, and their lowest peak.
+pub fn search(mold: Mold, budget: Int) -> (Outcome?, F64) {
+  tried = if every_design(mold, budget) is some(designs) {
+    Bench(mold).run(mold, designs)
+  } else {
+    breed(mold, budget)
+  }
+
+  lowest_peak_mpa = tried.map(outcome => F64(outcome.peak_mpa)).min() else panic("one is tried")
+  (choice.find_best(mold, tried).map(at => tried[at]), lowest_peak_mpa)
+}
+
+// Returns none if there are too many. The first channel changes fastest.
+fn every_design(mold: Mold, budget: Int) -> List<Design>? {
+  var designs: List<Design> = [[]]
+  for channel in mold.channels {
+    var longer = List<Design>()
+    for cutter in channel.narrowest..=channel.widest {
+      for design in designs { longer.push(design + [cutter]) }
+    }
+
+    if longer.size > budget { return none }
+    designs = longer
+  }
+
+  designs
+}
+
+fn breed(mold: Mold, budget: Int) -> List<Outcome> {
+  bench = Bench(mold)
+  var breeder = Breeder { mold, rng: random.new(1), losses: steady_losses(mold) }
+  var tried = List<Outcome>(), seen = Set<Design>()
+  while tried.size < budget {
+    count = min(256, budget - tried.size)
+    var designs = List<Design>()
+    for i in 0..count {
+      var design = if tried.is_empty() {
+        graded(mold, F64(i) / F64(count))
+      } else {
+        breeder.child()
+      }
+
+      while not seen.add(design) { breeder.shake(edit design) }
+      designs.push(design)
+    }
+
+    outcomes = bench.run(mold, designs)
+    tried.extend(outcomes)
+    breeder.parents.extend(outcomes)
+    breeder.parents.sort_by(outcome => cost(mold, outcome))
+    breeder.parents.truncate((budget / 128).clamp(64, 4096))
+  }
+
+  tried
+}
+
+fn cost(mold: Mold, outcome: Outcome) -> F64 {
+  last_s = outcome.full_at_s.max() else panic("a mold has a cavity")
+  mean_lead_s = last_s - outcome.full_at_s.sum() / F64(outcome.full_at_s.size)
+  imbalance = max(0.5 * outcome.spread_s + mean_lead_s, 1e-9)
+  miss = max(imbalance, max(mold.together_s, outcome.spread_s))
+  overload = max(outcome.peak_mpa / mold.max_pressure_mpa, 1.0)
+  miss.ln() + 0.7 * outcome.waste_cm3.ln() + 30.0 * overload.ln()
+}
+
+fn graded(mold: Mold, part: F64) -> Design {
+  mold.channels.map(channel => {
+    Size(channel.widest - Int(part * F64(channel.widest - channel.narrowest + 1)))
+  })
+}
+
+fn Breeder.pick_parent(edit self) -> Outcome {
+  @parents[min(@rng.below(@parents.size), @rng.below(@parents.size))]
+}
+
+fn Breeder.child(edit self) -> Design {
+  mother = @pick_parent()
+  var design = copy mother.design
+  if @rng.chance(0.3) {
+    father = @pick_parent()
+    graft(@mold, edit design, father.design, @rng.below(design.size))
+    return design
+  }
+
+  while @rng.chance(0.5) { @shake(edit design) }
+  if @rng.chance(0.8) { @even_out(edit design, mother) }
+  design
+}
+
+fn graft(mold: Mold, edit design: [Size], donor: [Size], at: Size) {
+  design[at] = donor[at]
+  if mold.channels[at].feeds is :channels(fed) {
+    for next in fed { graft(mold, edit design, donor, next) }
+  }
+}
+
+fn Breeder.shake(edit self, edit design: [Size]) {
+  at = @rng.below(design.size)
+  next = design[at] + if @rng.chance(0.5) { 1 } else { -1 }
+  if @mold.channels[at].narrowest <= next <= @mold.channels[at].widest { design[at] = next }
+}
+
+fn Breeder.even_out(edit self, edit design: [Size], parent: Outcome) {
+  before = @mold.cavities.map(cavity => @route_mpa(parent.design, cavity))
+  after = @mold.cavities.map(cavity => @route_mpa(design, cavity))
+  count = F64(@mold.cavities.size)
+  mean_s = parent.full_at_s.sum() / count
+  gain = 2.0 * @rng.float()
+  drift = if @rng.chance(0.3) { 0.05 * @rng.normal() * (before.sum() / count) } else { 0.0 }
+  shift = (after.sum() - before.sum()) / count * @rng.float() + drift
+  share = @rng.float()
+  for at in 0..before.size {
+    if drift == 0.0 and after[at] == before[at] and not @rng.chance(share * share) { continue }
+    lead = 1.0 - parent.full_at_s[at] / mean_s
+    @refit(edit design, @mold.cavities[at], before[at] * (1.0 + gain * lead) + shift)
+  }
+}
+
+fn steady_losses(mold: Mold) -> List<List<F64>> {
+  total_cm3 = mold.cavities.sum(cavity => F64(cavity.volume_cm3))
+  List.filled_by(mold.channels.size, at => {
+    fed = mold.cavities.filter(cavity => cavity.route.has(at))
+    flow = fed.sum(cavity => mold.flow_cm3_per_s * cavity.volume_cm3 / total_cm3)
+    passage.losses_by_cutter(mold, at, flow)
+  })
+}
+
+fn Breeder.route_mpa(self, design: [Size], cavity: Cavity) -> F64 {
+  cavity.route.sum(channel => @losses[channel][design[channel]])
+}
+
+fn Breeder.refit(self, edit design: [Size], cavity: Cavity, goal_mpa: F64) {
+  gate = cavity.route[0]
+  runner = cavity.route.get(1) else gate
+  has_runner = runner != gate and @mold.cavities.count(other => other.route.has(runner)) == 1
+  (old_gate, old_runner) = (design[gate], design[runner])
+  excess = @route_mpa(design, cavity) - goal_mpa
+  var least_miss = excess.abs()
+  for new_runner in @mold.channels[runner].narrowest..=@mold.channels[runner].widest {
+    if (new_runner - old_runner).abs() > if has_runner { 3 } else { 0 } { continue }
+    so_far = excess + @losses[runner][new_runner] - @losses[runner][old_runner]
+    for new_gate in @mold.channels[gate].narrowest..=@mold.channels[gate].widest {
+      miss = (so_far + @losses[gate][new_gate] - @losses[gate][old_gate]).abs()
+      if (new_gate - old_gate).abs() <= 3 and miss < least_miss {
+        least_miss = miss
+        design[runner] = new_runner
+        design[gate] = new_gate
+      }
+    }
+  }
+}
