@@ -12,9 +12,8 @@ import cpu/simd
 import ./branches
 import ./mold { Mold }
 import ./passage { Design, Passage }
+import ./row { Row, lane_count, larger, ones, smaller, zeros }
 import ./stress_table { Pieces }
-
-pub const lane_count = 16
 
 // How far a filling time may be from the plain version's, as a part of the shot's time.
 pub const tolerance = 0.0025
@@ -30,10 +29,6 @@ const nearly_settled_change: F32 = 0.2
 const full_within: F32 = 1e-5  // Lets twin fronts arrive in one step, despite rounding.
 const min_flow: F32 = 1e-15  // Keeps a starved branch's flow from rounding to 0 and staying there.
 const max_tries: F32 = 500.0
-
-type Row = [F32; lane_count]
-const zeros: Row = [0.0; lane_count]
-const ones: Row = [1.0; lane_count]
 
 // A channel or a cavity.
 type Segment { volume: Row, shear: Row, drag_per_volume: Row, drift_weight: Row, held: Row = zeros }
@@ -82,18 +77,45 @@ type Batch { segments: List<Segment>, branches: List<Branch>, clocks: Clocks }
 // this.
 pub data Unsettled {}
 
+// A passage's numbers, as one lane of a Segment has them.
+type Shape { volume: F32, shear: F32, drag_per_volume: F32, drift_weight: F32 }
+
 // What all of a mold's batches share.
-pub type Filler { tree: List<branches.Branch>, pieces: Pieces }
+pub type Filler {
+  tree: List<branches.Branch>,
+  pieces: Pieces,
+  channel_shapes: List<List<Shape>>,  // For each channel and each cutter.
+  cavity_shapes: List<Shape>,
+}
 
 pub fn Filler.new(mold: Mold) -> Filler {
-  Filler { tree: branches.of(mold), pieces: stress_table.build(mold.melt) }
+  smallest = mold.cavities.map(cavity => F64(cavity.volume_cm3)).min() else panic("it has a tip")
+  channel_shapes = List.filled_by(mold.channels.size, at => {
+    List.filled_by(mold.cutters_mm.size, cutter => {
+      Shape(mold, smallest, passage.of_channel(mold, at, cutter))
+    })
+  })
+
+  cavity_shapes = mold.cavities.map(cavity => Shape(mold, smallest, passage.of_cavity(cavity)))
+  pieces = stress_table.build(mold.melt)
+  Filler { tree: branches.of(mold), pieces, channel_shapes, cavity_shapes }
+}
+
+fn Shape.new(mold: Mold, smallest_cavity_cm3: F64, way: Passage) -> Shape {
+  flow = mold.flow_cm3_per_s
+  Shape {
+    volume: F32(way.volume_cm3 / flow),
+    shear: F32(way.shear_per_cm3 * flow),
+    drag_per_volume: F32(way.drag * flow / way.volume_cm3),
+    drift_weight: F32(flow / (max_drift * (way.volume_cm3 + smallest_cavity_cm3))),
+  }
 }
 
 // Returns, for each design, the second at which each cavity is full.
 pub fn Filler.fill(self, mold: Mold, designs: [Design]) -> List<List<F64>> {
   require 1 <= designs.size <= lane_count
 
-  var batch = @load(mold, designs)
+  var batch = @load(designs)
   while batch.run_round(@pieces) {}
 
   var times = List.filled(designs.size, List.filled(mold.cavities.size, 0.0))
@@ -113,36 +135,30 @@ pub fn Filler.fill(self, mold: Mold, designs: [Design]) -> List<List<F64>> {
   times
 }
 
-fn Segment.new(mold: Mold, smallest_cavity_cm3: F64, passage_in: fn(Int) -> Passage) -> Segment {
+inline fn Segment.new(shape_in: fn(Int) -> Shape) -> Segment {
   var segment = Segment { volume: zeros, shear: zeros, drag_per_volume: zeros, drift_weight: zeros }
-  flow = mold.flow_cm3_per_s
   for k in 0..lane_count {
-    shape = passage_in(k)
-    segment.volume[k] = F32(shape.volume_cm3 / flow)
-    segment.shear[k] = F32(shape.shear_per_cm3 * flow)
-    segment.drag_per_volume[k] = F32(shape.drag * flow / shape.volume_cm3)
-    segment.drift_weight[k] = F32(flow / (max_drift * (shape.volume_cm3 + smallest_cavity_cm3)))
+    shape = shape_in(k)
+    segment.volume[k] = shape.volume
+    segment.shear[k] = shape.shear
+    segment.drag_per_volume[k] = shape.drag_per_volume
+    segment.drift_weight[k] = shape.drift_weight
   }
 
   segment
 }
 
-// Spare lanes repeat the designs.
-fn Filler.load(self, mold: Mold, designs: [Design]) -> Batch {
+// Spare lanes repeat the last design.
+fn Filler.load(self, designs: [Design]) -> Batch {
   var segments = List<Segment>(), loaded = List<Branch>()
-  smallest = mold.cavities.map(cavity => F64(cavity.volume_cm3)).min() else panic("it has a tip")
   for branch in @tree {
     first_segment = segments.size
     for channel in branch.channels {
-      segments.push(Segment(mold, smallest, k => {
-        passage.of_channel(mold, channel, designs[k % designs.size][channel])
-      }))
+      shapes = @channel_shapes[channel][..]
+      segments.push(Segment(k => shapes[designs[min(k, designs.size - 1)][channel]]))
     }
 
-    if branch.cavity is some(cavity) {
-      shape = passage.of_cavity(mold.cavities[cavity])
-      segments.push(Segment(mold, smallest, _ => shape))
-    }
+    if branch.cavity is some(cavity) { segments.push(Segment(_ => @cavity_shapes[cavity])) }
 
     (first_child, end_child) = (branch.first_child, branch.end_child)
     loaded.push(Branch { first_segment, end_segment: segments.size, first_child, end_child })
@@ -249,11 +265,11 @@ inline fn linearize(segments: [Segment], edit tree: [Branch], pieces: Pieces, st
 
     for s in branch.first_segment..branch.end_segment {
       segment = segments[s]
+      var shear = zeros
+      for k in 0..lane_count { shear[k] = segment.shear[k] * flow[k] }
+      (stresses, slopes) = stress_table.look_up(pieces, shear)
       for k in 0..lane_count {
-        shear = segment.shear[k] * flow[k]
-        piece = stress_table.position(shear)
-        slope = pieces[piece].slope
-        stress = slope.mul_add(shear, pieces[piece].base)
+        (stress, slope) = (stresses[k], slopes[k])
         is_full = segment.held[k] >= segment.volume[k]
         lead = if is_full { 0.0 } else { ahead[k] }  // Only the front's segment grows.
         ahead[k] = if is_full { ahead[k] } else { 0.0 }
@@ -370,13 +386,4 @@ inline fn Clocks.decide(edit self, found: Findings, moving: Row) {
     grown = if is_taken { smaller(4.0 * @stride[k], @longest[k]) } else { @stride[k] }
     @stride[k] = if is_taken | is_shortened { smaller(accurate, grown) } else { grown }
   }
-}
-
-// Unlike `max` and `min`, these are one instruction each.
-inline fn larger(a: F32, b: F32) -> F32 {
-  if a > b { a } else { b }
-}
-
-inline fn smaller(a: F32, b: F32) -> F32 {
-  if a < b { a } else { b }
 }

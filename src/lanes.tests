@@ -66,7 +66,7 @@ test "a design's times don't depend on its lane or its neighbors" {
 test "a full cavity takes no more plastic, and each gets its volume" (seed: u32, kind: Kind) {
   (mold, designs) = any_case(seed, kind)
   filler = Filler(mold)
-  var batch = filler.load(mold, designs)
+  var batch = filler.load(designs)
   var metered = List.filled(filler.tree.size, [0.0; lane_count])
   while batch.run_round(filler.pieces) {
     for at, branch in batch.branches {

@@ -2,6 +2,7 @@
 // The top 18 bits of a shear rate choose its piece, which gives 512 pieces to each doubling. Fewer
 // would cut the curve's corners enough to shift a filling time.
 import ./melt
+import ./row { Row, lane_count, larger, zeros }
 
 const dropped_bits = 14
 
@@ -9,29 +10,42 @@ const dropped_bits = 14
 // a file may describe shears faster than 2^47.
 const piece_count = 1 << 15
 const lowest_shear: F32 = 1.0 / 2048.0
-const lowest_top_bits: u32 = lowest_shear.bits() >> dropped_bits
 
-// Within a piece, the stress in MPa is `base + slope * shear rate`.
-pub data Piece { base: F32, slope: F32 }
-pub type Pieces = List<Piece> where it.size == piece_count
+// Within a piece, the stress in MPa is `base + slope * shear rate`. Its two F32s share a word, so
+// that a lane gets both with one load.
+pub type Pieces = List<u64> where it.size == piece_count
 
-// The viscosity is level in the first piece, so that piece serves all the way down to 0.
-pub inline fn position(shear_per_s: F32) -> Size {
-  shear = if shear_per_s > lowest_shear { shear_per_s } else { lowest_shear }
-  Int(((shear.bits() >> dropped_bits) -% lowest_top_bits) & (piece_count - 1))
+// The viscosity is level in the first piece, so that piece serves all the way down to 0. The list
+// wraps around, so that no offset has to be taken off.
+inline fn position(shear_per_s: F32) -> u32 {
+  (larger(shear_per_s, lowest_shear).bits() >> dropped_bits) & (piece_count - 1)
 }
 
-fn end_of(piece: Size) -> F64 {
-  F64(F32.from_bits((lowest_top_bits + u32(piece) + 1) << dropped_bits))
+// Returns the stresses, and their slopes. As one loop, this wouldn't be vectorized for AVX2.
+pub inline fn look_up(pieces: Pieces, shear_per_s: Row) -> (Row, Row) {
+  var positions = [u32(0); lane_count], found = [u64(0); lane_count], stress = zeros, slope = zeros
+  for k in 0..lane_count { positions[k] = position(shear_per_s[k]) }
+  for k in 0..lane_count { found[k] = pieces[Int(positions[k] & (piece_count - 1))] }
+  for k in 0..lane_count {
+    slope[k] = F32.from_bits(u32.wrap(found[k] >> 32))
+    stress[k] = slope[k].mul_add(shear_per_s[k], F32.from_bits(u32.wrap(found[k])))
+  }
+
+  (stress, slope)
+}
+
+fn start_of(piece: Size) -> F32 {
+  F32.from_bits(lowest_shear.bits() + (u32(piece) << dropped_bits))
 }
 
 pub fn build(curve: melt.Curve) -> Pieces {
-  var pieces = List<Piece>(), low = 0.0, low_stress = 0.0
+  var pieces = List.filled(piece_count, u64(0)), low = 0.0, low_stress = 0.0
   for piece in 0..piece_count {
-    high = end_of(piece)
+    high = F64(start_of(piece + 1))
     high_stress = curve.stress(high)
     slope = (high_stress - low_stress) / (high - low)
-    pieces.push(Piece { base: F32(low_stress - slope * low), slope: F32(slope) })
+    base = low_stress - slope * low
+    pieces[Int(position(start_of(piece)))] = u64(F32(base).bits()) | (u64(F32(slope).bits()) << 32)
     (low, low_stress) = (high, high_stress)
   }
 

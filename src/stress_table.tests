@@ -5,10 +5,10 @@ test "the pieces follow the curve, at its corners and far past its ends" {
   pieces = build(curve)
   for step in -1500..=1500 {
     shear = F32(10.0.pow(F64(step) / 100.0))
-    piece = pieces[position(shear)]
+    stress = look_up(pieces, [shear; lane_count]).0[0]
     expected = curve.stress(F64(shear))
-    expect F64(piece.base + piece.slope * shear).is_near(expected, expected * 2e-4)
+    expect F64(stress).is_near(expected, expected * 2e-4)
   }
 
-  expect pieces[position(0.0)].base == 0.0
+  expect look_up(pieces, zeros).0 == zeros
 }

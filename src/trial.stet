@@ -1,8 +1,9 @@
 // Fills designs on all cores, and says what came of each.
 import parallel
-import ./lanes { lane_count }
+import ./lanes
 import ./mold { Mold }
 import ./passage { Design }
+import ./row { lane_count }
 
 pub type Amount = F64 where it >= 0.0  // So it isn't a NaN, and designs can always be compared.
 
