@@ -8,11 +8,13 @@
 // neighbors.
 //
 // Flows are parts of the machine's flow, and so volumes are in seconds of that flow.
+part fronts
+
 import cpu/simd
 import ./branches
 import ./mold { Mold }
 import ./passage { Design, Passage }
-import ./row { Row, lane_count, larger, ones, smaller, zeros }
+import ./row { Row, any_lane, lane_count, larger, ones, smaller, zeros }
 import ./stress_table { Pieces }
 
 // How far a filling time may be from the plain version's, as a part of the shot's time.
@@ -26,33 +28,49 @@ const max_drift = 0.001
 const min_steps: F32 = 12.0
 const settled_change: F32 = 0.01  // Newton's method leaves an error of about this squared.
 const nearly_settled_change: F32 = 0.2
-const full_within: F32 = 1e-5  // Lets twin fronts arrive in one step, despite rounding.
 const min_flow: F32 = 1e-15  // Keeps a starved branch's flow from rounding to 0 and staying there.
 const max_tries: F32 = 500.0
 
 // A channel or a cavity.
-type Segment { volume: Row, shear: Row, drag_per_volume: Row, drift_weight: Row, held: Row = zeros }
+type Segment {
+  volume: Row,
+  shear: Row,
+  drag_per_volume: Row,
+  drift_weight: Row,
+  // These two are 0 until the front has moved on to the branch's next segment.
+  passed_shear: Row = zeros,
+  passed_drag: Row = zeros,
+}
 
 type Branch {
   first_segment: Size,
+  end_passed: Size,  // No lane's front has got beyond this segment.
   end_segment: Size,
   first_child: Size,
   end_child: Size,
+  is_reached: Bool = false,  // In any lane.
   flow: Row = ones,
-  last_flow: Row = ones,      // The flow in the last step that was taken.
-  wanted: Row = zeros,        // Its next flow, before that's scaled to fit the junction's.
-  reached: Row = zeros,       // 1 once melt is at its inlet.
-  through: Row = zeros,       // 1 once its own segments are full.
-  per_room: Row = zeros,      // The inverse of the room in its front's segment, or 0 with no front.
-  drift_weight: Row = zeros,  // That of its front's segment, or 0 with no front.
-  full_at: Row = zeros,
   // Near its present flow, it takes `flow + give * (p - need)` at an inlet pressure of p. `give` is
   // 0 once all that it feeds is full.
   need: Row = zeros,
   give: Row = zeros,
+  reached: Row = zeros,  // 1 once melt is at its inlet.
+  has_room: Row = ones,  // 0 once its own segments are full.
+  // The segment that its front is in, counted from its first, and that segment's numbers. Before
+  // melt arrives it's the first, and once the branch is full it's the last.
+  front: Row = zeros,
+  held: Row = zeros,
+  volume: Row,
+  shear: Row,
+  drag_per_volume: Row,
+  drift_weight: Row = zeros,  // 0 with no moving front.
+  per_room: Row = zeros,      // The inverse of the segment's room, or 0 with no moving front.
+  last_flow: Row = ones,      // The flow in the last step that was taken.
   // The pressure at its junction is `(flow + junction_offset) * junction_resistance`.
   junction_offset: Row = zeros,
   junction_resistance: Row = zeros,
+  wanted: Row = zeros,  // Its next flow, before that's scaled to fit the junction's.
+  full_at: Row = zeros,
 }
 
 type Clocks {
@@ -71,7 +89,14 @@ type Findings {
   pace: Row,    // The inverse of the time until a front reaches the end of its segment.
 }
 
-type Batch { segments: List<Segment>, branches: List<Branch>, clocks: Clocks }
+type Batch {
+  segments: List<Segment>,
+  branches: List<Branch>,
+  forks: List<Size>,     // The branches that end at a junction, in order.
+  moving: List<Size>,    // Those that have been reached in some lane, and aren't full in all.
+  arrivals: List<Size>,  // Room to list those in which a front has reached a segment's end.
+  clocks: Clocks,
+}
 
 // The flow found no balance in some lane, or the plastic didn't add up. No mold is known to cause
 // this.
@@ -150,18 +175,32 @@ inline fn Segment.new(shape_in: fn(Int) -> Shape) -> Segment {
 
 // Spare lanes repeat the last design.
 fn Filler.load(self, designs: [Design]) -> Batch {
-  var segments = List<Segment>(), loaded = List<Branch>()
-  for branch in @tree {
+  var segments = List<Segment>(), tree = List<Branch>(), forks = List<Size>()
+  segments.reserve(@channel_shapes.size + @cavity_shapes.size)
+  tree.reserve(@tree.size)
+  for at, branch in @tree {
     first_segment = segments.size
     for channel in branch.channels {
       shapes = @channel_shapes[channel][..]
       segments.push(Segment(k => shapes[designs[min(k, designs.size - 1)][channel]]))
     }
 
-    if branch.cavity is some(cavity) { segments.push(Segment(_ => @cavity_shapes[cavity])) }
+    match branch.cavity {
+      some(cavity) => segments.push(Segment(_ => @cavity_shapes[cavity]))
+      none => forks.push(at)
+    }
 
-    (first_child, end_child) = (branch.first_child, branch.end_child)
-    loaded.push(Branch { first_segment, end_segment: segments.size, first_child, end_child })
+    first = segments[first_segment]
+    tree.push(Branch {
+      first_segment,
+      end_passed: first_segment,
+      end_segment: segments.size,
+      first_child: branch.first_child,
+      end_child: branch.end_child,
+      volume: first.volume,
+      shear: first.shear,
+      drag_per_volume: first.drag_per_volume,
+    })
   }
 
   var longest = zeros
@@ -169,72 +208,25 @@ fn Filler.load(self, designs: [Design]) -> Batch {
     for k in 0..lane_count { longest[k] += segment.volume[k] / min_steps }
   }
 
-  loaded[0].reached = ones
-  Batch { segments, branches: loaded, clocks: Clocks { longest, stride: longest } }
+  // The sprue's flow never changes, so it has no drift.
+  tree[0].start_front(ones, zeros)
+  arrivals = List.filled(tree.size, Size(0))
+  clocks = Clocks { longest, stride: longest }
+  Batch { segments, branches: tree, forks, moving: [0], arrivals, clocks }
 }
 
 // Returns false once every cavity in every lane is full.
 simd fn Batch.run_round(edit self, pieces: Pieces) -> Bool {
   simd.enable_gathers()
-  pace = advance(edit @segments, edit @branches, @clocks)
+  pace = @advance()
+  if not any_lane(k => pace[k] != 0.0) { return false }
+
   @clocks.plan(pace)
   linearize(@segments, edit @branches, pieces, @clocks.planned)
-  findings = rebalance(edit @branches, @clocks.tries)
-  @clocks.decide(findings, pace)
-
-  var moving = 0, stuck = 0
-  for k in 0..lane_count {
-    moving |= Int(pace[k] != 0.0)
-    stuck |= Int(@clocks.tries[k] > max_tries)
-  }
-
-  if stuck != 0 { fail Unsettled {} }
-  moving != 0
-}
-
-// Moves each front by the step that its lane took, and returns the fastest front's pace.
-inline fn advance(edit segments: [Segment], edit tree: [Branch], clocks: Clocks) -> Row {
-  var pace = zeros
-  for at in 0..tree.size {
-    edit branch = tree[at]
-    var poured = zeros, room = zeros, weight = zeros
-    for k in 0..lane_count {
-      has_front = branch.per_room[k] > 0.0
-      poured[k] = if has_front { branch.flow[k] * clocks.taken[k] } else { 0.0 }
-      branch.full_at[k] = if has_front { clocks.now[k] } else { branch.full_at[k] }
-      branch.last_flow[k] = if clocks.taken[k] > 0.0 { branch.flow[k] } else { branch.last_flow[k] }
-    }
-
-    for s in branch.first_segment..branch.end_segment {
-      edit segment = segments[s]
-      for k in 0..lane_count {
-        volume = segment.volume[k]
-        held = topped_up(segment.held[k], volume, poured[k])
-        poured[k] = if segment.held[k] < volume { 0.0 } else { poured[k] }
-        segment.held[k] = held
-        weight[k] = if room[k] > 0.0 { weight[k] } else { segment.drift_weight[k] }
-        room[k] = if room[k] > 0.0 { room[k] } else { volume - held }
-      }
-    }
-
-    var through = zeros
-    for k in 0..lane_count {
-      through[k] = if room[k] > 0.0 { 0.0 } else { 1.0 }
-      branch.per_room[k] = if room[k] > 0.0 { branch.reached[k] / room[k] } else { 0.0 }
-      branch.drift_weight[k] = if room[k] > 0.0 { branch.reached[k] * weight[k] } else { 0.0 }
-      pace[k] = larger(pace[k], branch.flow[k] * branch.per_room[k])
-    }
-
-    branch.through = through
-    (first_child, end_child) = (branch.first_child, branch.end_child)
-    for child in first_child..end_child { tree[child].reached = through }
-  }
-
-  pace
-}
-
-inline fn topped_up(held: F32, volume: F32, poured: F32) -> F32 {
-  if held + poured >= volume * (1.0 - full_within) { volume } else { held + poured }
+  change = rebalance(edit @branches, @forks, @clocks.tries)
+  @clocks.decide(survey(@branches, @moving, change), pace)
+  if any_lane(k => @clocks.tries[k] > max_tries) { fail Unsettled {} }
+  true
 }
 
 // From the tips to the sprue, finds the pressure that each branch needs for its flow, and how that
@@ -252,58 +244,51 @@ inline fn linearize(segments: [Segment], edit tree: [Branch], pieces: Pieces, st
     }
 
     edit branch = tree[at]
-    var flow = zeros, need = zeros, resistance = zeros, ahead = zeros, is_open = zeros
+    var need = zeros, resistance = zeros, is_open = zeros, shear = zeros
     for k in 0..lane_count {
-      is_open[k] = if branch.through[k] > 0.0 { junction_give[k] } else { 1.0 }
-      flow[k] = if is_open[k] > 0.0 { branch.flow[k] } else { 0.0 }
-      ahead[k] = 0.5 * step[k]
+      is_open[k] = if junction_give[k] > 0.0 { 1.0 } else { branch.has_room[k] }
+      branch.flow[k] *= is_open[k]
       junction = if junction_give[k] > 0.0 { 1.0 / junction_give[k] } else { 0.0 }
       branch.junction_resistance[k] = junction
-      resistance[k] = junction * branch.through[k]
-      need[k] = (flow[k] + offset[k]) * resistance[k]
+      resistance[k] = if branch.has_room[k] > 0.0 { 0.0 } else { junction }
+      need[k] = (branch.flow[k] + offset[k]) * resistance[k]
     }
 
-    for s in branch.first_segment..branch.end_segment {
-      segment = segments[s]
-      var shear = zeros
-      for k in 0..lane_count { shear[k] = segment.shear[k] * flow[k] }
-      (stresses, slopes) = stress_table.look_up(pieces, shear)
+    branch.junction_offset = offset
+    if at == 0 { break }  // The sprue takes the whole flow, whatever it needs.
+
+    for segment in segments[branch.first_segment..branch.end_passed] {
+      for k in 0..lane_count { shear[k] = segment.passed_shear[k] * branch.flow[k] }
+      (stress, slope) = stress_table.look_up(pieces, shear)
       for k in 0..lane_count {
-        (stress, slope) = (stresses[k], slopes[k])
-        is_full = segment.held[k] >= segment.volume[k]
-        lead = if is_full { 0.0 } else { ahead[k] }  // Only the front's segment grows.
-        ahead[k] = if is_full { ahead[k] } else { 0.0 }
-        drag = segment.drag_per_volume[k] * lead.mul_add(flow[k], segment.held[k])
-        need[k] += drag * stress
-        resistance[k] += drag * slope * segment.shear[k]
-          + segment.drag_per_volume[k] * lead * stress
+        need[k] += segment.passed_drag[k] * stress[k]
+        resistance[k] += segment.passed_drag[k] * slope[k] * segment.passed_shear[k]
       }
     }
 
+    for k in 0..lane_count { shear[k] = branch.shear[k] * branch.flow[k] }
+    (stress, slope) = stress_table.look_up(pieces, shear)
     for k in 0..lane_count {
-      branch.give[k] = if is_open[k] > 0.0 { 1.0 / resistance[k] } else { 0.0 }
+      lead = 0.5 * step[k] * branch.has_room[k]
+      drag = branch.drag_per_volume[k] * lead.mul_add(branch.flow[k], branch.held[k])
+      resistance[k] += drag * slope[k] * branch.shear[k]
+        + branch.drag_per_volume[k] * lead * stress[k]
+      branch.need[k] = need[k] + drag * stress[k]
+      branch.give[k] = is_open[k] / resistance[k]
     }
-
-    branch.flow = flow
-    branch.need = need
-    branch.junction_offset = offset
   }
 }
 
 // From the sprue to the tips, divides each junction's flow so that its branches need one pressure.
-inline fn rebalance(edit tree: [Branch], tries: Row) -> Findings {
-  var change = zeros, drift = zeros, pace = zeros, damping = zeros
-  for k in 0..lane_count {
-    pace[k] = tree[0].per_room[k]
+// Returns the largest relative change of a flow that melt has reached.
+inline fn rebalance(edit tree: [Branch], forks: [Size], tries: Row) -> Row {
+  var change = zeros, damping = zeros
 
-    // A corner in the melt's curve can send full steps around in a circle.
-    damping[k] = smaller(1.0, 16.0 / (tries[k] + 1.0))
-  }
+  // A corner in the melt's curve can send full steps around in a circle.
+  for k in 0..lane_count { damping[k] = smaller(1.0, 16.0 / (tries[k] + 1.0)) }
 
-  for at in 0..tree.size {
+  for at in forks {
     (first_child, end_child) = (tree[at].first_child, tree[at].end_child)
-    if first_child == end_child { continue }
-
     var inflow = tree[at].flow, pressure = zeros, total = zeros
     for k in 0..lane_count {
       // After a sharp fall in the inflow, the straight line could pass below 0. At a balance this
@@ -340,21 +325,14 @@ inline fn rebalance(edit tree: [Branch], tries: Row) -> Findings {
           0.0
         }
 
-        counts = if flow > 0.0 { branch.reached[k] } else { 0.0 }
-        moved = (flow - branch.flow[k]).abs() * counts
+        moved = (flow - branch.flow[k]).abs() * branch.reached[k]
         change[k] = larger(change[k], moved / (larger(flow, min_flow) * damping[k]))
-
-        // A flow that has doubled by the step's middle may be many times greater by its end.
-        surge: F32 = if flow > 2.0 * branch.last_flow[k] { 16.0 } else { 1.0 }
-        strayed = surge * (flow - branch.last_flow[k]).abs()
-        drift[k] = larger(drift[k], strayed * branch.drift_weight[k])
         branch.flow[k] = flow
-        pace[k] = larger(pace[k], flow * branch.per_room[k])
       }
     }
   }
 
-  Findings { change, drift, pace }
+  change
 }
 
 // Chooses a step for each lane that has just taken one, or found its last plan too long.

@@ -73,8 +73,10 @@ test "a full cavity takes no more plastic, and each gets its volume" (seed: u32,
       if filler.tree[at].cavity is none { continue }
       cavity = batch.segments[branch.end_segment - 1]
       for k in 0..lane_count {
-        expect cavity.held[k] <= cavity.volume[k]
-        if cavity.held[k] == cavity.volume[k] { expect branch.flow[k] == 0.0 }
+        is_in_cavity = branch.front[k] == F32(filler.tree[at].channels.size)
+        held: F32 = if is_in_cavity { branch.held[k] } else { 0.0 }
+        expect held <= cavity.volume[k]
+        if held == cavity.volume[k] { expect branch.flow[k] == 0.0 }
         metered[at][k] += F64(branch.flow[k] * branch.reached[k] * batch.clocks.taken[k])
       }
     }

@@ -14,3 +14,13 @@ pub inline fn larger(a: F32, b: F32) -> F32 {
 pub inline fn smaller(a: F32, b: F32) -> F32 {
   if a < b { a } else { b }
 }
+
+// Whether the test holds in any lane. Its bits become one vector comparison.
+pub inline fn any_lane(test: fn(Int) -> Bool) -> Bool {
+  var found: u32 = 0
+  for k in 0..lane_count {
+    found |= if test(k) { u32(1) << k } else { 0 }
+  }
+
+  found != 0
+}
