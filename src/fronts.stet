@@ -70,6 +70,10 @@ inline fn Batch.arrive(edit self, at: Size, edit pace: Row) {
   }
 
   (first_child, end_child) = (branch.first_child, branch.end_child)
+  if first_child == end_child {
+    for k in 0..lane_count { branch.flow[k] *= branch.has_room[k] }  // A full cavity takes no more.
+  }
+
   for child in first_child..end_child {
     edit fed = @branches[child]
     if not fed.is_reached { @moving.push(child) }
@@ -121,7 +125,7 @@ inline fn Branch.raise_pace(self, edit pace: Row) {
 }
 
 // Looks at the moving fronts, once the flow has been divided afresh.
-inline fn survey(tree: [Branch], moving: [Size], change: Row) -> Findings {
+inline fn survey(tree: [Branch], moving: [Size]) -> Findings {
   var drift = zeros, pace = zeros
   for at in moving {
     branch = tree[at]
@@ -135,5 +139,5 @@ inline fn survey(tree: [Branch], moving: [Size], change: Row) -> Findings {
     branch.raise_pace(edit pace)
   }
 
-  Findings { change, drift, pace }
+  Findings { drift, pace }
 }

@@ -8,7 +8,7 @@
 // neighbors.
 //
 // Flows are parts of the machine's flow, and so volumes are in seconds of that flow.
-part fronts
+part balancing, fronts
 
 import cpu/simd
 import ./branches
@@ -26,9 +26,6 @@ pub const tolerance = 0.0025
 const max_drift = 0.001
 
 const min_steps: F32 = 12.0
-const settled_change: F32 = 0.01  // Newton's method leaves an error of about this squared.
-const nearly_settled_change: F32 = 0.2
-const min_flow: F32 = 1e-15  // Keeps a starved branch's flow from rounding to 0 and staying there.
 const max_tries: F32 = 500.0
 
 // A channel or a cavity.
@@ -54,6 +51,7 @@ type Branch {
   // 0 once all that it feeds is full.
   need: Row = zeros,
   give: Row = zeros,
+  root_need: Row = zeros,
   reached: Row = zeros,  // 1 once melt is at its inlet.
   has_room: Row = ones,  // 0 once its own segments are full.
   // The segment that its front is in, counted from its first, and that segment's numbers. Before
@@ -84,9 +82,8 @@ type Clocks {
 
 // What a round found in each lane, as the largest over its branches.
 type Findings {
-  change: Row,  // The relative change of a flow in this round.
-  drift: Row,   // The weighted change of a flow since the last step.
-  pace: Row,    // The inverse of the time until a front reaches the end of its segment.
+  drift: Row,  // The weighted change of a flow since the last step.
+  pace: Row,   // The inverse of the time until a front reaches the end of its segment.
 }
 
 type Batch {
@@ -224,115 +221,9 @@ simd fn Batch.run_round(edit self, pieces: Pieces) -> Bool {
   @clocks.plan(pace)
   linearize(@segments, edit @branches, pieces, @clocks.planned)
   change = rebalance(edit @branches, @forks, @clocks.tries)
-  @clocks.decide(survey(@branches, @moving, change), pace)
+  @clocks.decide(survey(@branches, @moving), change, pace)
   if any_lane(k => @clocks.tries[k] > max_tries) { fail Unsettled {} }
   true
-}
-
-// From the tips to the sprue, finds the pressure that each branch needs for its flow, and how that
-// changes with the flow. A branch that melt hasn't reached is worked out as if it just had, so it
-// has a good first guess by the time that it matters.
-inline fn linearize(segments: [Segment], edit tree: [Branch], pieces: Pieces, step: Row) {
-  for at in reverse 0..tree.size {
-    var junction_give = zeros, offset = zeros
-    for child in tree[at].first_child..tree[at].end_child {
-      fed = tree[child]
-      for k in 0..lane_count {
-        junction_give[k] += fed.give[k]
-        offset[k] += fed.give[k] * fed.need[k] - fed.flow[k]
-      }
-    }
-
-    edit branch = tree[at]
-    var need = zeros, resistance = zeros, is_open = zeros, shear = zeros
-    for k in 0..lane_count {
-      is_open[k] = if junction_give[k] > 0.0 { 1.0 } else { branch.has_room[k] }
-      branch.flow[k] *= is_open[k]
-      junction = if junction_give[k] > 0.0 { 1.0 / junction_give[k] } else { 0.0 }
-      branch.junction_resistance[k] = junction
-      resistance[k] = if branch.has_room[k] > 0.0 { 0.0 } else { junction }
-      need[k] = (branch.flow[k] + offset[k]) * resistance[k]
-    }
-
-    branch.junction_offset = offset
-    if at == 0 { break }  // The sprue takes the whole flow, whatever it needs.
-
-    for segment in segments[branch.first_segment..branch.end_passed] {
-      for k in 0..lane_count { shear[k] = segment.passed_shear[k] * branch.flow[k] }
-      (stress, slope) = stress_table.look_up(pieces, shear)
-      for k in 0..lane_count {
-        need[k] += segment.passed_drag[k] * stress[k]
-        resistance[k] += segment.passed_drag[k] * slope[k] * segment.passed_shear[k]
-      }
-    }
-
-    for k in 0..lane_count { shear[k] = branch.shear[k] * branch.flow[k] }
-    (stress, slope) = stress_table.look_up(pieces, shear)
-    for k in 0..lane_count {
-      lead = 0.5 * step[k] * branch.has_room[k]
-      drag = branch.drag_per_volume[k] * lead.mul_add(branch.flow[k], branch.held[k])
-      resistance[k] += drag * slope[k] * branch.shear[k]
-        + branch.drag_per_volume[k] * lead * stress[k]
-      branch.need[k] = need[k] + drag * stress[k]
-      branch.give[k] = is_open[k] / resistance[k]
-    }
-  }
-}
-
-// From the sprue to the tips, divides each junction's flow so that its branches need one pressure.
-// Returns the largest relative change of a flow that melt has reached.
-inline fn rebalance(edit tree: [Branch], forks: [Size], tries: Row) -> Row {
-  var change = zeros, damping = zeros
-
-  // A corner in the melt's curve can send full steps around in a circle.
-  for k in 0..lane_count { damping[k] = smaller(1.0, 16.0 / (tries[k] + 1.0)) }
-
-  for at in forks {
-    (first_child, end_child) = (tree[at].first_child, tree[at].end_child)
-    var inflow = tree[at].flow, pressure = zeros, total = zeros
-    for k in 0..lane_count {
-      // After a sharp fall in the inflow, the straight line could pass below 0. At a balance this
-      // sum is at least half the inflow, so the floor doesn't move the answer.
-      driving = larger(inflow[k] + tree[at].junction_offset[k], 0.25 * inflow[k])
-      pressure[k] = driving * tree[at].junction_resistance[k]
-    }
-
-    for child in first_child..end_child {
-      edit branch = tree[child]
-      for k in 0..lane_count {
-        // Newton's method would add (pressure - need) * give. Near the balance this is the same.
-        // Far from it, it scales the flow by about the root of the pressures' ratio, which closes
-        // the gap quickly and never goes below 0.
-        (flow, need) = (branch.flow[k], branch.need[k])
-        base = larger(flow, min_flow) * pressure[k].sqrt()
-        raised = base + (pressure[k] - need).abs() * branch.give[k] * need.sqrt() * damping[k]
-        above = if pressure[k] > need { raised } else { base }
-        below = if pressure[k] > need { base } else { raised }
-        branch.wanted[k] = flow * (above / below)
-        total[k] += branch.wanted[k]
-      }
-    }
-
-    // Scale the flows so that what leaves the junction is what enters it.
-    var scale = zeros
-    for k in 0..lane_count { scale[k] = inflow[k] / total[k] }
-    for child in first_child..end_child {
-      edit branch = tree[child]
-      for k in 0..lane_count {
-        flow = if branch.give[k] > 0.0 {
-          larger(branch.wanted[k] * scale[k], min_flow)
-        } else {
-          0.0
-        }
-
-        moved = (flow - branch.flow[k]).abs() * branch.reached[k]
-        change[k] = larger(change[k], moved / (larger(flow, min_flow) * damping[k]))
-        branch.flow[k] = flow
-      }
-    }
-  }
-
-  change
 }
 
 // Chooses a step for each lane that has just taken one, or found its last plan too long.
@@ -345,15 +236,15 @@ inline fn Clocks.plan(edit self, pace: Row) {
 
 // Takes each lane's step if its flows have settled and the step is short enough, or else shortens
 // it. No step goes past the moment when a front reaches the end of its segment.
-inline fn Clocks.decide(edit self, found: Findings, moving: Row) {
+inline fn Clocks.decide(edit self, found: Findings, change: Change, moving: Row) {
   for k in 0..lane_count {
     planned = @planned[k]
     arrival = 1.0 / found.pace[k]
     step = if arrival <= 1.2 * planned { arrival } else { planned }
     error = found.drift[k] * step
     fits = (step >= 0.8 * planned) & (error <= 1.0)
-    is_taken = fits & (found.change[k] <= settled_change) & (moving[k] != 0.0)
-    is_shortened = (not fits) & (found.change[k] <= nearly_settled_change)
+    is_taken = fits & (change.over_settled[k] <= 0.0) & (moving[k] != 0.0)
+    is_shortened = (not fits) & (change.over_nearly_settled[k] <= 0.0)
 
     @taken[k] = if is_taken { step } else { 0.0 }
     @now[k] += @taken[k]

@@ -91,3 +91,14 @@ test "a full cavity takes no more plastic, and each gets its volume" (seed: u32,
     }
   }
 }
+
+test "a change is over a limit just when the division says so" (seed: u32, is_near_limit: Bool) {
+  var rng = random.new(seed)
+  limit = each(settled, nearly_settled)
+  size = F32(1e-17.pow(rng.float()))
+  middle = limit.ratio * size * if is_near_limit { 1.0 } else { F32(4.0 * rng.float() + 0.01) }
+  for bits in middle.bits() - 4..=middle.bits() + 4 {
+    moved = F32.from_bits(u32(bits))
+    expect (excess(moved, size, limit) > 0.0) == (moved / size > limit.ratio)
+  }
+}

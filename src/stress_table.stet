@@ -15,17 +15,19 @@ const lowest_shear: F32 = 1.0 / 2048.0
 // that a lane gets both with one load.
 pub type Pieces = List<u64> where it.size == piece_count
 
-// The viscosity is level in the first piece, so that piece serves all the way down to 0. The list
-// wraps around, so that no offset has to be taken off.
-inline fn position(shear_per_s: F32) -> u32 {
-  (larger(shear_per_s, lowest_shear).bits() >> dropped_bits) & (piece_count - 1)
-}
+// The list wraps around, so that no offset has to be taken off.
+inline fn position(top_bits: u32) -> Size { Int(top_bits & (piece_count - 1)) }
 
 // Returns the stresses, and their slopes. As one loop, this wouldn't be vectorized for AVX2.
 pub inline fn look_up(pieces: Pieces, shear_per_s: Row) -> (Row, Row) {
-  var positions = [u32(0); lane_count], found = [u64(0); lane_count], stress = zeros, slope = zeros
-  for k in 0..lane_count { positions[k] = position(shear_per_s[k]) }
-  for k in 0..lane_count { found[k] = pieces[Int(positions[k] & (piece_count - 1))] }
+  var bits = [u32(0); lane_count], found = [u64(0); lane_count], stress = zeros, slope = zeros
+
+  // The viscosity is level in the first piece, so that piece serves all the way down to 0.
+  for k in 0..lane_count {
+    bits[k] = larger(shear_per_s[k], lowest_shear).bits() >> dropped_bits
+  }
+
+  for k in 0..lane_count { found[k] = pieces[position(bits[k])] }
   for k in 0..lane_count {
     slope[k] = F32.from_bits(u32.wrap(found[k] >> 32))
     stress[k] = slope[k].mul_add(shear_per_s[k], F32.from_bits(u32.wrap(found[k])))
@@ -45,7 +47,8 @@ pub fn build(curve: melt.Curve) -> Pieces {
     high_stress = curve.stress(high)
     slope = (high_stress - low_stress) / (high - low)
     base = low_stress - slope * low
-    pieces[Int(position(start_of(piece)))] = u64(F32(base).bits()) | (u64(F32(slope).bits()) << 32)
+    at = position(start_of(piece).bits() >> dropped_bits)
+    pieces[at] = u64(F32(base).bits()) | (u64(F32(slope).bits()) << 32)
     (low, low_stress) = (high, high_stress)
   }
 
