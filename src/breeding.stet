@@ -1,6 +1,7 @@
 // Proposes designs when there are too many to try them all. Each generation is bred from the most
 // promising designs so far. This only decides what's tried, and src/choice decides what wins.
 import random { Rng }
+import ./fingerprints { Fingerprints }
 import ./mold { Mold }
 import ./passage { Design }
 import ./steady
@@ -13,21 +14,29 @@ pub const generation_size = 256
 const waste_weight = 0.7
 const overload_weight = 30.0
 
-type Parent { cost: F64, outcome: Outcome }
+type Parent { design: Design, routes: List<Route>, total_mpa: F64 }
+
+// A cavity's pressure in the steady model, and how early it was, as a part of the mean time.
+type Route { mpa: F64, lead: F64 }
+
+type Ranked { cost: F64, parent: Box<Parent> }
 
 pub type Breeder {
   rng: Rng,
   model: steady.Model,
-  parents: List<Parent>,  // The most promising is first.
+  parents: List<Ranked>,  // The most promising is first.
   parent_count: Size,
-  seen: Set<u64>,  // The fingerprints of the designs that have been proposed.
+  seen: Fingerprints,  // Of the designs that have been proposed.
 }
 
 // The seed is fixed, so a mold always gets the same answer.
 pub fn Breeder.new(mold: Mold, budget: Int) -> Breeder {
+  require budget >= 1
+
   // A longer search keeps more parents, so that it doesn't settle long before it ends.
   parent_count = (budget / 128).clamp(64, 4096)
-  Breeder { rng: random.new(1), model: steady.Model(mold), parents: [], parent_count, seen: Set() }
+  seen = Fingerprints(budget)
+  Breeder { rng: random.new(1), model: steady.Model(mold), parents: [], parent_count, seen }
 }
 
 // Returns designs that it hasn't returned before. The mold must have that many left.
@@ -43,10 +52,28 @@ pub fn Breeder.propose(edit self, mold: Mold, count: Size) -> List<Design> {
   designs
 }
 
+// Of designs that are equally promising, the older ranks first.
 pub fn Breeder.learn(edit self, mold: Mold, take outcomes: List<Outcome>) {
-  for outcome in take outcomes { @parents.push(Parent { cost: cost(mold, outcome), outcome }) }
-  @parents.sort_by(parent => parent.cost)
-  @parents.truncate(@parent_count)
+  for outcome in take outcomes {
+    new_cost = cost(mold, outcome)
+    if @parents.size == @parent_count {
+      if new_cost >= @parents[@parent_count - 1].cost { continue }
+      _ = @parents.pop()
+    }
+
+    rank = @parents.partition_point(other => other.cost <= new_cost)
+    @parents.insert(rank, Ranked { cost: new_cost, parent: Box.of(Parent(@model, mold, outcome)) })
+  }
+}
+
+fn Parent.new(model: steady.Model, mold: Mold, take outcome: Outcome) -> Parent {
+  mean_s = outcome.full_at_s.sum() / F64(mold.cavities.size)
+  routes = List.filled_by(mold.cavities.size, at => Route {
+    mpa: model.route_mpa(outcome.design, mold.cavities[at]),
+    lead: 1.0 - outcome.full_at_s[at] / mean_s,
+  })
+
+  Parent { design: take outcome.design, total_mpa: routes.sum(route => route.mpa), routes }
 }
 
 // Lower is more promising. This has the same aims as the final choice, but slopes where that has
@@ -73,16 +100,20 @@ fn Breeder.pick_parent(edit self) -> Size {
 
 fn Breeder.child(edit self, mold: Mold) -> Design {
   mother = @pick_parent()
-  var design = copy @parents[mother].outcome.design
+  var design = copy @parents[mother].parent.design, is_shaken = false
   if @rng.chance(0.3) {
     father = @pick_parent()
-    graft(mold, edit design, @parents[father].outcome.design, @rng.below(design.size))
+    graft(mold, edit design, @parents[father].parent.design, @rng.below(design.size))
     return design
   }
 
-  while @rng.chance(0.5) { @shake(mold, edit design) }
+  while @rng.chance(0.5) {
+    @shake(mold, edit design)
+    is_shaken = true
+  }
+
   if @rng.chance(0.8) {
-    even_out(edit @rng, @model, mold, edit design, @parents[mother].outcome)
+    even_out(edit @rng, @model, mold, edit design, @parents[mother].parent, is_shaken)
   }
 
   design
@@ -90,20 +121,30 @@ fn Breeder.child(edit self, mold: Mold) -> Design {
 
 // Refits cavities so that they make up for what has changed since the parent, and so that those
 // that were early get more resistance, and those that were late get less.
-fn even_out(edit rng: Rng, model: steady.Model, mold: Mold, edit design: [Size], parent: Outcome) {
-  before = mold.cavities.map(cavity => model.route_mpa(parent.design, cavity))
-  after = mold.cavities.map(cavity => model.route_mpa(design, cavity))
+fn even_out(
+  edit rng: Rng,
+  model: steady.Model,
+  mold: Mold,
+  edit design: [Size],
+  parent: Parent,
+  is_shaken: Bool,
+) {
+  after = if is_shaken {
+    mold.cavities.map(cavity => model.route_mpa(design, cavity))
+  } else {
+    parent.routes.map(route => route.mpa)
+  }
+
   count = F64(mold.cavities.size)
-  mean_s = parent.full_at_s.sum() / count
-  mean_mpa = before.sum() / count
+  mean_mpa = parent.total_mpa / count
   gain = 2.0 * rng.float()
   drift = if rng.chance(0.3) { 0.05 * rng.normal() * mean_mpa } else { 0.0 }
-  shift = (after.sum() - before.sum()) / count * rng.float() + drift
+  shift = (after.sum() - parent.total_mpa) / count * rng.float() + drift
   share = rng.float()
-  for at, cavity in mold.cavities {
-    if drift == 0.0 and after[at] == before[at] and not rng.chance(share * share) { continue }
-    lead = 1.0 - parent.full_at_s[at] / mean_s
-    model.refit(mold, edit design, cavity, before[at] * (1.0 + gain * lead) + shift)
+  for at, before in parent.routes {
+    if drift == 0.0 and after[at] == before.mpa and not rng.chance(share * share) { continue }
+    goal_mpa = before.mpa * (1.0 + gain * before.lead) + shift
+    model.refit(mold, edit design, mold.cavities[at], goal_mpa)
   }
 }
 
