@@ -26,6 +26,8 @@ pub type Breeder {
   model: steady.Model,
   parents: List<Ranked>,  // The most promising is first.
   parent_count: Size,
+  first_generation_size: Size,
+  proposed: Int = 0,
   seen: Fingerprints,  // Of the designs that have been proposed.
 }
 
@@ -35,21 +37,29 @@ pub fn Breeder.new(mold: Mold, budget: Int) -> Breeder {
 
   // A longer search keeps more parents, so that it doesn't settle long before it ends.
   parent_count = (budget / 128).clamp(64, 4096)
-  seen = Fingerprints(budget)
-  Breeder { rng: random.new(1), model: steady.Model(mold), parents: [], parent_count, seen }
+  Breeder {
+    rng: random.new(1),
+    model: steady.Model(mold),
+    parents: [],
+    parent_count,
+    first_generation_size: min(generation_size, budget),
+    seen: Fingerprints(budget),
+  }
 }
 
-// Returns designs that it hasn't returned before. The mold must have that many left.
-pub fn Breeder.propose(edit self, mold: Mold, count: Size) -> List<Design> {
-  var designs = List<Design>()
-  for i in 0..count {
-    var design = if @parents.is_empty() { graded(mold, F64(i) / F64(count)) } else { @child(mold) }
+pub Breeder is trial.Source {
+  // Returns a design that it hasn't returned before. The mold must have one left.
+  fn next_design(edit self, mold: Mold) -> Design {
+    var design = if @parents.is_empty() {
+      graded(mold, F64(@proposed) / F64(@first_generation_size))
+    } else {
+      @child(mold)
+    }
 
     while not @seen.add(fingerprint(design)) { @shake(mold, edit design) }
-    designs.push(design)
+    @proposed += 1
+    design
   }
-
-  designs
 }
 
 // Of designs that are equally promising, the older ranks first.

@@ -3,6 +3,7 @@
 // src/search, src/breeding and src/steady.
 import random { Rng }
 import ./choice
+import ./listed
 import ./mold { Cavity, Mold }
 import ./passage { Design }
 import ./trial { Bench, Outcome }
@@ -12,7 +13,7 @@ type Breeder { mold: Mold, rng: Rng, losses: List<List<F64>>, parents: List<Outc
 // Returns the best of the designs that are tried, and their lowest peak.
 pub fn search(mold: Mold, budget: Int) -> (Outcome?, F64) {
   tried = if every_design(mold, budget) is some(designs) {
-    Bench(mold).run(mold, designs)
+    listed.run(Bench(mold), mold, designs)
   } else {
     breed(mold, budget)
   }
@@ -55,7 +56,7 @@ fn breed(mold: Mold, budget: Int) -> List<Outcome> {
       designs.push(design)
     }
 
-    outcomes = bench.run(mold, designs)
+    outcomes = listed.run(bench, mold, designs)
     tried.extend(outcomes)
     breeder.parents.extend(outcomes)
     breeder.parents.sort_by(outcome => cost(mold, outcome))

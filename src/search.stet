@@ -50,8 +50,14 @@ pub fn advise(file: MoldFile, budget: Budget) -> Advice {
 
   mold = Mold(file)
   var search = Search { mold, bench: Bench(mold) }
-  tried_all = count_designs(mold) is some(count) and count <= budget
-  if tried_all { search.try_every_design() } else { search.breed_designs(budget) }
+  var tried_all = false
+  if count_designs(mold) is some(count) and count <= budget {
+    search.try_every_design(count)
+    tried_all = true
+  } else {
+    search.breed_designs(budget)
+  }
+
   recommended = search.best.map(outcome => {
     Recommendation { diameters_mm: outcome.design.map(cutter => mold.cutters_mm[cutter]), outcome }
   })
@@ -75,8 +81,7 @@ fn count_designs(mold: Mold) -> Int? {
   count
 }
 
-fn Search.try_designs(edit self, designs: [Design]) -> List<Outcome> {
-  outcomes = @bench.run(@mold, designs)
+fn Search.consider(edit self, outcomes: [Outcome]) {
   @tried += outcomes.size
   for outcome in outcomes { @lowest_peak_mpa = min(@lowest_peak_mpa, outcome.peak_mpa) }
   if choice.find_best(@mold, outcomes) is some(at) {
@@ -85,42 +90,43 @@ fn Search.try_designs(edit self, designs: [Design]) -> List<Outcome> {
     finalists.push(outcomes[at])
     @best = choice.find_best(@mold, finalists).map(winner => finalists[winner])
   }
-
-  outcomes
 }
 
 fn Search.breed_designs(edit self, budget: Budget) {
   var breeder = Breeder(@mold, budget)
   while @tried < budget {
-    designs = breeder.propose(@mold, min(breeding.generation_size, budget - @tried))
-    outcomes = @try_designs(designs)
+    count = min(breeding.generation_size, budget - @tried)
+    (used, outcomes) = @bench.run(@mold, breeder, count)
+    breeder = used
+    @consider(outcomes)
     breeder.learn(@mold, outcomes)
   }
 }
 
-fn Search.try_every_design(edit self) {
-  var design: Design = @mold.channels.map(channel => channel.narrowest), has_more = true
-  while has_more {
-    var designs = List<Design>()
-    while has_more and designs.size < designs_per_round {
-      designs.push(design)
-      has_more = count_up(@mold, edit design)
-    }
-
-    _ = @try_designs(designs)
+fn Search.try_every_design(edit self, count: Int) {
+  var odometer = Odometer { design: @mold.channels.map(channel => channel.narrowest) }
+  while @tried < count {
+    (used, outcomes) = @bench.run(@mold, odometer, min(designs_per_round, count - @tried))
+    odometer = used
+    @consider(outcomes)
   }
 }
 
-// Moves to the next design, as an odometer does. Returns false after the last.
-fn count_up(mold: Mold, edit design: [Size]) -> Bool {
-  for at, channel in mold.channels {
-    if design[at] < channel.widest {
-      design[at] += 1
-      return true
+// Counts through every design, with the first channel changing fastest.
+type Odometer { design: Design }
+
+Odometer is trial.Source {
+  fn next_design(edit self, mold: Mold) -> Design {
+    shown = copy @design
+    for at, channel in mold.channels {
+      if @design[at] < channel.widest {
+        @design[at] += 1
+        break
+      }
+
+      @design[at] = channel.narrowest
     }
 
-    design[at] = channel.narrowest
+    shown
   }
-
-  false
 }

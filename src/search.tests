@@ -1,5 +1,6 @@
 import random
 import ./generated { Kind }
+import ./listed
 import ./plain
 import ./plain_search
 import ./samples { fork_json, remote_json }
@@ -37,7 +38,7 @@ test "the best design of all wins, over several rounds" {
 
   expect advice.tried == designs.size
 
-  outcomes = Bench(advice.mold).run(advice.mold, designs)
+  outcomes = listed.run(Bench(advice.mold), advice.mold, designs)
   together = outcomes.filter(it => it.peak_mpa <= 100.0 and it.spread_s <= advice.mold.together_s)
   expect advice.recommended?.outcome == together.min_by(it => it.waste_cm3).map(it => it)
 }

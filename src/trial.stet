@@ -1,4 +1,5 @@
 // Fills designs on all cores, and says what came of each.
+import cores
 import parallel
 import ./lanes
 import ./mold { Mold }
@@ -16,6 +17,7 @@ pub data Outcome {
 }
 
 pub type Bench {
+  core_count: Size,
   filler: lanes.Filler,
   // The pressure lost in a passage that's full and carries the machine's whole flow.
   channel_losses: List<List<F64>>,  // For each channel and each cutter.
@@ -27,18 +29,57 @@ pub fn Bench.new(mold: Mold) -> Bench {
   channel_losses =
     List.filled_by(mold.channels.size, at => passage.losses_by_cutter(mold, at, flow))
   cavity_losses = mold.cavities.map(cavity => passage.of_cavity(cavity).loss(mold.melt, flow))
-  Bench { filler: lanes.Filler(mold), channel_losses, cavity_losses }
+  Bench { core_count: cores.count(), filler: lanes.Filler(mold), channel_losses, cavity_losses }
 }
 
-// Returns the outcomes in the designs' order.
-pub fn Bench.run(self, mold: Mold, designs: [Design]) -> List<Outcome> {
-  batches = parallel.filled_by(designs.size.ceil_div(lane_count), batch => {
-    @run_batch(mold, designs[batch * lane_count..].first_items(lane_count))
-  })
+// Something that comes up with designs, one after another.
+pub trait Source { next_design(edit self, mold: Mold) -> Design }
+
+// The work of one call of `run`.
+type Agenda<S> {
+  source: S,
+  left: Size,                          // The designs that are still to be drawn.
+  results: List<List<Outcome>?> = [],  // For each batch. It stays none if the flow didn't settle.
+}
+
+type Job { position: Size, designs: List<Design> }
+
+// Tries the source's next `count` designs. Returns the source, and the outcomes in the designs'
+// order. Each batch is drawn when a core is free for it, so the others fill while one draws.
+pub fn Bench.run<S: Source + Owned>(
+  self,
+  mold: Mold,
+  take source: S,
+  count: Size,
+) -> (S, List<Outcome>) {
+  agenda = parallel.work_through(
+    Agenda { source, left: count },
+    at_once: @core_count,
+    next: (edit waiting) => waiting.next_job(mold),
+    run: (take job) => (job.position, @settled_batch(mold, job.designs)),
+    finish: (edit waiting, take done) => { waiting.results[done.0] = take done.1 },
+  )
 
   var outcomes = List<Outcome>()
-  for batch in take batches { outcomes.append(batch) }
-  outcomes
+  for batch in take agenda.results { outcomes.append(batch else fail lanes.Unsettled {}) }
+  (take agenda.source, outcomes)
+}
+
+fn Agenda.next_job<S: Source>(edit self, mold: Mold) -> Job? {
+  var designs = List<Design>()
+  while @left > 0 and designs.size < lane_count {
+    designs.push(@source.next_design(mold))
+    @left -= 1
+  }
+
+  if designs.is_empty() { return none }
+  @results.push(none)
+  Job { position: @results.size - 1, designs }
+}
+
+// A job can't fail, so this returns none in place of that.
+fn Bench.settled_batch(self, mold: Mold, designs: [Design]) -> List<Outcome>? {
+  @run_batch(mold, designs) catch lanes.Unsettled(_) { return none }
 }
 
 fn Bench.run_batch(self, mold: Mold, designs: [Design]) -> List<Outcome> {

@@ -1,0 +1,17 @@
+// Tries the designs in a list.
+import ./mold { Mold }
+import ./passage { Design }
+import ./trial { Bench, Outcome }
+
+type Listed { designs: List<Design>, drawn: Size = 0 }
+
+Listed is trial.Source {
+  fn next_design(edit self, _mold: Mold) -> Design {
+    @drawn += 1
+    @designs[@drawn - 1]
+  }
+}
+
+pub fn run(bench: Bench, mold: Mold, designs: [Design]) -> List<Outcome> {
+  bench.run(mold, Listed { designs: copy designs }, designs.size).1
+}
