@@ -66,14 +66,19 @@ pub Breeder is trial.Source {
 pub fn Breeder.learn(edit self, mold: Mold, take outcomes: List<Outcome>) {
   for outcome in take outcomes {
     new_cost = cost(mold, outcome)
-    if @parents.size == @parent_count {
-      if new_cost >= @parents[@parent_count - 1].cost { continue }
+    if @cost_to_beat() is some(worst) {
+      if new_cost >= worst { continue }
       _ = @parents.pop()
     }
 
     rank = @parents.partition_point(other => other.cost <= new_cost)
     @parents.insert(rank, Ranked { cost: new_cost, parent: Box.of(Parent(@model, mold, outcome)) })
   }
+}
+
+// What a design must cost less than to become a parent, or none while there's room for any.
+pub fn Breeder.cost_to_beat(self) -> F64? {
+  @parents.get(@parent_count - 1).map(worst => worst.cost)
 }
 
 fn Parent.new(model: steady.Model, mold: Mold, take outcome: Outcome) -> Parent {
@@ -95,6 +100,13 @@ fn cost(mold: Mold, outcome: Outcome) -> F64 {
   miss = max(imbalance, max(mold.together_s, outcome.spread_s))
   overload = max(outcome.peak_mpa / mold.max_pressure_mpa, 1.0)
   miss.ln() + waste_weight * outcome.waste_cm3.ln() + overload_weight * overload.ln()
+}
+
+// The widest spread with which a design that wastes this much could cost less than `cost_to_beat`,
+// or none if it can't. It errs on the wide side, by far more than `cost` can round.
+pub fn max_spread_s(mold: Mold, cost_to_beat: F64, waste_cm3: F64) -> F64? {
+  max_miss = (cost_to_beat - waste_weight * waste_cm3.ln() + 1e-9).exp()
+  if max_miss < mold.together_s { none } else { max_miss }
 }
 
 // Every channel is the same part of the way from its widest cutter to its narrowest.

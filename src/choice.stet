@@ -12,6 +12,19 @@ fn is_better(mold: Mold, a: Outcome, b: Outcome) -> Bool {
   }
 }
 
+// The widest spread with which a design that wastes this much could beat the leader, or none if it
+// can't.
+pub fn max_spread_s(mold: Mold, leader: Outcome, waste_cm3: F64) -> F64? {
+  claim every rival: Outcome {
+    if rival.waste_cm3 == waste_cm3 and is_better(mold, rival, leader) {
+      result is some(limit_s) and rival.spread_s <= limit_s
+    }
+  }
+
+  if not (leader.spread_s <= mold.together_s) { return leader.spread_s }
+  if waste_cm3 < leader.waste_cm3 { mold.together_s } else { none }
+}
+
 // Returns the position of the best design that the machine can run. The first of equals wins.
 pub fn find_best(mold: Mold, outcomes: [Outcome]) -> Size? {
   spec limit = mold.max_pressure_mpa

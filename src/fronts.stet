@@ -71,7 +71,11 @@ inline fn Batch.arrive(edit self, at: Size, edit pace: Row) {
 
   (first_child, end_child) = (branch.first_child, branch.end_child)
   if first_child == end_child {
-    for k in 0..lane_count { branch.flow[k] *= branch.has_room[k] }  // A full cavity takes no more.
+    for k in 0..lane_count {
+      branch.flow[k] *= branch.has_room[k]  // A full cavity takes no more.
+      is_too_early = (is_ending[k] > 0.0) & (@clocks.now[k] < @too_early[k])
+      @has_given_up[k] = if is_too_early { 1.0 } else { @has_given_up[k] }
+    }
   }
 
   for child in first_child..end_child {
@@ -140,4 +144,22 @@ inline fn survey(tree: [Branch], moving: [Size]) -> Findings {
   }
 
   Findings { drift, pace }
+}
+
+// The plastic that's in the mold.
+simd fn Batch.held(self) -> Row {
+  var total = zeros
+  for branch in @branches {
+    var place: F32 = 0.0
+    for k in 0..lane_count { total[k] += branch.held[k] }
+    for segment in @segments[branch.first_segment..branch.end_passed] {
+      for k in 0..lane_count {
+        total[k] += if place < branch.front[k] { segment.volume[k] } else { 0.0 }
+      }
+
+      place += 1.0
+    }
+  }
+
+  total
 }

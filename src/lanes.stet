@@ -28,6 +28,10 @@ const max_drift = 0.001
 const min_steps: F32 = 12.0
 const max_tries: F32 = 500.0
 
+// A design to fill. Its lane gives up once the time from the first cavity's filling to the last's
+// is sure to be over `max_spread_s`.
+pub data Entry { design: Design, waste_cm3: F64, max_spread_s: F64 }
+
 // A channel or a cavity.
 type Segment {
   volume: Row,
@@ -93,6 +97,8 @@ type Batch {
   moving: List<Size>,    // Those that have been reached in some lane, and aren't full in all.
   arrivals: List<Size>,  // Room to list those in which a front has reached a segment's end.
   clocks: Clocks,
+  too_early: Row,  // A lane gives up if a cavity is full before this.
+  has_given_up: Row = zeros,
 }
 
 // The flow found no balance in some lane, or the plastic didn't add up. No mold is known to cause
@@ -133,28 +139,34 @@ fn Shape.new(mold: Mold, smallest_cavity_cm3: F64, way: Passage) -> Shape {
   }
 }
 
-// Returns, for each design, the second at which each cavity is full.
-pub fn Filler.fill(self, mold: Mold, designs: [Design]) -> List<List<F64>> {
-  require 1 <= designs.size <= lane_count
+// Returns, for each entry, the second at which each cavity is full, or none if its lane gave up.
+pub fn Filler.fill(self, mold: Mold, entries: [Entry]) -> List<List<F64>?> {
+  require 1 <= entries.size <= lane_count
 
-  var batch = @load(designs)
+  var batch = @load(mold, entries)
   while batch.run_round(@pieces) {}
 
-  var times = List.filled(designs.size, List.filled(mold.cavities.size, 0.0))
-  for at, branch in @tree {
-    cavity = branch.cavity else continue
-    for lane in 0..designs.size { times[lane][cavity] = F64(batch.branches[at].full_at[lane]) }
-  }
+  // No step tells the lanes when the shot should end, or how much the mold should hold by now, so
+  // these are real checks of their work. They'd fail if a full cavity took more, or plastic went
+  // missing.
+  held = batch.held()
+  List.filled_by(entries.size, lane => {
+    shot_s = passage.shot_s(mold, entries[lane].waste_cm3)
+    if batch.has_given_up[lane] > 0.0 {
+      now_s = F64(batch.clocks.now[lane])
+      if not now_s.is_near(F64(held[lane]), tolerance * shot_s) { fail Unsettled {} }
+      return none
+    }
 
-  // No step tells the lanes when the shot should end, so this is a real check of their work. If a
-  // full cavity took more, or plastic went missing, the last cavity would be late or early.
-  for lane, design in designs {
-    shot_s = passage.shot_s(mold, design)
-    last_s = times[lane].max() else panic("it has a tip")
+    var times = List.filled(mold.cavities.size, 0.0)
+    for at, branch in @tree {
+      if branch.cavity is some(cavity) { times[cavity] = F64(batch.branches[at].full_at[lane]) }
+    }
+
+    last_s = times.max() else panic("it has a tip")
     if not last_s.is_near(shot_s, tolerance * shot_s) { fail Unsettled {} }
-  }
-
-  times
+    some(times)
+  })
 }
 
 inline fn Segment.new(shape_in: fn(Int) -> Shape) -> Segment {
@@ -170,8 +182,8 @@ inline fn Segment.new(shape_in: fn(Int) -> Shape) -> Segment {
   segment
 }
 
-// Spare lanes repeat the last design.
-fn Filler.load(self, designs: [Design]) -> Batch {
+// Spare lanes repeat the last entry.
+fn Filler.load(self, mold: Mold, entries: [Entry]) -> Batch {
   var segments = List<Segment>(), tree = List<Branch>(), forks = List<Size>()
   segments.reserve(@channel_shapes.size + @cavity_shapes.size)
   tree.reserve(@tree.size)
@@ -179,7 +191,7 @@ fn Filler.load(self, designs: [Design]) -> Batch {
     first_segment = segments.size
     for channel in branch.channels {
       shapes = @channel_shapes[channel][..]
-      segments.push(Segment(k => shapes[designs[min(k, designs.size - 1)][channel]]))
+      segments.push(Segment(k => shapes[entries[min(k, entries.size - 1)].design[channel]]))
     }
 
     match branch.cavity {
@@ -205,17 +217,29 @@ fn Filler.load(self, designs: [Design]) -> Batch {
     for k in 0..lane_count { longest[k] += segment.volume[k] / min_steps }
   }
 
+  // The last cavity is full at the end of the shot, within the tolerance.
+  var too_early = zeros
+  for k in 0..lane_count {
+    entry = entries[min(k, entries.size - 1)]
+    end_s = (1.0 - tolerance) * passage.shot_s(mold, entry.waste_cm3)
+    too_early[k] = F32(end_s - entry.max_spread_s).nextafter(-F32.infinity())
+  }
+
   // The sprue's flow never changes, so it has no drift.
   tree[0].start_front(ones, zeros)
   arrivals = List.filled(tree.size, Size(0))
   clocks = Clocks { longest, stride: longest }
-  Batch { segments, branches: tree, forks, moving: [0], arrivals, clocks }
+  Batch { segments, branches: tree, forks, moving: [0], arrivals, clocks, too_early }
 }
 
-// Returns false once every cavity in every lane is full.
+// Returns false once every lane has filled all its cavities or given up.
 simd fn Batch.run_round(edit self, pieces: Pieces) -> Bool {
   simd.enable_gathers()
-  pace = @advance()
+  var pace = @advance()
+  for k in 0..lane_count {
+    pace[k] = if @has_given_up[k] > 0.0 { 0.0 } else { pace[k] }
+  }
+
   if not any_lane(k => pace[k] != 0.0) { return false }
 
   @clocks.plan(pace)

@@ -4,8 +4,17 @@ import ./plain
 import ./plain_steps
 import ./samples { fork_json, mold_of, remote_json }
 
+fn entries_for(mold: Mold, designs: [Design], max_spread_s: F64) -> List<Entry> {
+  designs.map(design => Entry { design, waste_cm3: passage.waste_cm3(mold, design), max_spread_s })
+}
+
+fn Filler.fill_all(self, mold: Mold, designs: [Design]) -> List<List<F64>> {
+  @fill(mold, entries_for(mold, designs, F64.infinity()))
+    .map(times => times else panic("no spread is too wide"))
+}
+
 fn expect_plain_times(mold: Mold, design: Design, times: [F64]) {
-  allowed = tolerance * passage.shot_s(mold, design)
+  allowed = tolerance * passage.shot_s(mold, passage.waste_cm3(mold, design))
   expected = plain.fill(mold, design).full_at_s
   for cavity, time in times { expect time.is_near(expected[cavity], allowed) }
 }
@@ -17,7 +26,7 @@ test "each design of the fork fills as the plain version says" {
     for b in 0..=1 { designs.push([2, a, b]) }
   }
 
-  for lane, times in Filler(mold).fill(mold, designs) {
+  for lane, times in Filler(mold).fill_all(mold, designs) {
     expect_plain_times(mold, designs[lane], times)
   }
 }
@@ -33,19 +42,19 @@ fn any_case(seed: Int, kind: Kind) -> (Mold, List<Design>) {
 test "random molds fill as the plain version says" (seed: u32, kind: Kind, lane: u8) {
   (mold, designs) = any_case(seed, kind)
   at = Int(lane) % lane_count
-  expect_plain_times(mold, designs[at], Filler(mold).fill(mold, designs)[at])
+  expect_plain_times(mold, designs[at], Filler(mold).fill_all(mold, designs)[at])
 }
 
 test "the lanes take the plain steps, to the last bit" (seed: u32, kind: Kind, lane: u8) {
   (mold, designs) = any_case(seed, kind)
   at = Int(lane) % lane_count
-  expect Filler(mold).fill(mold, designs)[at] == plain_steps.fill(mold, designs[at])
+  expect Filler(mold).fill_all(mold, designs)[at] == plain_steps.fill(mold, designs[at])
 }
 
 // Earlier ways of choosing the step were too coarse on the first three, and crawled on the others.
 test "molds with starved branches fill as the plain version says" {
   (mold, designs) = any_case(each(492, 588, 1616, 232, 6703, 6972), :extreme)
-  times = Filler(mold).fill(mold, designs)
+  times = Filler(mold).fill_all(mold, designs)
   for lane in 0..2 {
     expect_plain_times(mold, designs[lane], times[lane])
     expect times[lane] == plain_steps.fill(mold, designs[lane])
@@ -57,8 +66,26 @@ test "a design's times don't depend on its lane or its neighbors" {
   filler = Filler(mold)
   var rng = random.new(1)
   designs = generated.any_designs(edit rng, mold, lane_count)
-  for lane, times in filler.fill(mold, designs) {
-    expect filler.fill(mold, designs[lane..lane + 1]) == [times]
+  for lane, times in filler.fill_all(mold, designs) {
+    expect filler.fill_all(mold, designs[lane..lane + 1]) == [times]
+  }
+}
+
+fn spread_of(times: [F64]) -> F64 { (times.max() else 0.0) - (times.min() else 0.0) }
+
+test "a lane gives up if its spread is too wide, and disturbs no other" (seed: u32, kind: Kind) {
+  (mold, designs) = any_case(seed, kind)
+  filler = Filler(mold)
+  whole = filler.fill_all(mold, designs)
+  entries = entries_for(mold, designs, spread_of(whole[0]))
+  for lane, times in filler.fill(mold, entries) {
+    excess_s = spread_of(whole[lane]) - entries[lane].max_spread_s
+    if times is none {
+      expect excess_s > 0.0
+    } else {
+      expect times == whole[lane]
+      expect excess_s <= 2.0 * tolerance * passage.shot_s(mold, entries[lane].waste_cm3)
+    }
   }
 }
 
@@ -66,7 +93,7 @@ test "a design's times don't depend on its lane or its neighbors" {
 test "a full cavity takes no more plastic, and each gets its volume" (seed: u32, kind: Kind) {
   (mold, designs) = any_case(seed, kind)
   filler = Filler(mold)
-  var batch = filler.load(designs)
+  var batch = filler.load(mold, entries_for(mold, designs, F64.infinity()))
   var metered = List.filled(filler.tree.size, [0.0; lane_count])
   while batch.run_round(filler.pieces) {
     for at, branch in batch.branches {

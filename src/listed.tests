@@ -12,6 +12,11 @@ Listed is trial.Source {
   }
 }
 
-pub fn run(bench: Bench, mold: Mold, designs: [Design]) -> List<Outcome> {
-  bench.run(mold, Listed { designs: copy designs }, designs.size).1
+pub fn run(
+  bench: Bench,
+  mold: Mold,
+  designs: [Design],
+  max_spread_s: F64? = F64.infinity(),
+) -> List<Outcome> {
+  bench.run(mold, Listed { designs: copy designs }, designs.size, _ => max_spread_s).1
 }

@@ -53,8 +53,8 @@ pub fn waste_cm3(mold: Mold, design: [Size]) -> F64 {
   total
 }
 
-pub fn shot_cm3(mold: Mold, design: [Size]) -> F64 {
-  waste_cm3(mold, design) + mold.cavities.sum(cavity => F64(cavity.volume_cm3))
+pub fn shot_cm3(mold: Mold, waste_cm3: F64) -> F64 {
+  waste_cm3 + mold.cavities.sum(cavity => F64(cavity.volume_cm3))
 }
 
-pub fn shot_s(mold: Mold, design: [Size]) -> F64 { shot_cm3(mold, design) / mold.flow_cm3_per_s }
+pub fn shot_s(mold: Mold, waste_cm3: F64) -> F64 { shot_cm3(mold, waste_cm3) / mold.flow_cm3_per_s }

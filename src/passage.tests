@@ -21,5 +21,5 @@ test "the waste is the channels' volume, and a shot is that and the parts" {
   mold = mold_of(fork_json)
   waste = pi * (4.0 * 50.0 + 2.25 * 20.0 + 1.0 * 20.0) / 1000.0
   expect waste_cm3(mold, [2, 1, 0]).is_near(waste, 1e-12)
-  expect shot_s(mold, [2, 1, 0]).is_near((17.0 + waste) / 10.0, 1e-12)
+  expect shot_s(mold, waste_cm3(mold, [2, 1, 0])).is_near((17.0 + waste) / 10.0, 1e-12)
 }

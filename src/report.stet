@@ -48,8 +48,8 @@ fn filling_table(mold: Mold, outcome: Outcome) -> Text {
 
 fn summary(mold: Mold, outcome: Outcome) -> Text {
   verdict = if outcome.spread_s <= mold.together_s { "within" } else { "NOT within" }
-  percent = 100.0 * outcome.waste_cm3 / passage.shot_cm3(mold, outcome.design)
-  error_s = lanes.tolerance * passage.shot_s(mold, outcome.design)
+  percent = 100.0 * outcome.waste_cm3 / passage.shot_cm3(mold, outcome.waste_cm3)
+  error_s = lanes.tolerance * passage.shot_s(mold, outcome.waste_cm3)
   rows: List<List<Text>> = [
     ["First to last", "{seconds(outcome.spread_s)}, {verdict} the {seconds(mold.together_s)} goal"],
     ["Peak pressure", "{rounded_up(outcome.peak_mpa)} MPa, limit {mold.max_pressure_mpa} MPa"],

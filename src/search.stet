@@ -15,7 +15,7 @@ pub data Advice {
   mold: Mold,
   tried: Int,
   tried_all: Bool,
-  lowest_peak_mpa: F64,
+  lowest_peak_mpa: F64,  // If a design is recommended, this leaves out those that couldn't win.
   recommended: Recommendation?,  // None if every design that was tried is over the limit.
 }
 
@@ -82,7 +82,6 @@ fn count_designs(mold: Mold) -> Int? {
 }
 
 fn Search.consider(edit self, outcomes: [Outcome]) {
-  @tried += outcomes.size
   for outcome in outcomes { @lowest_peak_mpa = min(@lowest_peak_mpa, outcome.peak_mpa) }
   if choice.find_best(@mold, outcomes) is some(at) {
     var finalists = List<Outcome>()
@@ -92,22 +91,39 @@ fn Search.consider(edit self, outcomes: [Outcome]) {
   }
 }
 
+// Until a design is within the limit, each is filled to the end, to find the lowest peak.
+fn Search.max_spread_s(self, waste_cm3: F64) -> F64? {
+  if @best is some(best) { choice.max_spread_s(@mold, best, waste_cm3) } else { F64.infinity() }
+}
+
+fn wider(a_s: F64?, b_s: F64?) -> F64? {
+  if a_s is some(a) and b_s is some(b) { max(a, b) } else { a_s else b_s }
+}
+
 fn Search.breed_designs(edit self, budget: Budget) {
   var breeder = Breeder(@mold, budget)
   while @tried < budget {
     count = min(breeding.generation_size, budget - @tried)
-    (used, outcomes) = @bench.run(@mold, breeder, count)
+    cost_to_beat = breeder.cost_to_beat()
+    (used, outcomes) = @bench.run(@mold, breeder, count, waste_cm3 => {
+      cost = cost_to_beat else return F64.infinity()
+      wider(@max_spread_s(waste_cm3), breeding.max_spread_s(@mold, cost, waste_cm3))
+    })
+
     breeder = used
+    @tried += count
     @consider(outcomes)
     breeder.learn(@mold, outcomes)
   }
 }
 
-fn Search.try_every_design(edit self, count: Int) {
+fn Search.try_every_design(edit self, total: Int) {
   var odometer = Odometer { design: @mold.channels.map(channel => channel.narrowest) }
-  while @tried < count {
-    (used, outcomes) = @bench.run(@mold, odometer, min(designs_per_round, count - @tried))
+  while @tried < total {
+    count = min(designs_per_round, total - @tried)
+    (used, outcomes) = @bench.run(@mold, odometer, count, waste_cm3 => @max_spread_s(waste_cm3))
     odometer = used
+    @tried += count
     @consider(outcomes)
   }
 }

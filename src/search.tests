@@ -70,7 +70,7 @@ test "what's recommended for a random mold holds up in the plain version" (seed:
 
   shot = plain.fill(advice.mold, chosen.outcome.design)
   expect shot.peak_mpa <= file.machine.max_pressure_mpa * (1.0 + 1e-4)
-  allowed = 0.0025 * passage.shot_s(advice.mold, chosen.outcome.design)
+  allowed = 0.0025 * passage.shot_s(advice.mold, chosen.outcome.waste_cm3)
   for cavity, time in chosen.outcome.full_at_s {
     expect time.is_near(shot.full_at_s[cavity], allowed)
   }

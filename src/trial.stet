@@ -1,7 +1,7 @@
 // Fills designs on all cores, and says what came of each.
 import cores
 import parallel
-import ./lanes
+import ./lanes { Entry }
 import ./mold { Mold }
 import ./passage { Design }
 import ./row { lane_count }
@@ -42,22 +42,26 @@ type Agenda<S> {
   results: List<List<Outcome>?> = [],  // For each batch. It stays none if the flow didn't settle.
 }
 
-type Job { position: Size, designs: List<Design> }
+type Job { position: Size, entries: List<Entry> }
 
 // Tries the source's next `count` designs. Returns the source, and the outcomes in the designs'
 // order. Each batch is drawn when a core is free for it, so the others fill while one draws.
+//
+// `max_spread_s` gives the widest spread that's of any use in a design with that much waste, or
+// none if no spread is. A design that's sure to be of no use may be left out.
 pub fn Bench.run<S: Source + Owned>(
   self,
   mold: Mold,
   take source: S,
   count: Size,
+  max_spread_s: pure fn(F64) -> F64?,
 ) -> (S, List<Outcome>) {
   agenda = parallel.work_through(
     Agenda { source, left: count },
     at_once: @core_count,
-    next: (edit waiting) => waiting.next_job(mold),
-    run: (take job) => (job.position, @settled_batch(mold, job.designs)),
-    finish: (edit waiting, take done) => { waiting.results[done.0] = take done.1 },
+    next: (edit waiting) => waiting.next_job(mold, max_spread_s),
+    run: (take job) => (job.position, @settled_batch(mold, take job.entries)),
+    finish: (edit waiting, take done) => waiting.results[done.0] = take done.1,
   )
 
   var outcomes = List<Outcome>()
@@ -65,33 +69,35 @@ pub fn Bench.run<S: Source + Owned>(
   (take agenda.source, outcomes)
 }
 
-fn Agenda.next_job<S: Source>(edit self, mold: Mold) -> Job? {
-  var designs = List<Design>()
-  while @left > 0 and designs.size < lane_count {
-    designs.push(@source.next_design(mold))
+fn Agenda.next_job<S: Source>(edit self, mold: Mold, max_spread_s: fn(F64) -> F64?) -> Job? {
+  var entries = List<Entry>()
+  while @left > 0 and entries.size < lane_count {
+    design = @source.next_design(mold)
     @left -= 1
+    waste_cm3 = passage.waste_cm3(mold, design)
+    limit_s = max_spread_s(waste_cm3) else continue
+    entries.push(Entry { design, waste_cm3, max_spread_s: limit_s })
   }
 
-  if designs.is_empty() { return none }
+  if entries.is_empty() { return none }
   @results.push(none)
-  Job { position: @results.size - 1, designs }
+  Job { position: @results.size - 1, entries }
 }
 
 // A job can't fail, so this returns none in place of that.
-fn Bench.settled_batch(self, mold: Mold, designs: [Design]) -> List<Outcome>? {
-  @run_batch(mold, designs) catch lanes.Unsettled(_) { return none }
+fn Bench.settled_batch(self, mold: Mold, take entries: List<Entry>) -> List<Outcome>? {
+  @run_batch(mold, entries) catch lanes.Unsettled(_) { return none }
 }
 
-fn Bench.run_batch(self, mold: Mold, designs: [Design]) -> List<Outcome> {
-  var outcomes = List<Outcome>()
-  times = @filler.fill(mold, designs)
-  for lane, full_at_s in take times {
-    design = designs[lane]
+fn Bench.run_batch(self, mold: Mold, take entries: List<Entry>) -> List<Outcome> {
+  var outcomes = List<Outcome>(), times = @filler.fill(mold, entries)
+  for lane, entry in take entries {
+    full_at_s = times[lane].take() else continue
+    Entry { design, waste_cm3, .. } = take entry
     first_s = full_at_s.min() else panic("a mold has a cavity")
     last_s = full_at_s.max() else panic("a mold has a cavity")
-    late_s = min(last_s, (1.0 - lanes.tolerance) * passage.shot_s(mold, design))
+    late_s = min(last_s, (1.0 - lanes.tolerance) * passage.shot_s(mold, waste_cm3))
     peak_mpa = @peak_mpa(mold, design, full_at_s, late_s)
-    waste_cm3 = passage.waste_cm3(mold, design)
     outcomes.push(Outcome { design, full_at_s, spread_s: last_s - first_s, peak_mpa, waste_cm3 })
   }
 

@@ -16,6 +16,13 @@ test "each design gets its own outcome, however many there are" {
   }
 }
 
+test "designs that are of no use are left out" {
+  mold = mold_of(fork_json)
+  designs: List<Design> = [[2, 2, 1], [2, 2, 0], [2, 0, 0]]
+  expect listed.run(Bench(mold), mold, designs, 0.01).map(outcome => outcome.design) == [[2, 2, 0]]
+  expect listed.run(Bench(mold), mold, designs, none).is_empty()
+}
+
 test "the fork's outcome is the plain version's" {
   mold = mold_of(fork_json)
   outcome = listed.run(Bench(mold), mold, [[2, 2, 1]])[0]
