@@ -166,7 +166,7 @@ fn even_out(
   for at, before in parent.routes {
     if drift == 0.0 and after[at] == before.mpa and not rng.chance(share * share) { continue }
     goal_mpa = before.mpa * (1.0 + gain * before.lead) + shift
-    model.refit(mold, edit design, mold.cavities[at], goal_mpa)
+    model.refit(edit design, mold.cavities[at], goal_mpa)
   }
 }
 

@@ -6,8 +6,15 @@ import ./passage
 
 const reach = 3  // How many sizes a refit may move a channel.
 
+// The losses of the cutters within reach of one, and an extra that's ruled out, to fill a vector.
+const window_size = 2 * reach + 2
+type Window = [F64; window_size]
+
 pub type Model {
-  losses: List<List<F64>>,  // For each channel and each cutter.
+  // For each channel, `stride` losses, of which its first cutter's is at `reach`. The loss is
+  // infinite where there's no cutter that the channel may have, so a refit never chooses that.
+  losses: List<F64>,
+  stride: Size,
   cavities_fed: List<Int>,  // For each channel.
 }
 
@@ -21,41 +28,81 @@ pub fn Model.new(mold: Mold) -> Model {
     }
   }
 
-  losses = List.filled_by(flows.size, at => passage.losses_by_cutter(mold, at, flows[at]))
-  Model { losses, cavities_fed }
+  stride = mold.cutters_mm.size + window_size
+  var losses = List.filled(flows.size * stride, F64.infinity())
+  for at, channel in mold.channels {
+    for cutter in channel.narrowest..=channel.widest {
+      losses[at * stride + reach + cutter] =
+        passage.of_channel(mold, at, cutter).loss(mold.melt, flows[at])
+    }
+  }
+
+  Model { losses, stride, cavities_fed }
 }
 
-pub fn Model.route_mpa(self, design: [Size], cavity: Cavity) -> F64 {
-  cavity.route.sum(channel => @losses[channel][design[channel]])
+pub inline fn Model.route_mpa(self, design: [Size], cavity: Cavity) -> F64 {
+  var total = 0.0
+  for channel in cavity.route {
+    total += @losses[channel * @stride + reach + design[channel]]
+  }
+
+  total
+}
+
+inline fn Model.window(self, channel: Size, cutter: Size) -> Window {
+  near = @losses[channel * @stride + cutter..][..window_size]
+  var window = [0.0; window_size]
+  for k in 0..window_size {
+    window[k] = if k < window_size - 1 { near[k] } else { F64.infinity() }
+  }
+
+  window
 }
 
 // Brings the route's pressure near the goal, by changing the cavity's gate, and the runner before
-// that if it feeds no other cavity.
-pub fn Model.refit(self, mold: Mold, edit design: [Size], cavity: Cavity, goal_mpa: F64) {
+// that if it feeds no other cavity. Of equally good fits, it takes the narrowest runner and gate.
+pub simd fn Model.refit(self, edit design: [Size], cavity: Cavity, goal_mpa: F64) {
   gate = cavity.route[0]
   runner = cavity.route.get(1) else gate
   has_runner = runner != gate and @cavities_fed[runner] == 1
-  (gate_losses, runner_losses) = (@losses[gate][..], @losses[runner][..])
-  (old_gate, old_runner) = (design[gate], design[runner])
-  (first_gate, last_gate) = nearby(mold, gate, old_gate, reach)
-  (first_runner, last_runner) = nearby(mold, runner, old_runner, if has_runner { reach } else { 0 })
-
+  (gates, runners) = (@window(gate, design[gate]), @window(runner, design[runner]))
   excess = @route_mpa(design, cavity) - goal_mpa
-  var least_miss = excess.abs()
-  for new_runner in first_runner..=last_runner {
-    excess_so_far = excess + runner_losses[new_runner] - runner_losses[old_runner]
-    for new_gate in first_gate..=last_gate {
-      miss = (excess_so_far + gate_losses[new_gate] - gate_losses[old_gate]).abs()
-      if miss < least_miss {
-        least_miss = miss
-        design[runner] = new_runner
-        design[gate] = new_gate
-      }
+
+  // Each lane takes one size of runner, and finds how close any gate can bring it.
+  var so_far = [0.0; window_size], misses = [F64.infinity(); window_size]
+  for k in 0..window_size {
+    changed = excess + runners[k] - runners[reach]
+    so_far[k] = if has_runner | (k == reach) { changed } else { F64.infinity() }
+  }
+
+  for g in 0..window_size - 1 {
+    for k in 0..window_size {
+      miss = (so_far[k] + gates[g] - gates[reach]).abs()
+      misses[k] = if miss < misses[k] { miss } else { misses[k] }
     }
   }
+
+  var least_miss = excess.abs()
+  for miss in misses {
+    least_miss = if miss < least_miss { miss } else { least_miss }
+  }
+
+  if least_miss == excess.abs() { return }
+
+  new_runner = first_match(misses, least_miss)
+  for k in 0..window_size {
+    misses[k] = (so_far[new_runner] + gates[k] - gates[reach]).abs()
+  }
+
+  design[runner] += new_runner - reach
+  design[gate] += first_match(misses, least_miss) - reach
 }
 
-fn nearby(mold: Mold, at: Size, cutter: Size, sizes: Int) -> (Size, Size) {
-  channel = mold.channels[at]
-  (max(cutter - sizes, channel.narrowest), min(cutter + sizes, channel.widest))
+inline fn first_match(window: Window, wanted: F64) -> Int {
+  var found: u32 = 0
+  for k in 0..window_size {
+    found |= if window[k] == wanted { u32(1) << k } else { 0 }
+  }
+
+  found.trailing_zeros()
 }

@@ -13,6 +13,6 @@ test "a refit finds the gate and the runner that give a pressure" {
   var design = mold.channels.map(channel => channel.widest), wanted = copy design
   wanted[5] -= 3
   wanted[6] -= 2
-  model.refit(mold, edit design, mold.cavities[1], model.route_mpa(wanted, mold.cavities[1]))
+  model.refit(edit design, mold.cavities[1], model.route_mpa(wanted, mold.cavities[1]))
   expect design == wanted
 }
