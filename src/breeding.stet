@@ -14,7 +14,8 @@ pub const generation_size = 256
 const waste_weight = 0.7
 const overload_weight = 30.0
 
-type Parent { design: Design, routes: List<Route>, total_mpa: F64 }
+// Parents are most of what the search holds, so their designs are kept in half the room.
+type Parent { cutters: List<u32>, routes: List<Route>, total_mpa: F64 }
 
 // A cavity's pressure in the steady model, and how early it was, as a part of the mean time.
 type Route { mpa: F64, lead: F64 }
@@ -63,8 +64,8 @@ pub Breeder is trial.Source {
 }
 
 // Of designs that are equally promising, the older ranks first.
-pub fn Breeder.learn(edit self, mold: Mold, take outcomes: List<Outcome>) {
-  for outcome in take outcomes {
+pub fn Breeder.learn(edit self, mold: Mold, outcomes: [Outcome]) {
+  for outcome in outcomes {
     new_cost = cost(mold, outcome)
     if @cost_to_beat() is some(worst) {
       if new_cost >= worst { continue }
@@ -81,14 +82,15 @@ pub fn Breeder.cost_to_beat(self) -> F64? {
   @parents.get(@parent_count - 1).map(worst => worst.cost)
 }
 
-fn Parent.new(model: steady.Model, mold: Mold, take outcome: Outcome) -> Parent {
+fn Parent.new(model: steady.Model, mold: Mold, outcome: Outcome) -> Parent {
   mean_s = outcome.full_at_s.sum() / F64(mold.cavities.size)
   routes = List.filled_by(mold.cavities.size, at => Route {
     mpa: model.route_mpa(outcome.design, mold.cavities[at]),
     lead: 1.0 - outcome.full_at_s[at] / mean_s,
   })
 
-  Parent { design: take outcome.design, total_mpa: routes.sum(route => route.mpa), routes }
+  cutters = outcome.design.map(cutter => u32(cutter))
+  Parent { cutters, total_mpa: routes.sum(route => route.mpa), routes }
 }
 
 // Lower is more promising. This has the same aims as the final choice, but slopes where that has
@@ -122,10 +124,10 @@ fn Breeder.pick_parent(edit self) -> Size {
 
 fn Breeder.child(edit self, mold: Mold) -> Design {
   mother = @pick_parent()
-  var design = copy @parents[mother].parent.design, is_shaken = false
+  var design = @parents[mother].parent.cutters.map(cutter => Size(cutter)), is_shaken = false
   if @rng.chance(0.3) {
     father = @pick_parent()
-    graft(mold, edit design, @parents[father].parent.design, @rng.below(design.size))
+    graft(mold, edit design, @parents[father].parent.cutters, @rng.below(design.size))
     return design
   }
 
@@ -171,7 +173,7 @@ fn even_out(
 }
 
 // Takes the donor's cutters for a channel and all that it feeds.
-fn graft(mold: Mold, edit design: [Size], donor: [Size], root: Size) {
+fn graft(mold: Mold, edit design: [Size], donor: [u32], root: Size) {
   var pending: List<Size> = [root]
   while pending.pop() is some(at) {
     design[at] = donor[at]
