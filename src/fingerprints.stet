@@ -1,13 +1,17 @@
 // A set of 64-bit hashes, in ten bytes each. A Set<u64> takes three times that.
 
-// Room for more than this is only made when it's needed, so a search that's cut short with Ctrl-C
-// hasn't taken the memory for all of it.
+// Room for more than this is only made when it's needed, since a huge search may be cut short.
 const max_first_room = 1 << 20
+const growth = 4
+
+// A bucket is one cache line, which is searched all at once. 0 marks an empty slot.
+const bucket_size = 8
+type Bucket = [u64; bucket_size]
 
 pub type Fingerprints {
-  slots: List<u64>,  // 0 is empty. A hash is in the first free slot from its own place on.
-  count: Size = 0,
-  expected: Int,
+  buckets: List<Bucket>,  // A hash is in the first one that had room, from its own onward.
+  room: Int,
+  count: Int = 0,
   has_zero: Bool = false,
 }
 
@@ -15,38 +19,54 @@ pub type Fingerprints {
 pub fn Fingerprints.new(expected: Int) -> Fingerprints {
   require expected >= 1
 
-  Fingerprints { slots: slots_for(min(expected, max_first_room)), expected }
+  var room = expected
+  while room > max_first_room { room = room.ceil_div(growth) }
+  Fingerprints { buckets: buckets_for(room), room }
 }
 
-fn slots_for(count: Size) -> List<u64> { List.filled(count + count / 4 + 1, u64(0)) }
+// A fifth of the slots are spare, so a search soon ends.
+fn buckets_for(room: Int) -> List<Bucket> {
+  List.filled((room + room / 4) / bucket_size + 1, [0; bucket_size])
+}
 
 // Returns false if it had the hash already.
 pub fn Fingerprints.add(edit self, hash: u64) -> Bool {
   if hash == 0 { return not replace(edit @has_zero, true) }
+  if not insert(edit @buckets, hash) { return false }
 
-  at = find(@slots, hash)
-  if @slots[at] == hash { return false }
-  @slots[at] = hash
   @count += 1
-  if @count + @count / 4 >= @slots.size { @grow() }
+  if @count > @room { @grow() }
   true
 }
 
-// Returns the slot that has the hash, or else the one that it belongs in.
-fn find(slots: [u64], hash: u64) -> Size {
-  var at = Int((hash *% 0x9e37_79b9_7f4a_7c15).mul_high(u64(slots.size)))
-  while slots[at] != hash and slots[at] != 0 {
-    at = if at + 1 < slots.size { at + 1 } else { 0 }
+simd fn insert(edit buckets: [Bucket], hash: u64) -> Bool {
+  var at = Int((hash *% 0x9e37_79b9_7f4a_7c15).mul_high(u64(buckets.size)))
+  loop {
+    if slots_with(buckets[at], hash) != 0 { return false }
+    free = slots_with(buckets[at], 0)
+    if free != 0 {
+      buckets[at][free.trailing_zeros()] = hash
+      return true
+    }
+
+    at = if at + 1 < buckets.size { at + 1 } else { 0 }
+  }
+}
+
+inline fn slots_with(bucket: Bucket, hash: u64) -> u32 {
+  var found: u32 = 0
+  for k in 0..bucket_size {
+    found |= if bucket[k] == hash { u32(1) << k } else { 0 }
   }
 
-  at
+  found
 }
 
 fn Fingerprints.grow(edit self) {
-  room = if @count < @expected { min(2 * @count, @expected) } else { 2 * @count }
-  for hash in replace(edit @slots, slots_for(room)) {
-    if hash == 0 { continue }
-    at = find(@slots, hash)
-    @slots[at] = hash
+  @room *= growth
+  for bucket in replace(edit @buckets, buckets_for(@room)) {
+    for hash in bucket {
+      if hash != 0 { _ = insert(edit @buckets, hash) }
+    }
   }
 }

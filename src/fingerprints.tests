@@ -6,6 +6,6 @@ test "it remembers what a Set does, however many were expected" (hashes: List<u6
 test "it doesn't grow while it has no more than were expected" {
   var seen = Fingerprints(1000)
   for hash in 1..=1000 { expect seen.add(u64(hash)) }
-  expect seen.slots.size == 1251
+  expect seen.buckets.size == 157
   for hash in 1..=3000 { expect seen.add(u64(hash)) == (hash > 1000) }
 }
