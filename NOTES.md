@@ -19,6 +19,7 @@
 ## Other rules
 - The same file and `--designs` always give the same answer. A larger `--designs` is a different
   search, and now and then finds a worse design.
+- A design counts as tried even if it's dropped early because it can't win.
 - If no design fills together, the closest is still recommended, and the report says "NOT within".
 - Evenness is judged by time alone. The last cavity gets the whole flow, so a tiny one can be far
   from full when the others finish, and still count as together.

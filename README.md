@@ -1,8 +1,8 @@
 # balance
 
-Picks the cutters that make a family mold's unequal cavities fill together. It fills the mold under
-100,000 choices of channel diameters, 16 at a time in SIMD lanes and on all cores. Of those within
-the machine's pressure limit, it recommends the one that fills most evenly. If several fill
+Picks the cutters that make a family mold's unequal cavities fill together. It tries 100,000 choices
+of channel diameters, filling the mold under 16 at a time in SIMD lanes and on all cores. Of those
+within the machine's pressure limit, it recommends the one that fills most evenly. If several fill
 together, it takes the one that wastes least.
 
     stet build -o balance
@@ -37,8 +37,12 @@ Tolerance      0.0032 s on each time
 ```
 
 If a mold has at most 100,000 designs, all are tried. Otherwise the search breeds new designs from
-the best so far, and may miss the very best. `--designs N` sets another number. On four cores with
-AVX-512, the example takes half a second, 16 cavities take 4 s, and 64 take 40 s.
+the best so far, and may miss the very best. `--designs N` sets another number. A design is dropped as soon
+as its waste, or a cavity that's full too early, shows that it can neither win nor be bred from.
+
+On four cores with AVX-512, the example takes 0.2 s, 16 cavities take 1.5 s, and 32 take 5.5 s, in
+5 to 7 MB. Each further million designs takes 10 MB. slow/load.sh times such molds, and checks that
+their reports haven't changed.
 
 The exit code is 0 with a recommendation, 1 if every design tried is over the pressure limit, 2 for
 bad input, 3 if the output was lost, and 4 if the simulation failed its own check.
@@ -70,15 +74,20 @@ cavities are within the tolerance of being last, the worst of them counts.
 - The recommended design's peak pressure, as worked out, is within the file's limit. Working it out
   is only tested.
 - Given some designs' results, the choice among them is within the limit, and none that's within
-  the limit is better. It finds one whenever there is one. That the search passes every design
-  through this choice, and keeps the winner, is only tested.
+  the limit is better. It finds one whenever there is one.
+- The limits on waste and spread that the best design so far sets rule out no better design. That
+  the search drops only designs outside those limits, passes the rest through the choice, and keeps
+  the winner, is only tested.
 
-**Checked on every design as it runs:** the last cavity is full when the machine has delivered the
-mold's volume, within the tolerance.
+**Checked on every design as it's filled,** within the tolerance: the last cavity is full when the
+machine has delivered the mold's volume. If the design is dropped part way, the check is that the
+mold holds what has been delivered so far.
 
 **Only tested,** on worked examples and on random molds, both realistic and extreme:
 - A full cavity takes no more plastic, and each cavity gets its volume.
 - Each filling time is within **0.25% of the shot's time** of a plain version's (src/plain.tests),
   and the plain version meets no more pressure than the reported peak.
+- The vector code's times are exactly those of the same steps taken plainly (src/plain_steps.tests).
+- The search recommends the same design as one that drops none (src/plain_search.tests).
 - Reading the file, each channel's `min_mm` and `max_mm`, the waste, the report, and how good a
   design the search finds.

@@ -36,5 +36,6 @@ awk '/^Peak pressure/ { ok = $3 <= 150 } END { exit !ok }' out
 
 # However the cores share the work, the answer is the same.
 "$PROGRAM" mold.json --designs 5000 > first
-"$PROGRAM" mold.json --designs 5000 > second
-cmp first second
+for cores in 1 3 8; do
+  STET_CORES=$cores "$PROGRAM" mold.json --designs 5000 | cmp - first
+done
