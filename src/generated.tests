@@ -91,3 +91,7 @@ pub fn any_designs(edit rng: Rng, mold: Mold, count: Int) -> List<Design> {
 
   designs
 }
+
+pub fn diameters_mm(mold: Mold, design: [Size]) -> List<F64> {
+  design.map(cutter => F64(mold.cutters_mm[cutter]))
+}

@@ -1,5 +1,6 @@
 import random
 import ./generated { Kind }
+import ./mold_file { MoldFile }
 import ./plain
 import ./plain_steps
 import ./samples { fork_json, mold_of, remote_json }
@@ -13,50 +14,50 @@ fn Filler.fill_all(self, mold: Mold, designs: [Design]) -> List<List<F64>> {
     .map(times => times else panic("no spread is too wide"))
 }
 
-fn expect_plain_times(mold: Mold, design: Design, times: [F64]) {
-  allowed = tolerance * passage.shot_s(mold, passage.waste_cm3(mold, design))
-  expected = plain.fill(mold, design).full_at_s
-  for cavity, time in times { expect time.is_near(expected[cavity], allowed) }
+fn expect_plain_times(file: MoldFile, design: Design, times: [F64]) {
+  plain.fill(file, generated.diameters_mm(Mold(file), design)).expect_times(times)
 }
 
 test "each design of the fork fills as the plain version says" {
-  mold = mold_of(fork_json)
+  file = mold_file.parse(fork_json)
+  mold = Mold(file)
   var designs = List<Design>()
   for a in 0..=2 {
     for b in 0..=1 { designs.push([2, a, b]) }
   }
 
   for lane, times in Filler(mold).fill_all(mold, designs) {
-    expect_plain_times(mold, designs[lane], times)
+    expect_plain_times(file, designs[lane], times)
   }
 }
 
-fn any_case(seed: Int, kind: Kind) -> (Mold, List<Design>) {
+fn any_case(seed: Int, kind: Kind) -> (MoldFile, Mold, List<Design>) {
   var rng = random.new(seed)
   cavity_count = 1 + rng.below(8)
-  mold = Mold(generated.any_file(edit rng, kind, cavity_count))
+  file = generated.any_file(edit rng, kind, cavity_count)
+  mold = Mold(file)
   designs = generated.any_designs(edit rng, mold, lane_count)
-  (mold, designs)
+  (file, mold, designs)
 }
 
 test "random molds fill as the plain version says" (seed: u32, kind: Kind, lane: u8) {
-  (mold, designs) = any_case(seed, kind)
+  (file, mold, designs) = any_case(seed, kind)
   at = Int(lane) % lane_count
-  expect_plain_times(mold, designs[at], Filler(mold).fill_all(mold, designs)[at])
+  expect_plain_times(file, designs[at], Filler(mold).fill_all(mold, designs)[at])
 }
 
 test "the lanes take the plain steps, to the last bit" (seed: u32, kind: Kind, lane: u8) {
-  (mold, designs) = any_case(seed, kind)
+  (_, mold, designs) = any_case(seed, kind)
   at = Int(lane) % lane_count
   expect Filler(mold).fill_all(mold, designs)[at] == plain_steps.fill(mold, designs[at])
 }
 
 // Earlier ways of choosing the step were too coarse on the first three, and crawled on the others.
 test "molds with starved branches fill as the plain version says" {
-  (mold, designs) = any_case(each(492, 588, 1616, 232, 6703, 6972), :extreme)
+  (file, mold, designs) = any_case(each(492, 588, 1616, 232, 6703, 6972), :extreme)
   times = Filler(mold).fill_all(mold, designs)
   for lane in 0..2 {
-    expect_plain_times(mold, designs[lane], times[lane])
+    expect_plain_times(file, designs[lane], times[lane])
     expect times[lane] == plain_steps.fill(mold, designs[lane])
   }
 }
@@ -74,7 +75,7 @@ test "a design's times don't depend on its lane or its neighbors" {
 fn spread_of(times: [F64]) -> F64 { (times.max() else 0.0) - (times.min() else 0.0) }
 
 test "a lane gives up if its spread is too wide, and disturbs no other" (seed: u32, kind: Kind) {
-  (mold, designs) = any_case(seed, kind)
+  (_, mold, designs) = any_case(seed, kind)
   filler = Filler(mold)
   whole = filler.fill_all(mold, designs)
   entries = entries_for(mold, designs, spread_of(whole[0]))
@@ -91,7 +92,7 @@ test "a lane gives up if its spread is too wide, and disturbs no other" (seed: u
 
 // This meters the plastic from outside, so that it doesn't rely on what the lanes say they hold.
 test "a full cavity takes no more plastic, and each gets its volume" (seed: u32, kind: Kind) {
-  (mold, designs) = any_case(seed, kind)
+  (_, mold, designs) = any_case(seed, kind)
   filler = Filler(mold)
   var batch = filler.load(mold, entries_for(mold, designs, F64.infinity()))
   var metered = List.filled(filler.tree.size, [0.0; lane_count])

@@ -1,37 +1,100 @@
 // The plain version of the filling, which the lanes are tested against. It fills one design in F64,
-// reads the melt's curve directly, takes many small steps, and balances the flow by nudging it
-// until the pressures agree. Keep it apart from src/lanes, so that one slip can't change both.
-import ./mold { Mold }
-import ./passage { Passage }
-import ./samples { fork_json, mold_of }
+// takes many small steps, and balances the flow by nudging it until the pressures agree.
+//
+// It starts from the file and the diameters, and has its own tree, shapes and melt, in SI units.
+// Keep it from calling any of the program's code, so that one slip can't change both.
+import math { pi }
+import ./mold_file { MoldFile }
+import ./samples { fork_json }
 
 // No front crosses more than this part of its passage in a step.
 const max_advance = 0.02
 
-pub data Shot { full_at_s: List<F64>, peak_mpa: F64 }
+pub data Shot {
+  full_at_s: List<F64>,    // For each cavity.
+  if_last_mpa: List<F64>,  // For each, the pressure when it's all but full and has the whole flow.
+  peak_mpa: F64,           // The most that any step met.
+  waste_cm3: F64,
+  duration_s: F64,
+}
+
+// In meters.
+type Shape = pipe(radius: F64, length: F64) | slit(gap: F64, width: F64, length: F64) | free
 
 // A channel or a cavity.
 type Node {
-  passage: Passage,
-  children: List<Size>,
-  held_cm3: F64 = 0.0,
+  shape: Shape,
+  volume: F64,
+  children: List<Size> = [],
+  held: F64 = 0.0,
   full_at_s: F64? = none,
   share: F64 = 1.0,  // Its part of its feeder's flow, relative to its siblings'.
   flow: F64 = 0.0,
 }
 
-fn nodes_of(mold: Mold, design: [Size]) -> List<Node> {
-  var nodes = List<Node>()
-  for i, channel in mold.channels {
-    children: List<Size> = match channel.feeds {
-      :channels(fed) => fed
-      :cavity(cavity) => [mold.channels.size + cavity]
-    }
+// The logarithms of each point's shear rate and viscosity.
+type Melt = List<(F64, F64)>
 
-    nodes.push(Node { passage: passage.of_channel(mold, i, design[i]), children })
+fn viscosity(melt: Melt, shear_rate: F64) -> F64 {
+  x = shear_rate.ln()
+  if melt.size == 1 or x <= melt[0].0 { return melt[0].1.exp() }
+
+  var end = 1
+  while end < melt.size - 1 and melt[end].0 < x { end += 1 }
+  ((x0, y0), (x1, y1)) = (melt[end - 1], melt[end])
+  (y0 + (y1 - y0) * (x - x0) / (x1 - x0)).exp()
+}
+
+// The textbook's pressure drop, with the viscosity at the wall's apparent shear rate.
+fn drop_pa(melt: Melt, shape: Shape, flow: F64) -> F64 {
+  match shape {
+    :pipe(radius, length) => {
+      eta = viscosity(melt, 4.0 * flow / (pi * radius.powi(3)))
+      8.0 * eta * length * flow / (pi * radius.powi(4))
+    }
+    :slit(gap, width, length) => {
+      eta = viscosity(melt, 6.0 * flow / (width * gap.powi(2)))
+      12.0 * eta * length * flow / (width * gap.powi(3))
+    }
+    :free => 0.0
+  }
+}
+
+// The channels, and then the cavities.
+fn nodes_of(file: MoldFile, diameters_mm: [F64]) -> List<Node> {
+  var nodes = List<Node>(), sources = List<Text?>()
+  for i, channel in file.channels {
+    (radius, length) = (diameters_mm[i] * 0.5e-3, channel.length_mm * 1e-3)
+    nodes.push(Node { shape: :pipe(radius, length), volume: pi * radius.powi(2) * length })
+    sources.push(channel.from)
   }
 
-  nodes + mold.cavities.map(cavity => Node { passage: passage.of_cavity(cavity), children: [] })
+  for cavity in file.cavities {
+    volume = cavity.volume_cm3 * 1e-6
+    var shape = Shape.free
+    if cavity.wall is some(wall) {
+      (gap, length) = (wall.thickness_mm * 1e-3, wall.flow_length_mm * 1e-3)
+      shape = :slit(gap, volume / gap / length, length)
+    }
+
+    nodes.push(Node { shape, volume })
+    sources.push(cavity.from)
+  }
+
+  for i, channel in file.channels {
+    for child, source in sources {
+      if source == channel.name { nodes[i].children.push(child) }
+    }
+  }
+
+  nodes
+}
+
+// The pressure that drives the flow from the sprue to the end of a node.
+fn route_pa(melt: Melt, nodes: [Node], at: Size, flow: F64) -> F64 {
+  own = drop_pa(melt, nodes[at].shape, flow)
+  feeder = nodes.find_where(node => node.children.has(at)) else return own
+  own + route_pa(melt, nodes, feeder, flow)
 }
 
 fn has_room(nodes: [Node], at: Size) -> Bool {
@@ -54,7 +117,7 @@ fn pour(edit nodes: [Node], at: Size, flow: F64, edit fronts: List<Size>) {
 // Returns the pressure at the node's inlet `ahead_s` from now, and moves flow away from the
 // children that need more pressure than their siblings. `mismatch` is the worst such difference.
 fn nudge(
-  mold: Mold,
+  melt: Melt,
   edit nodes: [Node],
   at: Size,
   ahead_s: F64,
@@ -62,19 +125,19 @@ fn nudge(
   edit mismatch: F64,
 ) -> F64 {
   flow = nodes[at].flow
-  loss = nodes[at].passage.loss(mold.melt, flow)
+  loss = drop_pa(melt, nodes[at].shape, flow)
   if nodes[at].full_at_s is none {
-    return loss * (nodes[at].held_cm3 + flow * ahead_s) / nodes[at].passage.volume_cm3
+    return loss * (nodes[at].held + flow * ahead_s) / nodes[at].volume
   }
 
   open = nodes[at].children.filter(child => has_room(nodes, child))
   if open is [only] {
-    return loss + nudge(mold, edit nodes, only, ahead_s, pull, edit mismatch)
+    return loss + nudge(melt, edit nodes, only, ahead_s, pull, edit mismatch)
   }
 
   var needs = List<F64>(), mean = 0.0
   for i, child in open {
-    needs.push(nudge(mold, edit nodes, child, ahead_s, pull, edit mismatch))
+    needs.push(nudge(melt, edit nodes, child, ahead_s, pull, edit mismatch))
     mean += needs[i] * nodes[child].flow / flow
   }
 
@@ -87,51 +150,67 @@ fn nudge(
 }
 
 fn step_s(node: Node) -> F64 {
-  volume = node.passage.volume_cm3
-  min(max_advance * volume, volume - node.held_cm3) / node.flow
+  min(max_advance * node.volume, node.volume - node.held) / node.flow
 }
 
-pub fn fill(mold: Mold, design: [Size]) -> Shot {
-  var nodes = nodes_of(mold, design), now_s = 0.0, peak_mpa = 0.0, fronts = List<Size>()
+pub fn fill(file: MoldFile, diameters_mm: [F64]) -> Shot {
+  melt = file.melt.map(point => (point.shear_per_s.ln(), point.viscosity_pa_s.ln()))
+  flow = file.machine.flow_cm3_per_s * 1e-6
+  var nodes = nodes_of(file, diameters_mm), now_s = 0.0, peak_pa = 0.0, fronts = List<Size>()
   while has_room(nodes, 0) {
     var step = 0.0, mismatch = 1.0, pull = 0.7
     while mismatch > 1e-5 {
       fronts.clear()
-      pour(edit nodes, 0, mold.flow_cm3_per_s, edit fronts)
+      pour(edit nodes, 0, flow, edit fronts)
       step = fronts.map(front => step_s(nodes[front])).min() else panic("something has room")
       mismatch = 0.0
-      pressure = nudge(mold, edit nodes, 0, step / 2.0, pull, edit mismatch)
-      if mismatch <= 1e-5 { peak_mpa = max(peak_mpa, pressure) }
+      pressure = nudge(melt, edit nodes, 0, step / 2.0, pull, edit mismatch)
+      if mismatch <= 1e-5 { peak_pa = max(peak_pa, pressure) }
       pull = max(0.999 * pull, 0.1)  // Gentler nudges stop a swing that won't die down.
     }
 
     now_s += step
     for front in fronts {
       edit node = nodes[front]
-      node.held_cm3 += node.flow * step
-      if node.held_cm3 >= node.passage.volume_cm3 * (1.0 - 1e-9) { node.full_at_s = now_s }
+      node.held += node.flow * step
+      if node.held >= node.volume * (1.0 - 1e-9) { node.full_at_s = now_s }
     }
   }
 
-  cavities = nodes[mold.channels.size..]
-  Shot { full_at_s: cavities.map(node => node.full_at_s else panic("all are full")), peak_mpa }
+  first_cavity = file.channels.size
+  Shot {
+    full_at_s: nodes[first_cavity..].map(node => node.full_at_s else panic("all are full")),
+    if_last_mpa: List.filled_by(file.cavities.size, at => {
+      route_pa(melt, nodes, first_cavity + at, flow) * 1e-6
+    }),
+    peak_mpa: peak_pa * 1e-6,
+    waste_cm3: nodes[..first_cavity].sum(node => node.volume) * 1e6,
+    duration_s: now_s,
+  }
+}
+
+// The tolerance is written out here, so that widening the program's own can't loosen a test.
+pub fn Shot.expect_times(self, full_at_s: [F64]) {
+  expect full_at_s.size == @full_at_s.size
+  for at, time in full_at_s { expect time.is_near(@full_at_s[at], 0.0025 * @duration_s) }
 }
 
 // The fork's branches are 4 mm and 2 mm wide, so the narrow one resists 16 times as much.
 test "the fork fills as it does on paper" {
-  mold = mold_of(fork_json)
-  (wide, narrow) = (passage.of_channel(mold, 1, 2), passage.of_channel(mold, 2, 0))
-  sprue = passage.of_channel(mold, 0, 2)
+  (sprue_cm3, wide_cm3, narrow_cm3) = (0.2 * pi, 0.08 * pi, 0.02 * pi)
+  (sprue_mpa, wide_mpa, narrow_mpa) = (25.0 / pi, 10.0 / pi, 160.0 / pi)
 
   // While both fronts move, the wide one is twice as far along. From then on, with x the narrow
   // one's part of the way, the wide flow is 16 x times the narrow, for x from 1/2 to 1.
-  big_so_far = narrow.volume_cm3 * 8.0 * (1.0 - 0.25)
-  channels = sprue.volume_cm3 + wide.volume_cm3 + narrow.volume_cm3
+  big_so_far = narrow_cm3 * 8.0 * (1.0 - 0.25)
+  channels = sprue_cm3 + wide_cm3 + narrow_cm3
 
   // With both channels full the ratio is 16, so the big cavity's head start makes it first.
   small_so_far = (16.0 - big_so_far) / 16.0
-  shot = fill(mold, [2, 2, 0])
+  shot = fill(mold_file.parse(fork_json), [4.0, 4.0, 2.0])
   expect shot.full_at_s[0].is_near((channels + 16.0 + small_so_far) / 10.0, 1e-5)
   expect shot.full_at_s[1].is_near((channels + 17.0) / 10.0, 1e-7)
-  expect shot.peak_mpa.is_near(sprue.loss(mold.melt, 10.0) + narrow.loss(mold.melt, 10.0), 1e-9)
+  expect shot.peak_mpa.is_near(sprue_mpa + narrow_mpa, 1e-9)
+  expect shot.if_last_mpa[0].is_near(sprue_mpa + wide_mpa, 1e-9)
+  expect shot.waste_cm3.is_near(channels, 1e-12)
 }

@@ -68,12 +68,9 @@ test "what's recommended for a random mold holds up in the plain version" (seed:
   expect chosen.diameters_mm.size == file.channels.size
   expect chosen.diameters_mm.all(diameter => file.cutters_mm.has(diameter))
 
-  shot = plain.fill(advice.mold, chosen.outcome.design)
+  shot = plain.fill(file, chosen.diameters_mm.map(diameter => F64(diameter)))
   expect shot.peak_mpa <= file.machine.max_pressure_mpa * (1.0 + 1e-4)
-  allowed = 0.0025 * passage.shot_s(advice.mold, chosen.outcome.waste_cm3)
-  for cavity, time in chosen.outcome.full_at_s {
-    expect time.is_near(shot.full_at_s[cavity], allowed)
-  }
+  shot.expect_times(chosen.outcome.full_at_s)
 }
 
 fn expect_plain_answer(file: MoldFile, budget: Budget) {

@@ -1,6 +1,7 @@
 import random
 import ./generated { Kind }
 import ./listed
+import ./mold_file
 import ./plain
 import ./samples { fork_json, mold_of, remote_json }
 
@@ -26,21 +27,33 @@ test "designs that are of no use are left out" {
 test "the fork's outcome is the plain version's" {
   mold = mold_of(fork_json)
   outcome = listed.run(Bench(mold), mold, [[2, 2, 1]])[0]
-  shot = plain.fill(mold, [2, 2, 1])
+  shot = plain.fill(mold_file.parse(fork_json), [4.0, 4.0, 3.0])
   expect outcome.spread_s.is_near(shot.full_at_s[0] - shot.full_at_s[1], 1e-3)
   expect outcome.peak_mpa.is_near(shot.peak_mpa, 1e-9)
   expect outcome.waste_cm3 == passage.waste_cm3(mold, [2, 2, 1])
 }
 
-test "the plain version never meets more pressure than the peak" (seed: u32, kind: Kind) {
+test "the peak and the waste are the plain version's" (seed: u32, kind: Kind) {
   var rng = random.new(seed)
   cavity_count = 1 + rng.below(6)
-  mold = Mold(generated.any_file(edit rng, kind, cavity_count))
+  file = generated.any_file(edit rng, kind, cavity_count)
+  mold = Mold(file)
   designs = generated.any_designs(edit rng, mold, 1)
-  peak_mpa = listed.run(Bench(mold), mold, designs)[0].peak_mpa
+  outcome = listed.run(Bench(mold), mold, designs)[0]
+  shot = plain.fill(file, generated.diameters_mm(mold, designs[0]))
+  expect outcome.waste_cm3.is_near(shot.waste_cm3, 1e-12 * shot.waste_cm3)
 
   // The plain version's pressures only agree to 1e-5 at each junction.
-  expect plain.fill(mold, designs[0]).peak_mpa <= peak_mpa * (1.0 + 1e-4)
+  expect shot.peak_mpa <= outcome.peak_mpa * (1.0 + 1e-4)
+
+  // Nor is the peak too high. It's that of a cavity that could be taken for the last.
+  var is_explained = false
+  for at, needed_mpa in shot.if_last_mpa {
+    is_late = shot.full_at_s[at] >= 0.995 * shot.duration_s
+    if is_late and outcome.peak_mpa.is_near(needed_mpa, 1e-9 * needed_mpa) { is_explained = true }
+  }
+
+  expect is_explained
 }
 
 test "when the last cavity is too close to call, the peak is that of the harder one" {
