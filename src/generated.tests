@@ -83,6 +83,31 @@ pub fn any_file(edit rng: Rng, kind: Kind, cavity_count: Int) -> MoldFile {
   }
 }
 
+// Like `any_file`, but as a person might write it. Its lists are in any order that's allowed, it
+// names a cutter twice, and some channels have limits, which are on a cutter or between two.
+pub fn any_untidy_file(edit rng: Rng, kind: Kind, cavity_count: Int) -> MoldFile {
+  var file = any_file(edit rng, kind, cavity_count)
+  var waiting = replace(edit file.channels, [])
+  while not waiting.is_empty() {
+    at = rng.below(waiting.size)
+    if waiting[at].from is some(from) and waiting.any(other => other.name == from) { continue }
+    file.channels.push(waiting.remove(at))
+  }
+
+  file.cutters_mm.push(file.cutters_mm[0])
+  rng.shuffle(edit file.cutters_mm)
+  rng.shuffle(edit file.cavities)
+  for edit cavity in file.cavities { cavity.name = "part-{cavity.name}" }
+  for edit channel in file.channels {
+    fitting = file.cutters_mm[rng.below(file.cutters_mm.size)]
+    slack = if rng.chance(0.5) { 1.0 } else { 1.0 + rng.float() }
+    if rng.chance(0.3) { channel.min_mm = max(fitting / slack, 0.05) }
+    if rng.chance(0.3) { channel.max_mm = min(fitting * slack, 100.0) }
+  }
+
+  file
+}
+
 pub fn any_designs(edit rng: Rng, mold: Mold, count: Int) -> List<Design> {
   var designs = List<Design>()
   for _ in 0..count {

@@ -52,6 +52,20 @@ test "the lanes take the plain steps, to the last bit" (seed: u32, kind: Kind, l
   expect Filler(mold).fill_all(mold, designs)[at] == plain_steps.fill(mold, designs[at])
 }
 
+// The other random molds have up to 8 cavities, and list their channels branch by branch.
+test "large and untidy molds fill as both plain versions say" (seed: u32, kind: Kind) {
+  set_time_limit(120s)
+  var rng = random.new(seed)
+  cavity_count = 9 + rng.below(24)
+  file = generated.any_untidy_file(edit rng, kind, cavity_count)
+  mold = Mold(file)
+  designs = generated.any_designs(edit rng, mold, lane_count)
+  at = rng.below(lane_count)
+  times = Filler(mold).fill_all(mold, designs)[at]
+  expect_plain_times(file, designs[at], times)
+  expect times == plain_steps.fill(mold, designs[at])
+}
+
 // Earlier ways of choosing the step were too coarse on the first three, and crawled on the others.
 test "molds with starved branches fill as the plain version says" {
   (file, mold, designs) = any_case(each(492, 588, 1616, 232, 6703, 6972), :extreme)
@@ -88,6 +102,14 @@ test "a lane gives up if its spread is too wide, and disturbs no other" (seed: u
       expect excess_s <= 2.0 * tolerance * passage.shot_s(mold, entries[lane].waste_cm3)
     }
   }
+}
+
+// An entry's waste says when its shot should end, so a wrong one looks like lost or extra plastic.
+test "a shot whose plastic doesn't add up is refused" {
+  mold = mold_of(fork_json)
+  var entries = entries_for(mold, [[2, 2, 0]], F64.infinity())
+  entries[0].waste_cm3 += each(-0.05, 0.05)
+  expect Filler(mold).fill(mold, entries) fails Unsettled {}
 }
 
 // This meters the plastic from outside, so that it doesn't rely on what the lanes say they hold.

@@ -1,5 +1,9 @@
 // These tests run the real main on a simulated machine.
+import random
 import server/scenarios { CommandResult, run_command }
+import ./generated { Kind }
+import ./mold_file { MoldFile }
+import ./plain
 import ./samples { fork_json }
 
 fn with_tool(scene: fn()) {
@@ -64,5 +68,55 @@ test "--designs limits the search, and the report says that it wasn't complete" 
   with_tool(() => {
     expect run_command("fork.json --designs 5").stdout.starts_with("Tried 5 of the designs")
     expect run_command("fork.json --designs 0").exit_code == 2
+  })
+}
+
+fn number(word: Str) -> F64 { word.to_float() else panic("{word} isn't a number") }
+
+// The words of each row in one of the report's tables, with its heading.
+fn rows_of(printed: Str, position: Int) -> List<List<Text>> {
+  lines = printed.split_text("\n\n").list()[position].lines()
+  lines.map(line => line.words().map(word => "{word}"))
+}
+
+// Judges a report by the file and the plain version alone. A printed number may be rounded.
+fn expect_true_report(file: MoldFile, printed: Str) {
+  (cutters, filling, summary) = (rows_of(printed, 1), rows_of(printed, 2), rows_of(printed, 3))
+  expect cutters[1..].map(row => row[0]) == file.channels.map(channel => "{channel.name}")
+  diameters_mm = cutters[1..].map(row => number(row[1]))
+  for at, diameter in diameters_mm {
+    expect file.cutters_mm.any(cutter => cutter == diameter)
+    if file.channels[at].min_mm is some(min_mm) { expect diameter >= min_mm }
+    if file.channels[at].max_mm is some(max_mm) { expect diameter <= max_mm }
+  }
+
+  shot = plain.fill(file, diameters_mm)
+  times = filling[1..].map(row => number(row[2]))
+  expect times.size == file.cavities.size and times.is_sorted()
+  for at, cavity in file.cavities {
+    place = filling[1..].find_where(row => row[1] == cavity.name) else panic("it's listed")
+    expect times[place].is_near(shot.full_at_s[at], 0.0025 * shot.duration_s + 1e-4)
+  }
+
+  expect number(summary[0][3]).is_near(times[times.size - 1] - times[0], 2e-4)
+  expect shot.peak_mpa <= min(number(summary[1][2]), file.machine.max_pressure_mpa) * (1.0 + 1e-4)
+  expect number(summary[2][1]).is_near(shot.waste_cm3, 1e-3)
+  expect number(summary[3][1]).is_near(0.0025 * shot.duration_s, 1e-4 + 1e-9 * shot.duration_s)
+}
+
+test "what's printed for a random mold is true of its file" (seed: u32, kind: Kind) with scenarios {
+  var rng = random.new(seed)
+  cavity_count = 1 + rng.below(4)
+  var file = generated.any_untidy_file(edit rng, kind, cavity_count)
+
+  // The machine can just run one design, so it can run the widest, which is always tried.
+  built = mold.Mold(file)
+  design = generated.any_designs(edit rng, built, 1)[0]
+  needs_mpa = plain.fill(file, generated.diameters_mm(built, design)).if_last_mpa
+  file.machine.max_pressure_mpa = 1.001 * (needs_mpa.max() else panic("it has a cavity"))
+  with_tool(() => {
+    result = run_command("- --designs 300", input: json.encode(file))
+    expect result.exit_code == 0
+    expect_true_report(file, result.stdout)
   })
 }

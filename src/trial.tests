@@ -36,7 +36,7 @@ test "the fork's outcome is the plain version's" {
 test "the peak and the waste are the plain version's" (seed: u32, kind: Kind) {
   var rng = random.new(seed)
   cavity_count = 1 + rng.below(6)
-  file = generated.any_file(edit rng, kind, cavity_count)
+  file = generated.any_untidy_file(edit rng, kind, cavity_count)
   mold = Mold(file)
   designs = generated.any_designs(edit rng, mold, 1)
   outcome = listed.run(Bench(mold), mold, designs)[0]
