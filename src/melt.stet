@@ -12,7 +12,7 @@ pub data Point is Json { shear_per_s: ShearRate, viscosity_pa_s: Viscosity }
 const min_flow_index = 0.1
 
 // The points are joined by straight lines on log-log paper.
-pub type Curve { points: List<Point> } where points.size > 0
+pub type Curve { pub readonly points: List<Point> } where points.size > 0
 
 pub table Fault | message: Str {
   no_points     | "needs at least one point"

@@ -1,4 +1,6 @@
 // A mold whose channels form a tree, with a cavity at each tip.
+part faithful
+
 import ./melt
 import ./mold_file { CavityEntry, ChannelEntry, Flow, Length, MoldFile, Pressure, Thickness }
 import ./mold_file { Volume, Wall }
@@ -36,10 +38,7 @@ pub data Cavity {
 pub data Invalid { message: Text }
 
 pub fn Mold.new(file: MoldFile) -> Mold {
-  claim if succeeds { result.max_pressure_mpa == file.machine.max_pressure_mpa }
-  claim if succeeds {
-    every cutter in result.cutters_mm { file.cutters_mm.has(cutter) }
-  }
+  claim if succeeds { result.is_described_by(file) }
 
   curve = melt.Curve(file.melt) catch fault { fail Invalid { message: "melt: {fault.message}" } }
   if file.channels.is_empty() { fail Invalid { message: "channels: there are none" } }
@@ -48,12 +47,21 @@ pub fn Mold.new(file: MoldFile) -> Mold {
   cutters_mm.dedup()
 
   var channels = List<Channel>(), positions = Map<Text, Size>()
-  for entry in file.channels {
+  for done, entry in file.channels {
+    invariant channels.size == done and are_channels_of(channels, file.channels, cutters_mm)
+    invariant is_index_of(positions, channels)
+
     add_channel(edit channels, edit positions, entry, cutters_mm)
   }
 
   var cavities = List<Cavity>(), cavity_names = Set<Text>()
-  for entry in file.cavities {
+  for done, entry in file.cavities {
+    invariant channels.size == file.channels.size
+    invariant are_channels_of(channels, file.channels, cutters_mm)
+    invariant is_index_of(positions, channels)
+    invariant cavities.size == done
+    invariant every at, cavity in cavities { is_cavity_of(cavity, file.cavities[at], channels) }
+
     if not cavity_names.add(entry.name) { fail invalid_cavity(entry, "its name is used twice") }
     add_cavity(edit cavities, edit channels, positions, entry)
   }
@@ -85,12 +93,41 @@ fn invalid_cavity(entry: CavityEntry, reason: Str) -> Invalid {
   Invalid { message: "cavity \"{entry.name}\": {reason}" }
 }
 
+spec fn is_index_of(positions: Map<Text, Size>, channels: [Channel]) -> Bool {
+  (every name, at in positions { at < channels.size and channels[at].name == name })
+    and every channel in channels { positions.has(channel.name) }
+}
+
+// The channels that were there before are the same, apart from what they feed.
+spec fn keeps_channels(before: [Channel], after: [Channel]) -> Bool {
+  before.size <= after.size and every at, channel in before {
+    identical(after[at], Channel { ..channel, feeds: after[at].feeds })
+  }
+}
+
 fn add_channel(
   edit channels: List<Channel>,
   edit positions: Map<Text, Size>,
   entry: ChannelEntry,
   cutters_mm: [Thickness],
 ) {
+  spec at = (old channels).size
+  proved require is_index_of(positions, channels)
+  proved require every j in 0..cutters_mm.size {
+    every i in 0..j { cutters_mm[i] <= cutters_mm[j] }
+  }
+
+  claim if succeeds {
+    channels.size == at + 1 and keeps_channels(old channels, channels)
+  }
+
+  claim if succeeds {
+    is_index_of(positions, channels) and not (old positions).has(entry.name)
+  }
+
+  claim if succeeds { is_channel_of(channels[at], entry, old channels) }
+  claim if succeeds { has_right_range(channels[at], entry, cutters_mm) }
+
   name = entry.name
   if positions.has(name) { fail invalid_channel(name, "its name is used twice") }
 
@@ -130,6 +167,14 @@ fn add_cavity(
   positions: Map<Text, Size>,
   entry: CavityEntry,
 ) {
+  proved require is_index_of(positions, channels)
+  claim channels.size == (old channels).size and keeps_channels(old channels, channels)
+  claim if succeeds {
+    cavities.size == (old cavities).size + 1
+      and (every at, cavity in old cavities { identical(cavities[at], cavity) })
+      and is_cavity_of(cavities[cavities.size - 1], entry, channels)
+  }
+
   gate = positions.get(entry.from)
     else fail invalid_cavity(entry, "no channel is named \"{entry.from}\"")
   if not channels[gate].is_dead_end() {
@@ -138,6 +183,14 @@ fn add_cavity(
 
   channels[gate].feeds = :cavity(cavities.size)
   var route: List<Size> = [gate]
-  while channels[route[route.size - 1]].feeder is some(feeder) { route.push(feeder) }
+  while channels[route[route.size - 1]].feeder is some(feeder) {
+    invariant route.size > 0 and route[0] == gate
+    invariant every step in 1..route.size {
+      route[step - 1] < channels.size and channels[route[step - 1]].feeder == route[step]
+    }
+
+    route.push(feeder)
+  }
+
   cavities.push(Cavity { name: entry.name, route, volume_cm3: entry.volume_cm3, wall: entry.wall })
 }

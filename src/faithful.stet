@@ -1,0 +1,67 @@
+// What it means for a mold to be the one that its file describes. Only claims use these.
+part of mold
+
+pub spec fn Mold.is_described_by(self, file: MoldFile) -> Bool {
+  identical(@flow_cm3_per_s, file.machine.flow_cm3_per_s)
+    and identical(@max_pressure_mpa, file.machine.max_pressure_mpa)
+    and (if file.together_s is some(together_s) { @together_s == together_s })
+    and identical(@melt.points, file.melt)
+    and (every cutter in @cutters_mm { file.cutters_mm.has(cutter) })
+    and (every cutter in file.cutters_mm { @cutters_mm.has(cutter) })
+    and @channels.size == file.channels.size
+    and are_channels_of(@channels, file.channels, @cutters_mm)
+    and @cavities.size == file.cavities.size
+    and every at, cavity in @cavities { is_cavity_of(cavity, file.cavities[at], @channels) }
+}
+
+// The channels are the first of the entries, and a name means just one of them.
+spec fn are_channels_of(
+  channels: [Channel],
+  entries: [ChannelEntry],
+  cutters_mm: [Thickness],
+) -> Bool {
+  channels.size <= entries.size
+    and (every at, channel in channels {
+      is_channel_of(channel, entries[at], channels)
+        and has_right_range(channel, entries[at], cutters_mm)
+    })
+    and every later in 0..channels.size {
+      every earlier in 0..later { entries[earlier].name != entries[later].name }
+    }
+}
+
+spec fn is_channel_of(channel: Channel, entry: ChannelEntry, channels: [Channel]) -> Bool {
+  channel.name == entry.name
+    and identical(channel.length_mm, entry.length_mm)
+    and match channel.feeder {
+      some(feeder) => feeder < channels.size and entry.from == channels[feeder].name
+      none => entry.from is none
+    }
+}
+
+// The channel's range has all the cutters that the file allows it, and no others.
+spec fn has_right_range(channel: Channel, entry: ChannelEntry, cutters_mm: [Thickness]) -> Bool {
+  every at, cutter in cutters_mm {
+    (channel.narrowest <= at <= channel.widest) == is_within_limits(entry, cutter)
+  }
+}
+
+pub spec fn is_within_limits(entry: ChannelEntry, diameter_mm: F64) -> Bool {
+  (if entry.min_mm is some(min_mm) { diameter_mm >= min_mm })
+    and (if entry.max_mm is some(max_mm) { diameter_mm <= max_mm })
+}
+
+spec fn is_cavity_of(cavity: Cavity, entry: CavityEntry, channels: [Channel]) -> Bool {
+  cavity.name == entry.name
+    and identical(cavity.volume_cm3, entry.volume_cm3)
+    and identical(cavity.wall, entry.wall)
+    and is_route(cavity.route, channels)
+    and channels[cavity.route[0]].name == entry.from
+}
+
+// It goes from each channel to its feeder, all the way to one that has none.
+spec fn is_route(route: [Size], channels: [Channel]) -> Bool {
+  route.size > 0
+    and (every channel in route { channel < channels.size })
+    and every step, channel in route { channels[channel].feeder == route.get(step + 1) }
+}
