@@ -3,9 +3,10 @@
 import random { Rng }
 import ./fingerprints { Fingerprints }
 import ./mold { Mold }
+import ./outcome { Outcome }
 import ./passage { Design }
 import ./steady
-import ./trial { Outcome }
+import ./trial
 
 pub const generation_size = 256
 

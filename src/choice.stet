@@ -1,6 +1,6 @@
 // Which of the designs that were tried is the best.
 import ./mold { Mold }
-import ./trial { Outcome }
+import ./outcome { Outcome }
 
 // A design is better if its cavities fill closer together. Once they count as filling together,
 // it's better if it wastes less.

@@ -1,7 +1,8 @@
 // Tries the designs in a list.
 import ./mold { Mold }
+import ./outcome { Outcome }
 import ./passage { Design }
-import ./trial { Bench, Outcome }
+import ./trial { Bench }
 
 type Listed { designs: List<Design>, drawn: Size = 0 }
 

@@ -42,8 +42,10 @@ pub fn Curve.new(points: [Point]) -> Curve {
 // The shear stress in MPa. Below the first point the viscosity is level, and past the last point
 // the last line goes on.
 pub fn Curve.stress(self, shear_per_s: F64) -> F64 {
+  claim never panics
+
   first = @points[0]
-  if shear_per_s <= first.shear_per_s or @points.size == 1 {
+  if not (shear_per_s > first.shear_per_s) or @points.size == 1 {
     return first.viscosity_pa_s * shear_per_s / 1e6
   }
 

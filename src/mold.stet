@@ -83,6 +83,20 @@ pub fn Mold.new(file: MoldFile) -> Mold {
   }
 }
 
+// Whether each channel has a cutter, and one that it may have.
+pub fn Mold.allows(self, design: [Size]) -> Bool {
+  claim result
+    == (design.size == @channels.size
+      and every at, channel in @channels { channel.narrowest <= design[at] <= channel.widest })
+
+  if design.size != @channels.size { return false }
+  for at, channel in @channels {
+    if not (channel.narrowest <= design[at] <= channel.widest) { return false }
+  }
+
+  true
+}
+
 fn Channel.is_dead_end(self) -> Bool { @feeds is :channels([]) }
 
 fn invalid_channel(name: Str, reason: Str) -> Invalid {

@@ -46,10 +46,25 @@ pub fn losses_by_cutter(mold: Mold, channel: Size, flow_cm3_per_s: F64) -> List<
   })
 }
 
+// The volume of the design's cylinders. Keep this formula apart from `of_channel`'s.
+pub spec fn channels_cm3(mold: Mold, design: [Size]) -> F64 {
+  cutter = design.last() else return 0.0
+  length = mold.channels.get(design.size - 1)?.length_mm else return F64.nan()
+  diameter = mold.cutters_mm.get(cutter) else return F64.nan()
+  channels_cm3(mold, design[..design.size - 1]) + pi / 4.0 * diameter * diameter * length / 1000.0
+}
+
 // The plastic that's left in the channels, and thrown away after each shot.
 pub fn waste_cm3(mold: Mold, design: [Size]) -> F64 {
+  claim identical(result, channels_cm3(mold, design))
+
   var total = 0.0
-  for channel, cutter in design { total += of_channel(mold, channel, cutter).volume_cm3 }
+  for channel, cutter in design {
+    invariant identical(total, channels_cm3(mold, design[..channel]))
+
+    total += of_channel(mold, channel, cutter).volume_cm3
+  }
+
   total
 }
 

@@ -5,8 +5,9 @@ import random { Rng }
 import ./choice
 import ./listed
 import ./mold { Cavity, Mold }
+import ./outcome { Outcome }
 import ./passage { Design }
-import ./trial { Bench, Outcome }
+import ./trial { Bench }
 
 type Breeder { mold: Mold, rng: Rng, losses: List<List<F64>>, parents: List<Outcome> = [] }
 

@@ -2,9 +2,9 @@
 import unicode
 import ./lanes
 import ./mold { Mold }
+import ./outcome { Outcome }
 import ./passage
 import ./search { Advice, Recommendation }
-import ./trial { Outcome }
 
 pub fn text(advice: Advice, chosen: Recommendation) -> Text {
   [

@@ -1,10 +1,11 @@
 // Tries a mold's designs, and recommends one.
 import ./breeding { Breeder }
 import ./choice
-import ./mold { Mold }
+import ./mold { Mold, is_within_limits }
 import ./mold_file { MoldFile, Thickness }
+import ./outcome { Outcome }
 import ./passage { Design }
-import ./trial { Bench, Outcome }
+import ./trial { Bench }
 
 const designs_per_round = 4096
 
@@ -29,7 +30,9 @@ type Search {
   lowest_peak_mpa: F64 = F64.infinity(),
   best: Outcome? = none,
 }
+  claim @bench.is_for(@mold)
   claim if @best is some(best) { best.peak_mpa <= @mold.max_pressure_mpa }
+  claim if @best is some(best) { best.is_right_for(@mold) }
 
 pub fn advise(file: MoldFile, budget: Budget) -> Advice {
   claim if succeeds and result.recommended is some(chosen) {
@@ -46,6 +49,17 @@ pub fn advise(file: MoldFile, budget: Budget) -> Advice {
       and every at, cutter in chosen.outcome.design {
         result.mold.cutters_mm.get(cutter) == chosen.diameters_mm[at]
       }
+  }
+
+  claim if succeeds and result.recommended is some(chosen) {
+    chosen.diameters_mm.size == file.channels.size and every at, diameter in chosen.diameters_mm {
+      is_within_limits(file.channels[at], diameter)
+    }
+  }
+
+  claim if succeeds { result.mold.is_described_by(file) }
+  claim if succeeds and result.recommended is some(chosen) {
+    chosen.outcome.is_right_for(result.mold)
   }
 
   mold = Mold(file)
@@ -82,6 +96,8 @@ fn count_designs(mold: Mold) -> Int? {
 }
 
 fn Search.consider(edit self, outcomes: [Outcome]) {
+  proved require every outcome in outcomes { outcome.is_right_for(@mold) }
+
   for outcome in outcomes { @lowest_peak_mpa = min(@lowest_peak_mpa, outcome.peak_mpa) }
   if choice.find_best(@mold, outcomes) is some(at) {
     var finalists = List<Outcome>()

@@ -3,33 +3,18 @@ import cores
 import parallel
 import ./lanes { Entry }
 import ./mold { Mold }
+import ./outcome { Losses, Outcome }
 import ./passage { Design }
 import ./row { lane_count }
 
-pub type Amount = F64 where it >= 0.0  // So it isn't a NaN, and designs can always be compared.
+pub type Bench { core_count: Size, filler: lanes.Filler, losses: Losses }
 
-pub data Outcome {
-  design: Design,
-  full_at_s: List<F64>,  // For each cavity.
-  spread_s: Amount,      // From the first cavity's filling to the last's.
-  peak_mpa: Amount,
-  waste_cm3: Amount,
-}
-
-pub type Bench {
-  core_count: Size,
-  filler: lanes.Filler,
-  // The pressure lost in a passage that's full and carries the machine's whole flow.
-  channel_losses: List<List<F64>>,  // For each channel and each cutter.
-  cavity_losses: List<F64>,
-}
+pub spec fn Bench.is_for(self, mold: Mold) -> Bool { @losses.are_for(mold) }
 
 pub fn Bench.new(mold: Mold) -> Bench {
-  flow = mold.flow_cm3_per_s
-  channel_losses =
-    List.filled_by(mold.channels.size, at => passage.losses_by_cutter(mold, at, flow))
-  cavity_losses = mold.cavities.map(cavity => passage.of_cavity(cavity).loss(mold.melt, flow))
-  Bench { core_count: cores.count(), filler: lanes.Filler(mold), channel_losses, cavity_losses }
+  claim result.is_for(mold)
+
+  Bench { core_count: cores.count(), filler: lanes.Filler(mold), losses: Losses(mold) }
 }
 
 // Something that comes up with designs, one after another.
@@ -38,9 +23,11 @@ pub trait Source { next_design(edit self, mold: Mold) -> Design }
 // The work of one call of `run`.
 type Agenda<S> {
   source: S,
-  left: Size,                          // The designs that are still to be drawn.
-  results: List<List<Outcome>?> = [],  // For each batch. It stays none if the flow didn't settle.
+  left: Size,                         // The designs that are still to be drawn.
+  results: List<List<Filled>?> = [],  // For each batch. It stays none if the flow didn't settle.
 }
+
+type Filled { design: Design, full_at_s: List<F64> }
 
 type Job { position: Size, entries: List<Entry> }
 
@@ -56,6 +43,11 @@ pub fn Bench.run<S: Source + Owned>(
   count: Size,
   max_spread_s: pure fn(F64) -> F64?,
 ) -> (S, List<Outcome>) {
+  proved require @is_for(mold)
+  claim if succeeds {
+    every outcome in result.1 { outcome.is_right_for(mold) }
+  }
+
   agenda = parallel.work_through(
     Agenda { source, left: count },
     at_once: @core_count,
@@ -65,7 +57,12 @@ pub fn Bench.run<S: Source + Owned>(
   )
 
   var outcomes = List<Outcome>()
-  for batch in take agenda.results { outcomes.append(batch else fail lanes.Unsettled {}) }
+  for batch in take agenda.results {
+    for filled in take (batch else fail lanes.Unsettled {}) {
+      outcomes.push(Outcome(mold, @losses, take filled.design, take filled.full_at_s))
+    }
+  }
+
   (take agenda.source, outcomes)
 }
 
@@ -85,37 +82,13 @@ fn Agenda.next_job<S: Source>(edit self, mold: Mold, max_spread_s: fn(F64) -> F6
 }
 
 // A job can't fail, so this returns none in place of that.
-fn Bench.settled_batch(self, mold: Mold, take entries: List<Entry>) -> List<Outcome>? {
-  @run_batch(mold, entries) catch lanes.Unsettled(_) { return none }
-}
-
-fn Bench.run_batch(self, mold: Mold, take entries: List<Entry>) -> List<Outcome> {
-  var outcomes = List<Outcome>(), times = @filler.fill(mold, entries)
+fn Bench.settled_batch(self, mold: Mold, take entries: List<Entry>) -> List<Filled>? {
+  var times = @filler.fill(mold, entries) catch lanes.Unsettled(_) { return none }
+  var batch = List<Filled>()
   for lane, entry in take entries {
     full_at_s = times[lane].take() else continue
-    Entry { design, waste_cm3, .. } = take entry
-    first_s = full_at_s.min() else panic("a mold has a cavity")
-    last_s = full_at_s.max() else panic("a mold has a cavity")
-    late_s = min(last_s, (1.0 - lanes.tolerance) * passage.shot_s(mold, waste_cm3))
-    peak_mpa = @peak_mpa(mold, design, full_at_s, late_s)
-    outcomes.push(Outcome { design, full_at_s, spread_s: last_s - first_s, peak_mpa, waste_cm3 })
+    batch.push(Filled { design: take entry.design, full_at_s })
   }
 
-  outcomes
-}
-
-// The pressure peaks at the very end, when the last cavity's route is full and carries the whole
-// flow. Before that, the same route is emptier or carries less. So the peak needs no stepping, and
-// has none of its error. Any cavity that fills from `late_s` on might really be the last, so this
-// takes the worst of them.
-fn Bench.peak_mpa(self, mold: Mold, design: [Size], full_at_s: [F64], late_s: F64) -> F64 {
-  var peak = 0.0
-  for at, cavity in mold.cavities {
-    if full_at_s[at] < late_s { continue }
-    var pressure = @cavity_losses[at]
-    for channel in cavity.route { pressure += @channel_losses[channel][design[channel]] }
-    peak = max(peak, pressure)
-  }
-
-  peak
+  batch
 }
