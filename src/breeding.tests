@@ -7,14 +7,14 @@ test "no design is proposed twice, and each keeps to its channels' cutters" {
   bench = Bench(mold)
   var breeder = Breeder(mold, 2000), seen = Set<Design>()
   for _ in 0..8 {
-    (used, outcomes) = bench.run(mold, breeder, generation_size, _ => F64.infinity())
+    (used, round) = bench.run(mold, breeder, generation_size, _ => F64.infinity())
     breeder = used
-    for design in outcomes.map(outcome => outcome.design) {
+    for design in round.outcomes.map(outcome => outcome.design) {
       expect seen.add(design)
       for at, channel in mold.channels { expect channel.narrowest <= design[at] <= channel.widest }
     }
 
-    breeder.learn(mold, outcomes)
+    breeder.learn(mold, round.outcomes)
   }
 
   expect seen.size == 8 * generation_size

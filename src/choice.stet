@@ -1,6 +1,8 @@
 // Which of the designs that were tried is the best.
+import ./lanes
 import ./mold { Mold }
-import ./outcome { Outcome }
+import ./outcome { Dropped, Outcome }
+import ./passage
 
 // A design is better if its cavities fill closer together. Once they count as filling together,
 // it's better if it wastes less.
@@ -9,6 +11,15 @@ fn is_better(mold: Mold, a: Outcome, b: Outcome) -> Bool {
     a.waste_cm3 < b.waste_cm3
   } else {
     a.spread_s < b.spread_s
+  }
+}
+
+// The same rule from the mold maker's side. Claims use it, so that they don't rest on `is_better`.
+pub spec fn is_no_worse(mold: Mold, chosen: Outcome, rival: Outcome) -> Bool {
+  if rival.spread_s <= mold.together_s {
+    chosen.spread_s <= mold.together_s and chosen.waste_cm3 <= rival.waste_cm3
+  } else {
+    chosen.spread_s <= rival.spread_s
   }
 }
 
@@ -23,6 +34,35 @@ pub fn max_spread_s(mold: Mold, leader: Outcome, waste_cm3: F64) -> F64? {
 
   if not (leader.spread_s <= mold.together_s) { return leader.spread_s }
   if waste_cm3 < leader.waste_cm3 { mold.together_s } else { none }
+}
+
+// Whether enough is known of a dropped design to be sure that it wouldn't have beaten the leader.
+pub fn is_ruled_out(mold: Mold, leader: Outcome, dropped: Dropped) -> Bool {
+  claim if result {
+    every rival: Outcome {
+      if dropped.could_end_as(mold, rival) { is_no_worse(mold, leader, rival) }
+    }
+  }
+
+  waste_cm3 = passage.waste_cm3(mold, dropped.design)
+  limit_s = max_spread_s(mold, leader, waste_cm3) else return true
+  early_s = dropped.early_s else return false
+  end_s = lanes.earliest_end_s(mold, waste_cm3)
+  prove every rival: Outcome {
+    if dropped.could_end_as(mold, rival) and early_s < end_s { rival.spread_s >= end_s - early_s }
+  } by {
+    prove identical(rival.waste_cm3, waste_cm3)
+    spread_covers(rival, early_s, end_s)
+  }
+
+  early_s < end_s and end_s - early_s > limit_s
+}
+
+proof fn spread_covers(outcome: Outcome, early_s: F64, end_s: F64) {
+  require outcome.has_right_spread(), early_s < end_s
+  require every time_s in outcome.full_at_s { 0.0 <= time_s <= 1e30 }
+  require outcome.full_at_s.has(early_s), any time_s in outcome.full_at_s { time_s >= end_s }
+  claim outcome.spread_s >= end_s - early_s
 }
 
 // Returns the position of the best design that the machine can run. The first of equals wins.

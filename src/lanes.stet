@@ -32,6 +32,15 @@ const max_tries: F32 = 500.0
 // is sure to be over `max_spread_s`.
 pub data Entry { design: Design, waste_cm3: F64, max_spread_s: F64 }
 
+pub type Ending =
+  | filled(full_at_s: List<F64>)  // For each cavity.
+  | gave_up(early_s: F64)         // One of the cavities was full at this time.
+
+// The end of a shot may be worked out early by the tolerance, and no more.
+pub fn earliest_end_s(mold: Mold, waste_cm3: F64) -> F64 {
+  (1.0 - tolerance) * passage.shot_s(mold, waste_cm3)
+}
+
 // A channel or a cavity.
 type Segment {
   volume: Row,
@@ -139,8 +148,7 @@ fn Shape.new(mold: Mold, smallest_cavity_cm3: F64, way: Passage) -> Shape {
   }
 }
 
-// Returns, for each entry, the second at which each cavity is full, or none if its lane gave up.
-pub fn Filler.fill(self, mold: Mold, entries: [Entry]) -> List<List<F64>?> {
+pub fn Filler.fill(self, mold: Mold, entries: [Entry]) -> List<Ending> {
   require 1 <= entries.size <= lane_count
 
   var batch = @load(mold, entries)
@@ -155,7 +163,7 @@ pub fn Filler.fill(self, mold: Mold, entries: [Entry]) -> List<List<F64>?> {
     if batch.has_given_up[lane] > 0.0 {
       now_s = F64(batch.clocks.now[lane])
       if not now_s.is_near(F64(held[lane]), tolerance * shot_s) { fail Unsettled {} }
-      return none
+      return :gave_up(batch.early_s(lane))
     }
 
     var times = List.filled(mold.cavities.size, 0.0)
@@ -164,10 +172,19 @@ pub fn Filler.fill(self, mold: Mold, entries: [Entry]) -> List<List<F64>?> {
     }
 
     last_s = times.max() else panic("it has a tip")
-    if not last_s.is_near(shot_s, tolerance * shot_s) { fail Unsettled {} }
-    some(times)
+    earliest_s = earliest_end_s(mold, entries[lane].waste_cm3)
+    if not (earliest_s <= last_s <= (1.0 + tolerance) * shot_s) { fail Unsettled {} }
+    :filled(times)
   })
 }
+
+fn Batch.early_s(self, lane: Int) -> F64 {
+  tip = @branches.first_where(branch => branch.is_tip() and branch.has_room[lane] == 0.0)
+    else panic("a lane only gives up when a cavity is full")
+  F64(tip.full_at[lane])
+}
+
+inline fn Branch.is_tip(self) -> Bool { @first_child == @end_child }
 
 inline fn Segment.new(shape_in: fn(Int) -> Shape) -> Segment {
   var segment = Segment { volume: zeros, shear: zeros, drag_per_volume: zeros, drift_weight: zeros }
@@ -221,7 +238,7 @@ fn Filler.load(self, mold: Mold, entries: [Entry]) -> Batch {
   var too_early = zeros
   for k in 0..lane_count {
     entry = entries[min(k, entries.size - 1)]
-    end_s = (1.0 - tolerance) * passage.shot_s(mold, entry.waste_cm3)
+    end_s = earliest_end_s(mold, entry.waste_cm3)
     too_early[k] = F32(end_s - entry.max_spread_s).nextafter(-F32.infinity())
   }
 

@@ -10,8 +10,10 @@ fn entries_for(mold: Mold, designs: [Design], max_spread_s: F64) -> List<Entry> 
 }
 
 fn Filler.fill_all(self, mold: Mold, designs: [Design]) -> List<List<F64>> {
-  @fill(mold, entries_for(mold, designs, F64.infinity()))
-    .map(times => times else panic("no spread is too wide"))
+  @fill(mold, entries_for(mold, designs, F64.infinity())).map(ending => match ending {
+    :filled(times) => times
+    :gave_up(_) => panic("no spread is too wide")
+  })
 }
 
 fn expect_plain_times(file: MoldFile, design: Design, times: [F64]) {
@@ -93,13 +95,17 @@ test "a lane gives up if its spread is too wide, and disturbs no other" (seed: u
   filler = Filler(mold)
   whole = filler.fill_all(mold, designs)
   entries = entries_for(mold, designs, spread_of(whole[0]))
-  for lane, times in filler.fill(mold, entries) {
+  for lane, ending in filler.fill(mold, entries) {
     excess_s = spread_of(whole[lane]) - entries[lane].max_spread_s
-    if times is none {
-      expect excess_s > 0.0
-    } else {
-      expect times == whole[lane]
-      expect excess_s <= 2.0 * tolerance * passage.shot_s(mold, entries[lane].waste_cm3)
+    match ending {
+      :gave_up(early_s) => {
+        expect excess_s > 0.0
+        expect whole[lane].has(early_s)
+      }
+      :filled(times) => {
+        expect times == whole[lane]
+        expect excess_s <= 2.0 * tolerance * passage.shot_s(mold, entries[lane].waste_cm3)
+      }
     }
   }
 }

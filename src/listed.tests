@@ -19,5 +19,5 @@ pub fn run(
   designs: [Design],
   max_spread_s: F64? = F64.infinity(),
 ) -> List<Outcome> {
-  bench.run(mold, Listed { designs: copy designs }, designs.size, _ => max_spread_s).1
+  bench.run(mold, Listed { designs: copy designs }, designs.size, _ => max_spread_s).1.outcomes
 }

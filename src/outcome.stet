@@ -49,6 +49,22 @@ pub spec fn Outcome.is_late(self, mold: Mold, cavity: Int) -> Bool {
     or not (@full_at_s[cavity] < 0.9975 * passage.shot_s(mold, @waste_cm3))
 }
 
+// A design that wasn't filled to the end. If it was begun, a cavity was full at `early_s`.
+pub data Dropped { design: Design, early_s: F64? }
+
+// Filling the design to the end might have given this outcome, for all that's known of it. The
+// lanes refuse any shot that ends more than 0.25% early. Proofs about floats need some upper limit,
+// and no shot comes near this one.
+pub spec fn Dropped.could_end_as(self, mold: Mold, outcome: Outcome) -> Bool {
+  times = outcome.full_at_s
+  end_s = 0.9975 * passage.shot_s(mold, outcome.waste_cm3)
+  outcome.design == @design
+    and outcome.is_right_for(mold)
+    and (every time_s in times { 0.0 <= time_s <= 1e30 })
+    and (any time_s in times { time_s >= end_s })
+    and if @early_s is some(early_s) { times.has(early_s) }
+}
+
 // The pressure that drives the machine's whole flow along a cavity's route and through the cavity.
 pub spec fn needed_mpa(mold: Mold, design: [Size], cavity: Cavity) -> F64 {
   needed_up_to(mold, design, cavity, cavity.route.size)
@@ -126,7 +142,7 @@ pub fn Outcome.new(
   waste_cm3 = passage.waste_cm3(mold, design)
   first_s = full_at_s.min() else panic("a mold has a cavity")
   last_s = full_at_s.max() else panic("a mold has a cavity")
-  late_s = min(last_s, (1.0 - lanes.tolerance) * passage.shot_s(mold, waste_cm3))
+  late_s = min(last_s, lanes.earliest_end_s(mold, waste_cm3))
   peak_mpa = losses.peak_mpa(mold, design, full_at_s, late_s)
   Outcome { design, full_at_s, spread_s: last_s - first_s, peak_mpa, waste_cm3 }
 }

@@ -5,7 +5,7 @@ import ./mold { Mold, is_within_limits }
 import ./mold_file { MoldFile, Thickness }
 import ./outcome { Outcome }
 import ./passage { Design }
-import ./trial { Bench }
+import ./trial { Bench, Round }
 
 const designs_per_round = 4096
 
@@ -95,7 +95,19 @@ fn count_designs(mold: Mold) -> Int? {
   count
 }
 
-fn Search.consider(edit self, outcomes: [Outcome]) {
+// The limits that the cores dropped designs by aren't trusted. If one can't be shown to lose, it's
+// filled after all, so a slip in those limits costs only time.
+fn Search.consider(edit self, round: Round) {
+  proved require every outcome in round.outcomes { outcome.is_right_for(@mold) }
+
+  @enter(round.outcomes)
+  for dropped in round.dropped {
+    if @best is some(best) and choice.is_ruled_out(@mold, best, dropped) { continue }
+    @enter([@bench.fill_to_end(@mold, dropped.design)])
+  }
+}
+
+fn Search.enter(edit self, outcomes: [Outcome]) {
   proved require every outcome in outcomes { outcome.is_right_for(@mold) }
 
   for outcome in outcomes { @lowest_peak_mpa = min(@lowest_peak_mpa, outcome.peak_mpa) }
@@ -121,15 +133,15 @@ fn Search.breed_designs(edit self, budget: Budget) {
   while @tried < budget {
     count = min(breeding.generation_size, budget - @tried)
     cost_to_beat = breeder.cost_to_beat()
-    (used, outcomes) = @bench.run(@mold, breeder, count, waste_cm3 => {
+    (used, round) = @bench.run(@mold, breeder, count, waste_cm3 => {
       cost = cost_to_beat else return F64.infinity()
       wider(@max_spread_s(waste_cm3), breeding.max_spread_s(@mold, cost, waste_cm3))
     })
 
     breeder = used
     @tried += count
-    @consider(outcomes)
-    breeder.learn(@mold, outcomes)
+    @consider(round)
+    breeder.learn(@mold, round.outcomes)
   }
 }
 
@@ -137,10 +149,10 @@ fn Search.try_every_design(edit self, total: Int) {
   var odometer = Odometer { design: @mold.channels.map(channel => channel.narrowest) }
   while @tried < total {
     count = min(designs_per_round, total - @tried)
-    (used, outcomes) = @bench.run(@mold, odometer, count, waste_cm3 => @max_spread_s(waste_cm3))
+    (used, round) = @bench.run(@mold, odometer, count, waste_cm3 => @max_spread_s(waste_cm3))
     odometer = used
     @tried += count
-    @consider(outcomes)
+    @consider(round)
   }
 }
 

@@ -1,6 +1,7 @@
 import random
 import ./generated { Kind }
 import ./listed
+import ./outcome
 import ./plain
 import ./plain_search
 import ./samples { fork_json, remote_json }
@@ -41,6 +42,29 @@ test "the best design of all wins, over several rounds" {
   outcomes = listed.run(Bench(advice.mold), advice.mold, designs)
   together = outcomes.filter(it => it.peak_mpa <= 100.0 and it.spread_s <= advice.mold.together_s)
   expect advice.recommended?.outcome == together.min_by(it => it.waste_cm3).map(it => it)
+}
+
+test "a design that was dropped in error still wins" {
+  mold = samples.mold_of(fork_json)
+  var search = Search { mold, bench: Bench(mold) }
+  if each(true, false) {
+    search.consider(Round { outcomes: listed.run(search.bench, mold, [[2, 2, 1]]) })
+  }
+
+  dropped = outcome.Dropped { design: [2, 2, 0], early_s: each(none, some(1.7919)) }
+  search.consider(Round { dropped: [dropped] })
+  expect search.best == listed.run(search.bench, mold, [[2, 2, 0]])[0]
+}
+
+// Filling them again would give the right answer, but slowly.
+test "the designs that are dropped can be ruled out as they are" {
+  mold = samples.mold_of(remote_json)
+  var search = Search { mold, bench: Bench(mold) }
+  search.breed_designs(each(256, 2000))
+  best = search.best else panic("the example can be run")
+  round = search.bench.run(mold, Breeder(mold, 256), 256, waste => search.max_spread_s(waste)).1
+  expect round.dropped.any(dropped => dropped.early_s is not none)
+  expect round.dropped.all(dropped => choice.is_ruled_out(mold, best, dropped))
 }
 
 test "the budget is kept to, even when it's one short of every design" {

@@ -1,9 +1,9 @@
 // Fills designs on all cores, and says what came of each.
 import cores
 import parallel
-import ./lanes { Entry }
+import ./lanes { Ending, Entry }
 import ./mold { Mold }
-import ./outcome { Losses, Outcome }
+import ./outcome { Dropped, Losses, Outcome }
 import ./passage { Design }
 import ./row { lane_count }
 
@@ -20,34 +20,39 @@ pub fn Bench.new(mold: Mold) -> Bench {
 // Something that comes up with designs, one after another.
 pub trait Source { next_design(edit self, mold: Mold) -> Design }
 
+// What came of some designs. The outcomes are in the designs' order.
+pub data Round { outcomes: List<Outcome> = [], dropped: List<Dropped> = [] }
+
 // The work of one call of `run`.
 type Agenda<S> {
   source: S,
-  left: Size,                         // The designs that are still to be drawn.
-  results: List<List<Filled>?> = [],  // For each batch. It stays none if the flow didn't settle.
+  left: Size,                   // The designs that are still to be drawn.
+  skipped: List<Dropped> = [],  // Those that their waste ruled out.
+  results: List<Result?> = [],  // For each batch. It stays none if the flow didn't settle.
 }
 
-type Filled { design: Design, full_at_s: List<F64> }
-
 type Job { position: Size, entries: List<Entry> }
+type Result { entries: List<Entry>, endings: List<Ending> }
 
-// Tries the source's next `count` designs. Returns the source, and the outcomes in the designs'
-// order. Each batch is drawn when a core is free for it, so the others fill while one draws.
+// Tries the source's next `count` designs, and returns the source too. Each batch is drawn when a
+// core is free for it, so the others fill while one draws.
 //
 // `max_spread_s` gives the widest spread that's of any use in a design with that much waste, or
-// none if no spread is. A design that's sure to be of no use may be left out.
+// none if no spread is. A design that's sure to be of no use may be dropped.
 pub fn Bench.run<S: Source + Owned>(
   self,
   mold: Mold,
   take source: S,
   count: Size,
   max_spread_s: pure fn(F64) -> F64?,
-) -> (S, List<Outcome>) {
+) -> (S, Round) {
   proved require @is_for(mold)
+  claim if succeeds { result.1.outcomes.size + result.1.dropped.size == count }
   claim if succeeds {
-    every outcome in result.1 { outcome.is_right_for(mold) }
+    every outcome in result.1.outcomes { outcome.is_right_for(mold) }
   }
 
+  // A proof knows nothing of what this returns, so the outcomes are worked out after it.
   agenda = parallel.work_through(
     Agenda { source, left: count },
     at_once: @core_count,
@@ -56,14 +61,14 @@ pub fn Bench.run<S: Source + Owned>(
     finish: (edit waiting, take done) => waiting.results[done.0] = take done.1,
   )
 
-  var outcomes = List<Outcome>()
+  var round = Round { dropped: take agenda.skipped }
   for batch in take agenda.results {
-    for filled in take (batch else fail lanes.Unsettled {}) {
-      outcomes.push(Outcome(mold, @losses, take filled.design, take filled.full_at_s))
-    }
+    Result { entries, endings } = batch else fail lanes.Unsettled {}
+    @add_batch(mold, edit round, entries, endings)
   }
 
-  (take agenda.source, outcomes)
+  if round.outcomes.size + round.dropped.size != count { panic("each design comes back once") }
+  (take agenda.source, round)
 }
 
 fn Agenda.next_job<S: Source>(edit self, mold: Mold, max_spread_s: fn(F64) -> F64?) -> Job? {
@@ -72,8 +77,10 @@ fn Agenda.next_job<S: Source>(edit self, mold: Mold, max_spread_s: fn(F64) -> F6
     design = @source.next_design(mold)
     @left -= 1
     waste_cm3 = passage.waste_cm3(mold, design)
-    limit_s = max_spread_s(waste_cm3) else continue
-    entries.push(Entry { design, waste_cm3, max_spread_s: limit_s })
+    match max_spread_s(waste_cm3) {
+      some(limit_s) => entries.push(Entry { design, waste_cm3, max_spread_s: limit_s })
+      none => @skipped.push(Dropped { design, early_s: none })
+    }
   }
 
   if entries.is_empty() { return none }
@@ -82,13 +89,37 @@ fn Agenda.next_job<S: Source>(edit self, mold: Mold, max_spread_s: fn(F64) -> F6
 }
 
 // A job can't fail, so this returns none in place of that.
-fn Bench.settled_batch(self, mold: Mold, take entries: List<Entry>) -> List<Filled>? {
-  var times = @filler.fill(mold, entries) catch lanes.Unsettled(_) { return none }
-  var batch = List<Filled>()
-  for lane, entry in take entries {
-    full_at_s = times[lane].take() else continue
-    batch.push(Filled { design: take entry.design, full_at_s })
+fn Bench.settled_batch(self, mold: Mold, take entries: List<Entry>) -> Result? {
+  endings = @filler.fill(mold, entries) catch lanes.Unsettled(_) { return none }
+  Result { entries, endings }
+}
+
+fn Bench.add_batch(
+  self,
+  mold: Mold,
+  edit round: Round,
+  take entries: List<Entry>,
+  take endings: List<Ending>,
+) {
+  proved require @is_for(mold)
+  claim if every outcome in old round.outcomes { outcome.is_right_for(mold) } {
+    every outcome in round.outcomes { outcome.is_right_for(mold) }
   }
 
-  batch
+  for lane, ending in take endings {
+    design = replace(edit entries[lane].design, [])
+    match take ending {
+      :filled(full_at_s) => round.outcomes.push(Outcome(mold, @losses, design, full_at_s))
+      :gave_up(early_s) => round.dropped.push(Dropped { design, early_s })
+    }
+  }
+}
+
+pub fn Bench.fill_to_end(self, mold: Mold, design: Design) -> Outcome {
+  proved require @is_for(mold)
+  claim if succeeds { result.design == design and result.is_right_for(mold) }
+
+  entry = Entry { design, waste_cm3: passage.waste_cm3(mold, design), max_spread_s: F64.infinity() }
+  [:filled(full_at_s)] = @filler.fill(mold, [entry]) else panic("no spread is too wide")
+  Outcome(mold, @losses, design, full_at_s)
 }
