@@ -23,6 +23,25 @@ pub spec fn is_no_worse(mold: Mold, chosen: Outcome, rival: Outcome) -> Bool {
   }
 }
 
+// Of the designs that were tried, none that the machine can run is better, or could have been. If
+// there's no winner, every design was filled, and was over the limit.
+pub spec fn is_winner(mold: Mold, best: Outcome?, filled: [Outcome], dropped: [Dropped]) -> Bool {
+  limit = mold.max_pressure_mpa
+  winner = best else return dropped.is_empty() and every other in filled { other.peak_mpa > limit }
+  winner.peak_mpa <= limit
+    and (any other in filled { identical(other, winner) })
+    and (every other in filled {
+      if other.peak_mpa <= limit { is_no_worse(mold, winner, other) }
+    })
+    and every other in dropped { is_sure_to_lose(mold, other, winner) }
+}
+
+pub spec fn is_sure_to_lose(mold: Mold, dropped: Dropped, leader: Outcome) -> Bool {
+  every rival: Outcome {
+    if dropped.could_end_as(mold, rival) { is_no_worse(mold, leader, rival) }
+  }
+}
+
 // The widest spread with which a design that wastes this much could beat the leader, or none if it
 // can't.
 pub fn max_spread_s(mold: Mold, leader: Outcome, waste_cm3: F64) -> F64? {
@@ -38,11 +57,7 @@ pub fn max_spread_s(mold: Mold, leader: Outcome, waste_cm3: F64) -> F64? {
 
 // Whether enough is known of a dropped design to be sure that it wouldn't have beaten the leader.
 pub fn is_ruled_out(mold: Mold, leader: Outcome, dropped: Dropped) -> Bool {
-  claim if result {
-    every rival: Outcome {
-      if dropped.could_end_as(mold, rival) { is_no_worse(mold, leader, rival) }
-    }
-  }
+  claim if result { is_sure_to_lose(mold, dropped, leader) }
 
   waste_cm3 = passage.waste_cm3(mold, dropped.design)
   limit_s = max_spread_s(mold, leader, waste_cm3) else return true

@@ -1,8 +1,7 @@
 // The search with no shortcuts: it fills every design to the end, one generation after another,
 // and works everything out afresh. The real one must recommend the same design. Keep it apart from
-// src/search, src/breeding and src/steady.
+// src/search, src/choice, src/breeding and src/steady.
 import random { Rng }
-import ./choice
 import ./listed
 import ./mold { Cavity, Mold }
 import ./outcome { Outcome }
@@ -20,7 +19,10 @@ pub fn search(mold: Mold, budget: Int) -> (Outcome?, F64) {
   }
 
   lowest_peak_mpa = tried.map(outcome => F64(outcome.peak_mpa)).min() else panic("one is tried")
-  (choice.find_best(mold, tried).map(at => tried[at]), lowest_peak_mpa)
+  runnable = tried.filter(outcome => outcome.peak_mpa <= mold.max_pressure_mpa)
+  together = runnable.filter(outcome => outcome.spread_s <= mold.together_s)
+  best = together.min_by(it => it.waste_cm3) else runnable.min_by(it => it.spread_s)
+  (best.map(it => it), lowest_peak_mpa)
 }
 
 // Returns none if there are too many. The first channel changes fastest.

@@ -3,7 +3,7 @@ import ./breeding { Breeder }
 import ./choice
 import ./mold { Mold, is_within_limits }
 import ./mold_file { MoldFile, Thickness }
-import ./outcome { Outcome }
+import ./outcome { Dropped, Outcome }
 import ./passage { Design }
 import ./trial { Bench, Round }
 
@@ -18,21 +18,26 @@ pub data Advice {
   tried_all: Bool,
   lowest_peak_mpa: F64,  // If a design is recommended, this leaves out those that couldn't win.
   recommended: Recommendation?,  // None if every design that was tried is over the limit.
+  filled: ProofOnly<List<Outcome>>,
+  dropped: ProofOnly<List<Dropped>>,
 }
 
 pub data Recommendation { diameters_mm: List<Thickness>, outcome: Outcome }
 
-// Every design is tried through this, so that none can win without passing the pressure limit.
+// Every design is tried through this. The last two fields hold all that have been, for proofs.
 type Search {
   mold: Mold,
   bench: Bench,
   tried: Int = 0,
   lowest_peak_mpa: F64 = F64.infinity(),
   best: Outcome? = none,
+  filled: ProofOnly<List<Outcome>> = proof_only([]),
+  dropped: ProofOnly<List<Dropped>> = proof_only([]),
 }
   claim @bench.is_for(@mold)
-  claim if @best is some(best) { best.peak_mpa <= @mold.max_pressure_mpa }
-  claim if @best is some(best) { best.is_right_for(@mold) }
+  claim @tried == @filled.size + @dropped.size
+  claim every outcome in @filled { outcome.is_right_for(@mold) }
+  claim choice.is_winner(@mold, @best, @filled, @dropped)
 
 pub fn advise(file: MoldFile, budget: Budget) -> Advice {
   claim if succeeds and result.recommended is some(chosen) {
@@ -62,6 +67,17 @@ pub fn advise(file: MoldFile, budget: Budget) -> Advice {
     chosen.outcome.is_right_for(result.mold)
   }
 
+  // No design that was tried is better.
+  claim if succeeds {
+    result.tried == result.filled.size + result.dropped.size
+      and (result.tried_all or result.tried == budget)
+      and every outcome in result.filled { outcome.is_right_for(result.mold) }
+  }
+
+  claim if succeeds {
+    choice.is_winner(result.mold, result.recommended?.outcome, result.filled, result.dropped)
+  }
+
   mold = Mold(file)
   var search = Search { mold, bench: Bench(mold) }
   var tried_all = false
@@ -82,6 +98,8 @@ pub fn advise(file: MoldFile, budget: Budget) -> Advice {
     tried_all,
     lowest_peak_mpa: search.lowest_peak_mpa,
     recommended,
+    filled: search.filled,
+    dropped: search.dropped,
   }
 }
 
@@ -99,17 +117,29 @@ fn count_designs(mold: Mold) -> Int? {
 // filled after all, so a slip in those limits costs only time.
 fn Search.consider(edit self, round: Round) {
   proved require every outcome in round.outcomes { outcome.is_right_for(@mold) }
+  claim identical(@mold, old @mold)
+  claim if succeeds {
+    @tried == old @tried + round.outcomes.size + round.dropped.size
+  }
 
   @enter(round.outcomes)
   for dropped in round.dropped {
-    if @best is some(best) and choice.is_ruled_out(@mold, best, dropped) { continue }
-    @enter([@bench.fill_to_end(@mold, dropped.design)])
+    if @best is some(best) and choice.is_ruled_out(@mold, best, dropped) {
+      @tried += 1
+      @dropped = proof_only(@dropped + [dropped])
+    } else {
+      @enter([@bench.fill_to_end(@mold, dropped.design)])
+    }
   }
 }
 
 fn Search.enter(edit self, outcomes: [Outcome]) {
   proved require every outcome in outcomes { outcome.is_right_for(@mold) }
+  claim identical(@mold, old @mold) and @tried == old @tried + outcomes.size
+  claim identical(@filled, old @filled + outcomes)
 
+  @tried += outcomes.size
+  @filled = proof_only(@filled + outcomes)
   for outcome in outcomes { @lowest_peak_mpa = min(@lowest_peak_mpa, outcome.peak_mpa) }
   if choice.find_best(@mold, outcomes) is some(at) {
     var finalists = List<Outcome>()
@@ -139,7 +169,6 @@ fn Search.breed_designs(edit self, budget: Budget) {
     })
 
     breeder = used
-    @tried += count
     @consider(round)
     breeder.learn(@mold, round.outcomes)
   }
@@ -151,7 +180,6 @@ fn Search.try_every_design(edit self, total: Int) {
     count = min(designs_per_round, total - @tried)
     (used, round) = @bench.run(@mold, odometer, count, waste_cm3 => @max_spread_s(waste_cm3))
     odometer = used
-    @tried += count
     @consider(round)
   }
 }

@@ -1,7 +1,6 @@
 import random
 import ./generated { Kind }
 import ./listed
-import ./outcome
 import ./plain
 import ./plain_search
 import ./samples { fork_json, remote_json }
@@ -44,6 +43,15 @@ test "the best design of all wins, over several rounds" {
   expect advice.recommended?.outcome == together.min_by(it => it.waste_cm3).map(it => it)
 }
 
+test "of equal designs in different rounds, the first wins" {
+  mold = samples.mold_of(fork_json)
+  var search = Search { mold, bench: Bench(mold) }
+  first = listed.run(search.bench, mold, [each([2, 2, 0], [2, 2, 1])])[0]
+  search.consider(Round { outcomes: [first] })
+  search.consider(Round { outcomes: [Outcome { ..first, design: [2, 1, 0] }] })
+  expect search.best == first
+}
+
 test "a design that was dropped in error still wins" {
   mold = samples.mold_of(fork_json)
   var search = Search { mold, bench: Bench(mold) }
@@ -51,7 +59,7 @@ test "a design that was dropped in error still wins" {
     search.consider(Round { outcomes: listed.run(search.bench, mold, [[2, 2, 1]]) })
   }
 
-  dropped = outcome.Dropped { design: [2, 2, 0], early_s: each(none, some(1.7919)) }
+  dropped = Dropped { design: [2, 2, 0], early_s: each(none, some(1.7919)) }
   search.consider(Round { dropped: [dropped] })
   expect search.best == listed.run(search.bench, mold, [[2, 2, 0]])[0]
 }
@@ -113,7 +121,12 @@ test "the example gets the plain search's answer, with a machine that's strong o
 test "a random mold gets the plain search's answer" (seed: u32, kind: Kind) {
   var rng = random.new(seed)
   cavity_count = 1 + rng.below(4)
-  var file = generated.any_file(edit rng, kind, cavity_count)
+  var file = if rng.chance(0.5) {
+    generated.any_untidy_file(edit rng, kind, cavity_count)
+  } else {
+    generated.any_file(edit rng, kind, cavity_count)
+  }
+
   for cutter in generated.any_file(edit rng, kind, 1).cutters_mm { file.cutters_mm.push(cutter) }
   if rng.chance(0.5) { file.machine.max_pressure_mpa = 1e12 }
   if rng.chance(0.5) { file.together_s = rng.float().powi(4) }
