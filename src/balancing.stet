@@ -24,13 +24,29 @@ type Split { first_child: Size = 0, left: Row = zeros, right: Row = zeros, scale
 // Each is above 0 if a flow's relative change in this round was over that limit.
 type Change { over_settled: Row = zeros, over_nearly_settled: Row = zeros }
 
+// The balance gives no flow to a branch that has no `give`.
+spec fn Branch.is_shut_if_full(self) -> Bool {
+  every k in 0..lane_count {
+    if @has_full_cavity(k) { not (@give[k] > 0.0) }
+  }
+}
+
+spec fn are_shut_if_full(tree: [Branch]) -> Bool {
+  every branch in tree { branch.is_shut_if_full() }
+}
+
 // From the tips to the sprue, finds the pressure that each branch needs for its flow, and how that
 // changes with the flow. A branch that melt hasn't reached is worked out as if it just had, so it
 // has a good first guess by the time that it matters.
 inline fn linearize(segments: [Segment], edit tree: [Branch], pieces: Pieces, step: Row) {
+  claim all_stay_full(old tree, tree) and are_shut_if_full(tree)
+
   var ahead = zeros
   for k in 0..lane_count { ahead[k] = 0.5 * step[k] }
   for at in reverse 0..tree.size + look_ahead {
+    invariant all_stay_full(old tree, tree)
+    invariant every done in at..tree.size { tree[done].is_shut_if_full() }
+
     if at > look_ahead { tree[at - look_ahead].read_curve(segments, pieces, ahead) }
     if at >= tree.size { continue }
 
@@ -55,6 +71,8 @@ inline fn linearize(segments: [Segment], edit tree: [Branch], pieces: Pieces, st
 // Works out the loss up to the branch's front, where that will be `ahead` from now, and leaves it
 // for `early_loss`. A fork's passed segments are left out, since they're added after its junction.
 inline fn Branch.read_curve(edit self, segments: [Segment], pieces: Pieces, ahead: Row) {
+  claim stays_full(old self, self)
+
   var loss = Loss {}, shear = zeros
   if @first_child == @end_child { @add_passed(edit loss, segments, pieces) }
 
@@ -100,6 +118,9 @@ inline fn Junction.add(edit self, fed: Branch) {
 
 // Puts a fork's own loss in series with its junction's, once melt has got that far.
 inline fn Branch.join(edit self, junction: Junction, segments: [Segment], pieces: Pieces) {
+  proved require not @is_tip()
+  claim not @is_tip()
+
   var loss = Loss {}, is_open = zeros
   for k in 0..lane_count {
     give = junction.give[k]
@@ -126,6 +147,11 @@ inline fn Branch.join(edit self, junction: Junction, segments: [Segment], pieces
 }
 
 inline fn Branch.set_loss(edit self, loss: Loss, is_open: Row) {
+  claim stays_full(old self, self)
+  claim every k in 0..lane_count {
+    if is_open[k] == 0.0 { not (@give[k] > 0.0) }
+  }
+
   for k in 0..lane_count {
     @give[k] = is_open[k] / loss.resistance[k]
     @root_need[k] = loss.need[k].sqrt()
@@ -136,6 +162,9 @@ inline fn Branch.set_loss(edit self, loss: Loss, is_open: Row) {
 
 // From the sprue to the tips, divides each junction's flow so that its branches need one pressure.
 inline fn rebalance(edit tree: [Branch], forks: [Size], tries: Row) -> Change {
+  proved require are_shut_if_full(tree)
+  claim all_stay_full(old tree, tree)
+
   var change = Change {}, damping = zeros
 
   // A corner in the melt's curve can send full steps around in a circle.
@@ -144,6 +173,8 @@ inline fn rebalance(edit tree: [Branch], forks: [Size], tries: Row) -> Change {
   // A two-way fork's flows are set a pass late if they can be, to give its divisions time to end.
   var pending = Split {}
   for at in forks {
+    invariant are_shut_if_full(tree) and all_stay_full(old tree, tree)
+
     if at >= pending.first_child { pending.apply(edit tree, damping, edit change) }
     fork = tree[at]
     (first_child, end_child) = (fork.first_child, fork.end_child)
@@ -183,6 +214,9 @@ inline fn rebalance(edit tree: [Branch], forks: [Size], tries: Row) -> Change {
 }
 
 inline fn Split.apply(edit self, edit tree: [Branch], damping: Row, edit change: Change) {
+  proved require are_shut_if_full(tree)
+  claim are_shut_if_full(tree) and all_stay_full(old tree, tree)
+
   if @first_child == 0 { return }
   tree[@first_child].set_flow(@left, @scale, damping, edit change)
   tree[@first_child + 1].set_flow(@right, @scale, damping, edit change)
@@ -206,6 +240,9 @@ inline fn Branch.wanted_flow(self, pressure: Row, root_pressure: Row, damping: R
 }
 
 inline fn Branch.set_flow(edit self, wanted: Row, scale: Row, damping: Row, edit change: Change) {
+  proved require @is_shut_if_full()
+  claim @is_shut_if_full() and stays_full(old self, self)
+
   var flow = zeros
   for k in 0..lane_count {
     flow[k] = if @give[k] > 0.0 { larger(wanted[k] * scale[k], min_flow) } else { 0.0 }

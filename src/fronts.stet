@@ -8,11 +8,15 @@ inline fn is_full(held: F32, volume: F32) -> Bool { held >= volume * (1.0 - full
 
 // Moves each front by the step that its lane took, and returns the fastest front's pace.
 inline fn Batch.advance(edit self) -> Row {
+  claim all_stay_full(old @branches, @branches)
+
   var pace = zeros, count: Size = 0
   taken = @clocks.taken
   edit tree = @branches[..]
   edit arrivals = @arrivals[..]
   for at in @moving {
+    invariant all_stay_full(old @branches, tree)
+
     edit branch = tree[at]
     var arrived: u32 = 0
     for k in 0..lane_count {
@@ -32,12 +36,19 @@ inline fn Batch.advance(edit self) -> Row {
     count += Int(arrived != 0)
   }
 
-  for i in 0..count { @arrive(@arrivals[i], edit pace) }
+  for i in 0..count {
+    invariant all_stay_full(old @branches, @branches)
+
+    @arrive(@arrivals[i], edit pace)
+  }
+
   pace
 }
 
 // Passes on each of a branch's fronts that has reached the end of its segment.
 inline fn Batch.arrive(edit self, at: Size, edit pace: Row) {
+  claim all_stay_full(old @branches, @branches)
+
   edit branch = @branches[at]
   var leaving = zeros, place: F32 = 0.0
   for k in 0..lane_count {
@@ -46,6 +57,10 @@ inline fn Batch.arrive(edit self, at: Size, edit pace: Row) {
   }
 
   for s in branch.first_segment..branch.end_segment - 1 {
+    invariant place >= 0.0
+    invariant stays_full((old @branches)[at], branch)
+    invariant every k in 0..lane_count { leaving[k] == -1.0 or branch.has_room[k] == 1.0 }
+
     var is_leaving = zeros
     for k in 0..lane_count {
       is_leaving[k] = if leaving[k] == place { 1.0 } else { 0.0 }
@@ -72,13 +87,14 @@ inline fn Batch.arrive(edit self, at: Size, edit pace: Row) {
   (first_child, end_child) = (branch.first_child, branch.end_child)
   if first_child == end_child {
     for k in 0..lane_count {
-      branch.flow[k] *= branch.has_room[k]  // A full cavity takes no more.
       is_too_early = (is_ending[k] > 0.0) & (@clocks.now[k] < @too_early[k])
       @has_given_up[k] = if is_too_early { 1.0 } else { @has_given_up[k] }
     }
   }
 
   for child in first_child..end_child {
+    invariant all_stay_full(old @branches, @branches)
+
     edit fed = @branches[child]
     if not fed.is_reached { @moving.push(child) }
     fed.start_front(is_ending, @segments[fed.first_segment].drift_weight)
@@ -86,19 +102,30 @@ inline fn Batch.arrive(edit self, at: Size, edit pace: Row) {
   }
 }
 
+spec fn Branch.has_room_in(self, chosen: Row) -> Bool {
+  every k in 0..lane_count {
+    if chosen[k] > 0.0 { @has_room[k] == 1.0 }
+  }
+}
+
 // Each of the next three changes only the lanes in which `chosen` is 1.
 inline fn Branch.start_front(edit self, chosen: Row, drift_weight: Row) {
+  claim stays_full(old self, self)
+
   @is_reached = true
   for k in 0..lane_count {
     is_chosen = chosen[k] > 0.0
     @reached[k] = if is_chosen { 1.0 } else { @reached[k] }
     @last_flow[k] = if is_chosen { @flow[k] } else { @last_flow[k] }
     @drift_weight[k] = if is_chosen { drift_weight[k] } else { @drift_weight[k] }
-    @per_room[k] = if is_chosen { 1.0 / @volume[k] } else { @per_room[k] }
+    @per_room[k] = if is_chosen { @has_room[k] / @volume[k] } else { @per_room[k] }
   }
 }
 
 inline fn Branch.move_front(edit self, chosen: Row, edit from: Segment, to: Segment) {
+  proved require @has_room_in(chosen)
+  claim stays_full(old self, self)
+
   for k in 0..lane_count {
     is_chosen = chosen[k] > 0.0
     drag = @drag_per_volume[k] * @volume[k]
@@ -115,9 +142,15 @@ inline fn Branch.move_front(edit self, chosen: Row, edit from: Segment, to: Segm
 }
 
 inline fn Branch.end_front(edit self, chosen: Row, now: Row) {
+  proved require @has_room_in(chosen)
+  claim stays_full(old self, self)
+
+  is_tip = @is_tip()
   for k in 0..lane_count {
     is_chosen = chosen[k] > 0.0
-    @has_room[k] -= chosen[k]
+    @has_room[k] = if is_chosen { 0.0 } else { @has_room[k] }
+    @per_room[k] = if is_chosen { 0.0 } else { @per_room[k] }
+    @flow[k] = if is_chosen & is_tip { 0.0 } else { @flow[k] }  // A full cavity takes no more.
     @held[k] = if is_chosen { @volume[k] } else { @held[k] }
     @drift_weight[k] = if is_chosen { 0.0 } else { @drift_weight[k] }
     @full_at[k] = if is_chosen { now[k] } else { @full_at[k] }

@@ -83,6 +83,39 @@ type Branch {
   wanted: Row = zeros,  // Its next flow, before that's scaled to fit the junction's.
   full_at: Row = zeros,
 }
+  claim every k in 0..lane_count { @has_room[k] == 1.0 or @has_room[k] == 0.0 }
+
+  // A full branch holds just its volume, and has no moving front.
+  claim every k in 0..lane_count {
+    if @has_room[k] == 0.0 { identical(@held[k], @volume[k]) and not (@per_room[k] > 0.0) }
+  }
+
+  // Nothing flows toward a full cavity.
+  claim every k in 0..lane_count {
+    if @first_child == @end_child and @has_room[k] == 0.0 { @flow[k] == 0.0 }
+  }
+
+inline fn Branch.is_tip(self) -> Bool { @first_child == @end_child }
+
+spec fn Branch.has_full_cavity(self, lane: Int) -> Bool {
+  0 <= lane < lane_count and @first_child == @end_child and @has_room[lane] == 0.0
+}
+
+// A cavity that was full still is, with the same plastic and the same filling time, and no flow.
+spec fn stays_full(before: Branch, after: Branch) -> Bool {
+  every k in 0..lane_count {
+    if before.has_full_cavity(k) {
+      after.has_full_cavity(k)
+        and after.flow[k] == 0.0
+        and identical(after.held[k], before.held[k])
+        and identical(after.full_at[k], before.full_at[k])
+    }
+  }
+}
+
+spec fn all_stay_full(before: [Branch], after: [Branch]) -> Bool {
+  after.size == before.size and every at, branch in before { stays_full(branch, after[at]) }
+}
 
 type Clocks {
   now: Row = zeros,
@@ -148,8 +181,20 @@ fn Shape.new(mold: Mold, smallest_cavity_cm3: F64, way: Passage) -> Shape {
   }
 }
 
+spec fn ends_on_time(full_at_s: [F64], shot_s: F64) -> Bool {
+  (any time_s in full_at_s { time_s >= 0.9975 * shot_s })
+    and every time_s in full_at_s { time_s <= 1.0025 * shot_s }
+}
+
 pub fn Filler.fill(self, mold: Mold, entries: [Entry]) -> List<Ending> {
   require 1 <= entries.size <= lane_count
+  claim if succeeds {
+    result.size == entries.size and every lane, ending in result {
+      if ending is :filled(times) {
+        ends_on_time(times, passage.shot_s(mold, entries[lane].waste_cm3))
+      }
+    }
+  }
 
   var batch = @load(mold, entries)
   while batch.run_round(@pieces) {}
@@ -183,8 +228,6 @@ fn Batch.early_s(self, lane: Int) -> F64 {
     else panic("a lane only gives up when a cavity is full")
   F64(tip.full_at[lane])
 }
-
-inline fn Branch.is_tip(self) -> Bool { @first_child == @end_child }
 
 inline fn Segment.new(shape_in: fn(Int) -> Shape) -> Segment {
   var segment = Segment { volume: zeros, shear: zeros, drag_per_volume: zeros, drift_weight: zeros }
@@ -251,6 +294,8 @@ fn Filler.load(self, mold: Mold, entries: [Entry]) -> Batch {
 
 // Returns false once every lane has filled all its cavities or given up.
 simd fn Batch.run_round(edit self, pieces: Pieces) -> Bool {
+  claim all_stay_full(old @branches, @branches)
+
   simd.enable_gathers()
   var pace = @advance()
   for k in 0..lane_count {
