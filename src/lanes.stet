@@ -198,29 +198,34 @@ pub fn Filler.fill(self, mold: Mold, entries: [Entry]) -> List<Ending> {
 
   var batch = @load(mold, entries)
   while batch.run_round(@pieces) {}
-
-  // No step tells the lanes when the shot should end, or how much the mold should hold by now, so
-  // these are real checks of their work. They'd fail if a full cavity took more, or plastic went
-  // missing.
   held = batch.held()
-  List.filled_by(entries.size, lane => {
-    shot_s = passage.shot_s(mold, entries[lane].waste_cm3)
-    if batch.has_given_up[lane] > 0.0 {
-      now_s = F64(batch.clocks.now[lane])
-      if not now_s.is_near(F64(held[lane]), tolerance * shot_s) { fail Unsettled {} }
-      return :gave_up(batch.early_s(lane))
-    }
+  List.filled_by(entries.size, lane => @ending(mold, batch, entries[lane], lane, held[lane]))
+}
 
-    var times = List.filled(mold.cavities.size, 0.0)
-    for at, branch in @tree {
-      if branch.cavity is some(cavity) { times[cavity] = F64(batch.branches[at].full_at[lane]) }
-    }
+// No step tells the lanes when the shot should end, or how much the mold should hold by now, so
+// these are real checks of their work. They'd fail if a full cavity took more, or plastic went
+// missing.
+fn Filler.ending(self, mold: Mold, batch: Batch, entry: Entry, lane: Int, held: F32) -> Ending {
+  claim if succeeds and result is :filled(times) {
+    ends_on_time(times, passage.shot_s(mold, entry.waste_cm3))
+  }
 
-    last_s = times.max() else panic("it has a tip")
-    earliest_s = earliest_end_s(mold, entries[lane].waste_cm3)
-    if not (earliest_s <= last_s <= (1.0 + tolerance) * shot_s) { fail Unsettled {} }
-    :filled(times)
-  })
+  shot_s = passage.shot_s(mold, entry.waste_cm3)
+  if batch.has_given_up[lane] > 0.0 {
+    now_s = F64(batch.clocks.now[lane])
+    if not now_s.is_near(F64(held), tolerance * shot_s) { fail Unsettled {} }
+    return :gave_up(batch.early_s(lane))
+  }
+
+  var times = List.filled(mold.cavities.size, 0.0)
+  for at, branch in @tree {
+    if branch.cavity is some(cavity) { times[cavity] = F64(batch.branches[at].full_at[lane]) }
+  }
+
+  last_s = times.max() else panic("it has a tip")
+  earliest_s = earliest_end_s(mold, entry.waste_cm3)
+  if not (earliest_s <= last_s <= (1.0 + tolerance) * shot_s) { fail Unsettled {} }
+  :filled(times)
 }
 
 fn Batch.early_s(self, lane: Int) -> F64 {

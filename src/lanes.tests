@@ -118,6 +118,17 @@ test "a shot whose plastic doesn't add up is refused" {
   expect Filler(mold).fill(mold, entries) fails Unsettled {}
 }
 
+test "a shot that's given up is refused if the mold doesn't hold what was delivered" {
+  mold = mold_of(fork_json)
+  filler = Filler(mold)
+  entries = entries_for(mold, [[2, 2, 1]], 0.01)
+  var batch = filler.load(mold, entries)
+  while batch.run_round(filler.pieces) {}
+  held = batch.held()[0]
+  expect filler.ending(mold, batch, entries[0], 0, held) is :gave_up(_)
+  expect filler.ending(mold, batch, entries[0], 0, held + each(-0.005, 0.005)) fails Unsettled {}
+}
+
 // This meters the plastic from outside, so that it doesn't rely on what the lanes say they hold.
 test "a full cavity takes no more plastic, and each gets its volume" (seed: u32, kind: Kind) {
   (_, mold, designs) = any_case(seed, kind)

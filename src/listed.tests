@@ -2,7 +2,7 @@
 import ./mold { Mold }
 import ./outcome { Outcome }
 import ./passage { Design }
-import ./trial { Bench }
+import ./trial { Bench, Round }
 
 type Listed { designs: List<Design>, drawn: Size = 0 }
 
@@ -19,5 +19,14 @@ pub fn run(
   designs: [Design],
   max_spread_s: F64? = F64.infinity(),
 ) -> List<Outcome> {
-  bench.run(mold, Listed { designs: copy designs }, designs.size, _ => max_spread_s).1.outcomes
+  round(bench, mold, designs, _ => max_spread_s).outcomes
+}
+
+pub fn round(
+  bench: Bench,
+  mold: Mold,
+  designs: [Design],
+  max_spread_s: pure fn(F64) -> F64?,
+) -> Round {
+  bench.run(mold, Listed { designs: copy designs }, designs.size, max_spread_s).1
 }

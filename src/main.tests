@@ -45,6 +45,14 @@ test "a mold that can't be balanced gets its closest design, and is told so" wit
   })
 }
 
+test "the verdict turns at the goal" with scenarios {
+  with_tool(() => {
+    (goal, verdict) = each(("0.0025", "s, within the"), ("0.0023", "s, NOT within the"))
+    source = fork_json.replace(`"melt"`, "\"together_s\": {goal}, \"melt\"")
+    expect run_command("-", input: source).stdout.contains("0.0024 {verdict} {goal} s goal")
+  })
+}
+
 test "nothing is recommended if every design is over the pressure limit" with scenarios {
   with_tool(() => {
     stderr =

@@ -175,7 +175,7 @@ fn Search.breed_designs(edit self, budget: Budget) {
 }
 
 fn Search.try_every_design(edit self, total: Int) {
-  var odometer = Odometer { design: @mold.channels.map(channel => channel.narrowest) }
+  var odometer = Odometer(@mold)
   while @tried < total {
     count = min(designs_per_round, total - @tried)
     (used, round) = @bench.run(@mold, odometer, count, waste_cm3 => @max_spread_s(waste_cm3))
@@ -186,6 +186,10 @@ fn Search.try_every_design(edit self, total: Int) {
 
 // Counts through every design, with the first channel changing fastest.
 type Odometer { design: Design }
+
+fn Odometer.new(mold: Mold) -> Odometer {
+  Odometer { design: mold.channels.map(channel => channel.narrowest) }
+}
 
 Odometer is trial.Source {
   fn next_design(edit self, mold: Mold) -> Design {

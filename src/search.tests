@@ -75,6 +75,32 @@ test "the designs that are dropped can be ruled out as they are" {
   expect round.dropped.all(dropped => choice.is_ruled_out(mold, best, dropped))
 }
 
+test "trying all designs visits each that the file allows, once" (seed: u32) {
+  var rng = random.new(seed)
+  cavity_count = 1 + rng.below(3)
+  var file = generated.any_untidy_file(edit rng, :realistic, cavity_count)
+  for at, edit channel in file.channels {
+    if at >= 6 {
+      (channel.min_mm, channel.max_mm) = (file.cutters_mm[0], file.cutters_mm[0])
+    }
+  }
+
+  mold = Mold(file)
+  var count = 1
+  for entry in file.channels {
+    count *= mold.cutters_mm.count(
+      mm => (entry.min_mm else 0.05) <= mm <= (entry.max_mm else 100.0)
+    )
+  }
+
+  expect count_designs(mold) == count
+  var odometer = Odometer(mold), seen = Set<Design>()
+  for _ in 0..count {
+    design = odometer.next_design(mold)
+    expect mold.allows(design) and seen.add(design)
+  }
+}
+
 test "the budget is kept to, even when it's one short of every design" {
   budget = each(1, 5, 6, 7)
   advice = advise(mold_file.parse(fork_json), budget)

@@ -24,6 +24,27 @@ test "designs that are of no use are left out" {
   expect listed.run(Bench(mold), mold, designs, none).is_empty()
 }
 
+// The proof that a dropped design would have lost takes these for granted.
+test "each design comes back, with times that filling it alone would give" (seed: u32, kind: Kind) {
+  var rng = random.new(seed)
+  cavity_count = 1 + rng.below(6)
+  mold = Mold(generated.any_untidy_file(edit rng, kind, cavity_count))
+  bench = Bench(mold)
+  designs = generated.any_designs(edit rng, mold, 40)
+  typical = bench.fill_to_end(mold, designs[0])
+  round = listed.round(bench, mold, designs, waste_cm3 => {
+    if waste_cm3 > 1.5 * typical.waste_cm3 { none } else { F64(typical.spread_s) }
+  })
+
+  returned = round.outcomes.map(it => it.design) + round.dropped.map(it => it.design)
+  expect returned.sorted() == designs.sorted()
+  for outcome in round.outcomes { expect outcome == bench.fill_to_end(mold, outcome.design) }
+  for dropped in round.dropped {
+    early_s = dropped.early_s else continue
+    expect bench.fill_to_end(mold, dropped.design).full_at_s.has(early_s)
+  }
+}
+
 test "the fork's outcome is the plain version's" {
   mold = mold_of(fork_json)
   outcome = listed.run(Bench(mold), mold, [[2, 2, 1]])[0]
