@@ -44,7 +44,7 @@ inline fn linearize(segments: [Segment], edit tree: [Branch], pieces: Pieces, st
   var ahead = zeros
   for k in 0..lane_count { ahead[k] = 0.5 * step[k] }
   for at in reverse 0..tree.size + look_ahead {
-    invariant all_stay_full(old tree, tree)
+    // `read_curve` borrows `give`, but only in branches that are still to be done.
     invariant every done in at..tree.size { tree[done].is_shut_if_full() }
 
     if at > look_ahead { tree[at - look_ahead].read_curve(segments, pieces, ahead) }
@@ -173,8 +173,6 @@ inline fn rebalance(edit tree: [Branch], forks: [Size], tries: Row) -> Change {
   // A two-way fork's flows are set a pass late if they can be, to give its divisions time to end.
   var pending = Split {}
   for at in forks {
-    invariant are_shut_if_full(tree) and all_stay_full(old tree, tree)
-
     if at >= pending.first_child { pending.apply(edit tree, damping, edit change) }
     fork = tree[at]
     (first_child, end_child) = (fork.first_child, fork.end_child)

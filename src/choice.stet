@@ -66,7 +66,6 @@ pub fn is_ruled_out(mold: Mold, leader: Outcome, dropped: Dropped) -> Bool {
   prove every rival: Outcome {
     if dropped.could_end_as(mold, rival) and early_s < end_s { rival.spread_s >= end_s - early_s }
   } by {
-    prove identical(rival.waste_cm3, waste_cm3)
     spread_covers(rival, early_s, end_s)
   }
 

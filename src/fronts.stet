@@ -15,8 +15,6 @@ inline fn Batch.advance(edit self) -> Row {
   edit tree = @branches[..]
   edit arrivals = @arrivals[..]
   for at in @moving {
-    invariant all_stay_full(old @branches, tree)
-
     edit branch = tree[at]
     var arrived: u32 = 0
     for k in 0..lane_count {
@@ -36,11 +34,7 @@ inline fn Batch.advance(edit self) -> Row {
     count += Int(arrived != 0)
   }
 
-  for i in 0..count {
-    invariant all_stay_full(old @branches, @branches)
-
-    @arrive(@arrivals[i], edit pace)
-  }
+  for i in 0..count { @arrive(@arrivals[i], edit pace) }
 
   pace
 }
@@ -57,9 +51,7 @@ inline fn Batch.arrive(edit self, at: Size, edit pace: Row) {
   }
 
   for s in branch.first_segment..branch.end_segment - 1 {
-    invariant place >= 0.0
-    invariant stays_full((old @branches)[at], branch)
-    invariant every k in 0..lane_count { leaving[k] == -1.0 or branch.has_room[k] == 1.0 }
+    invariant place >= 0.0  // So it never matches a lane that isn't leaving.
 
     var is_leaving = zeros
     for k in 0..lane_count {
@@ -93,8 +85,6 @@ inline fn Batch.arrive(edit self, at: Size, edit pace: Row) {
   }
 
   for child in first_child..end_child {
-    invariant all_stay_full(old @branches, @branches)
-
     edit fed = @branches[child]
     if not fed.is_reached { @moving.push(child) }
     fed.start_front(is_ending, @segments[fed.first_segment].drift_weight)

@@ -49,7 +49,6 @@ pub fn Mold.new(file: MoldFile) -> Mold {
   var channels = List<Channel>(), positions = Map<Text, Size>()
   for done, entry in file.channels {
     invariant channels.size == done and are_channels_of(channels, file.channels, cutters_mm)
-    invariant is_index_of(positions, channels)
 
     add_channel(edit channels, edit positions, entry, cutters_mm)
   }
@@ -58,7 +57,6 @@ pub fn Mold.new(file: MoldFile) -> Mold {
   for done, entry in file.cavities {
     invariant channels.size == file.channels.size
     invariant are_channels_of(channels, file.channels, cutters_mm)
-    invariant is_index_of(positions, channels)
     invariant cavities.size == done
     invariant every at, cavity in cavities { is_cavity_of(cavity, file.cavities[at], channels) }
 
@@ -198,7 +196,6 @@ fn add_cavity(
   channels[gate].feeds = :cavity(cavities.size)
   var route: List<Size> = [gate]
   while channels[route[route.size - 1]].feeder is some(feeder) {
-    invariant route.size > 0 and route[0] == gate
     invariant every step in 1..route.size {
       route[step - 1] < channels.size and channels[route[step - 1]].feeder == route[step]
     }

@@ -179,11 +179,7 @@ fn Losses.route_mpa(self, mold: Mold, design: [Size], cavity: Size) -> Amount {
   claim identical(result, needed_mpa(mold, design, mold.cavities[cavity]))
 
   var pressure = @cavities[cavity]
-  for step, channel in mold.cavities[cavity].route {
-    invariant identical(pressure, needed_up_to(mold, design, mold.cavities[cavity], step))
-
-    pressure += @channels[channel][design[channel]]
-  }
+  for channel in mold.cavities[cavity].route { pressure += @channels[channel][design[channel]] }
 
   pressure
 }

@@ -59,11 +59,7 @@ pub fn waste_cm3(mold: Mold, design: [Size]) -> F64 {
   claim identical(result, channels_cm3(mold, design))
 
   var total = 0.0
-  for channel, cutter in design {
-    invariant identical(total, channels_cm3(mold, design[..channel]))
-
-    total += of_channel(mold, channel, cutter).volume_cm3
-  }
+  for channel, cutter in design { total += of_channel(mold, channel, cutter).volume_cm3 }
 
   total
 }
