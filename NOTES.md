@@ -10,7 +10,7 @@
   the time that the machine takes to deliver the cavities' volume.
 
 ## Rules that must always hold
-1. I own a cutter for every diameter that I'm told to cut.
+1. I own a cutter for every diameter that I'm told to cut, and it's within the channel's limits.
 2. I'm never told to cut a design that needs more pressure than my machine has.
 3. A full cavity takes no more plastic, and no plastic goes missing.
 4. Each filling time is within 0.25% of the shot's time of what a plain version works out.

@@ -69,25 +69,47 @@ The peak pressure comes at the very end, when the last cavity takes the whole fl
 cavities are within the tolerance of being last, the worst of them counts.
 
 ## What's proved, checked and tested
+The proofs start from the file once it's parsed, and end at the numbers that the report is made
+from. They cover runs that give an answer, and don't show that every run does.
+
 **Proved:**
 - Every recommended diameter is in the file's list of cutters.
-- The recommended design's peak pressure, as worked out, is within the file's limit. Working it out
-  is only tested.
-- Given some designs' results, the choice among them is within the limit, and none that's within
-  the limit is better. It finds one whenever there is one.
-- The limits on waste and spread that the best design so far sets rule out no better design. That
-  the search drops only designs outside those limits, passes the rest through the choice, and keeps
-  the winner, is only tested.
+- The cutters that a channel may have are just those within its `min_mm` and `max_mm`.
+- The recommended design's peak is within the file's limit. That peak is the most that a late cavity
+  needs to take the whole flow, through its route in the file with the recommended cutters, and
+  through its own wall. A cavity is late if none fills after it, or it fills in the last 0.25% of
+  the shot. Reading the melt's curve, working out the shot's time, and that no earlier moment needs
+  more pressure, are only tested.
+- The waste is the volume of the channels as recommended, and "first to last" is the gap between the
+  earliest and latest filling times.
+- Over the whole search, no design that was filled and is within the limit is better than the one
+  that's recommended. If none is recommended, every design tried was filled, and was over the limit.
+- No dropped design could have been better, whatever times its other cavities would have had, so
+  long as its shot ended within the tolerance. That's judged from its waste, and from when one
+  cavity filled if it was dropped part way.
+- Once the vector code counts a cavity as full, its flow is 0, and no later round changes what it
+  holds or when it filled. That it's counted as full at the right moment is only tested.
 
-**Checked on every design as it's filled,** within the tolerance: the last cavity is full when the
-machine has delivered the mold's volume. If the design is dropped part way, the check is that the
-mold holds what has been delivered so far.
+The proofs can't see the work that's shared among the cores. So they take each design's filling
+times as they come back, and it's only tested that those are the right design's.
+
+**Checked as it runs:**
+- Each design that's filled to the end keeps to its channels' cutters, and as many designs come
+  back from the cores as were asked for. If not, the program panics, with exit code 101. The first
+  check is what keeps each recommended cutter within `min_mm` and `max_mm`.
+- The last cavity is full when the machine has delivered the mold's volume, within the tolerance.
+  If the design is dropped part way, the mold holds what has been delivered so far. If not, the exit
+  code is 4.
 
 **Only tested,** on worked examples and on random molds, both realistic and extreme:
-- A full cavity takes no more plastic, and each cavity gets its volume.
 - Each filling time is within **0.25% of the shot's time** of a plain version's (src/plain.tests),
-  and the plain version meets no more pressure than the reported peak.
-- The vector code's times are exactly those of the same steps taken plainly (src/plain_steps.tests).
-- The search recommends the same design as one that drops none (src/plain_search.tests).
-- Reading the file, each channel's `min_mm` and `max_mm`, the waste, the report, and how good a
+  in molds of up to 32 cavities, and the plain version meets no more pressure than the reported
+  peak. It works from the parsed file and the diameters, and calls none of the program's code.
+- The vector code's times are exactly those of the same steps taken plainly (src/plain_steps.tests),
+  which share the program's tree, passages and melt curve.
+- Each cavity gets its volume, and no more.
+- A design's times don't depend on its neighbors, or on whether it's dropped later.
+- The search recommends the same design as one that drops none (src/plain_search.tests), and the
+  first of equal designs wins. "Tried all" means each design that the file allows, once.
+- Parsing the file, refusing a bad one, the default `together_s`, the printed report, and how good a
   design the search finds.
