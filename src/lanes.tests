@@ -3,7 +3,7 @@ import ./generated { Kind }
 import ./mold_file { MoldFile }
 import ./plain
 import ./plain_steps
-import ./samples { fork_json, mold_of, remote_json }
+import ./samples { fixed_file, fork_json, mold_of, remote_json }
 
 fn entries_for(mold: Mold, designs: [Design], max_spread_s: F64) -> List<Entry> {
   designs.map(design => Entry { design, waste_cm3: passage.waste_cm3(mold, design), max_spread_s })
@@ -76,6 +76,33 @@ test "molds with starved branches fill as the plain version says" {
     expect_plain_times(file, designs[lane], times[lane])
     expect times[lane] == plain_steps.fill(mold, designs[lane])
   }
+}
+
+fn expect_only_design_fills_plainly(file: MoldFile) {
+  mold = Mold(file)
+  design = mold.channels.map(channel => channel.narrowest)
+  expect_plain_times(file, design, Filler(mold).fill_all(mold, [design])[0])
+}
+
+test "a watery melt fills a mold whose starved branches barely resist" {
+  expect_only_design_fills_plainly(
+    fixed_file(
+      0.01,
+      [(1.0, 0.001)],
+      [
+        (none, 0.01, 0.05),
+        (0, 0.01, 0.05),
+        (1, 0.01, 100.0),
+        (1, 0.01, 0.05),
+        (3, 0.01, 0.05),
+        (4, 1e4, 100.0),
+        (4, 1e4, 100.0),
+        (3, 1e4, 100.0),
+        (0, 0.01, 100.0),
+      ],
+      [(2, 0.001, none), (5, 0.001, none), (6, 0.001, none), (7, 0.001, none), (8, 1e5, none)],
+    )
+  )
 }
 
 test "a design's times don't depend on its lane or its neighbors" {

@@ -1,6 +1,7 @@
 // Molds that several modules' tests share.
+import ./melt { Point }
 import ./mold { Mold }
-import ./mold_file
+import ./mold_file { CavityEntry, ChannelEntry, Machine, MoldFile, Wall }
 
 pub const remote_json: [u8] = embed "../examples/remote.json"
 
@@ -23,3 +24,27 @@ pub const fork_json = """
   """
 
 pub fn mold_of(source: [u8]) -> Mold { Mold(mold_file.parse(source)) }
+
+// A mold with just one design. A point is its shear rate and viscosity, a channel is its feeder,
+// length and diameter, and a cavity is its gate, volume and wall.
+pub fn fixed_file(
+  flow_cm3_per_s: F64,
+  points: [(F64, F64)],
+  channels: [(Int?, F64, F64)],
+  cavities: [(Int, F64, Wall?)],
+) -> MoldFile {
+  MoldFile {
+    machine: Machine { flow_cm3_per_s, max_pressure_mpa: 1e30 },
+    cutters_mm: channels.map(channel => mold_file.Thickness(channel.2)),
+    melt: points.map(((shear_per_s, viscosity_pa_s)) => Point { shear_per_s, viscosity_pa_s }),
+    channels: List.filled_by(channels.size, at => {
+      (feeder, length_mm, diameter_mm) = channels[at]
+      from = feeder.map(position => "c{position}")
+      ChannelEntry { name: "c{at}", from, length_mm, min_mm: diameter_mm, max_mm: diameter_mm }
+    }),
+    cavities: cavities.map(((gate, volume_cm3, wall)) => {
+      CavityEntry { name: "part-c{gate}", from: "c{gate}", volume_cm3, wall }
+    }),
+    together_s: none,
+  }
+}
