@@ -5,15 +5,16 @@ import ./mold { Mold }
 import ./mold_file { CavityEntry, ChannelEntry, Machine, MoldFile, Wall }
 import ./passage { Design }
 
-// An extreme mold draws each number from the whole range that a file may have.
-pub type Kind = realistic | extreme
+// An extreme mold draws each number from the whole range that a file may have, and one that's
+// `at_limits` has nearly all of them at an end of it.
+pub type Kind = realistic | extreme | at_limits
 
 type Maker { rng: Rng, kind: Kind, channels: List<ChannelEntry>, cavities: List<CavityEntry> }
 
 // Each power of ten is as likely as another, and an extreme mold often takes a range's ends.
 fn Maker.number(edit self, realistic: (F64, F64), extreme: (F64, F64)) -> F64 {
   (low, high) = if @kind is :realistic { realistic } else { extreme }
-  if @kind is :extreme and @rng.chance(0.2) {
+  if @kind is not :realistic and @rng.chance(if @kind is :extreme { 0.2 } else { 0.9 }) {
     return if @rng.chance(0.5) { low } else { high }
   }
 

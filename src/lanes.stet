@@ -188,6 +188,7 @@ spec fn ends_on_time(full_at_s: [F64], shot_s: F64) -> Bool {
 
 pub fn Filler.fill(self, mold: Mold, entries: [Entry]) -> List<Ending> {
   require 1 <= entries.size <= lane_count
+  claim terminates
   claim if succeeds {
     result.size == entries.size and every lane, ending in result {
       if ending is :filled(times) {

@@ -186,6 +186,22 @@ test "a full cavity takes no more plastic, and each gets its volume" (seed: u32,
   }
 }
 
+// The lanes turn a NaN into the least flow, so one seldom shows in the times.
+test "no number overflows, and each step's flow all reaches the fronts" (seed: u32, kind: Kind) {
+  (_, mold, designs) = any_case(seed, kind)
+  filler = Filler(mold)
+  var batch = filler.load(mold, entries_for(mold, designs, F64.infinity()))
+  while batch.run_round(filler.pieces) {
+    for k in 0..lane_count {
+      // The sprue's aren't worked out, since it takes the whole flow.
+      expect batch.branches[1..].all(it => it.give[k].is_finite() and it.need[k].is_finite())
+      if batch.clocks.taken[k] == 0.0 { continue }
+      fronts = batch.branches.sum(it => F64(it.flow[k] * it.reached[k] * it.has_room[k]))
+      expect fronts.is_near(1.0, 1e-5)
+    }
+  }
+}
+
 test "a change is over a limit just when the division says so" (seed: u32, is_near_limit: Bool) {
   var rng = random.new(seed)
   limit = each(settled, nearly_settled)
