@@ -49,8 +49,8 @@ run() {
   test "$sum" = "$3" || { echo "the report has changed, to $sum:"; cat "$folder/report"; exit 1; }
 }
 
-run 4 100000 2954260632
-run 8 100000 3670526974
-run 16 100000 1361668729
-run 32 100000 401689545
-run 8 1000000 2288149022
+run 4 100000 1275838470
+run 8 100000 1151728457
+run 16 100000 870273815
+run 32 100000 4121162738
+run 8 1000000 3303426472

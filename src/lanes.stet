@@ -28,6 +28,9 @@ const max_drift = 0.001
 const min_steps: F32 = 12.0
 const max_tries: F32 = 500.0
 
+// No mold is known to take a tenth of this. It turns a bug that stalls the fronts into a failure.
+const max_rounds_per_segment = 2000
+
 // A design to fill. Its lane gives up once the time from the first cavity's filling to the last's
 // is sure to be over `max_spread_s`.
 pub data Entry { design: Design, waste_cm3: F64, max_spread_s: F64 }
@@ -143,8 +146,8 @@ type Batch {
   has_given_up: Row = zeros,
 }
 
-// The flow found no balance in some lane, or the plastic didn't add up. No mold is known to cause
-// this.
+// The flow found no balance in some lane, the filling didn't end, or the plastic didn't add up. No
+// mold is known to cause this.
 pub data Unsettled {}
 
 // A passage's numbers, as one lane of a Segment has them.
@@ -197,8 +200,12 @@ pub fn Filler.fill(self, mold: Mold, entries: [Entry]) -> List<Ending> {
     }
   }
 
-  var batch = @load(mold, entries)
-  while batch.run_round(@pieces) {}
+  var batch = @load(mold, entries), rounds_left = max_rounds_per_segment * batch.segments.size
+  while batch.run_round(@pieces) {
+    if rounds_left <= 0 { fail Unsettled {} }
+    rounds_left -= 1
+  }
+
   held = batch.held()
   List.filled_by(entries.size, lane => @ending(mold, batch, entries[lane], lane, held[lane]))
 }

@@ -55,8 +55,10 @@ fn piece(curve: melt.Curve, shear: F32) -> (F32, F32) {
   top = larger(shear, lowest).bits() >> 14
   low = if top == lowest.bits() >> 14 { 0.0 } else { F64(F32.from_bits(top << 14)) }
   high = F64(F32.from_bits((top + 1) << 14))
-  slope = (curve.stress(high) - curve.stress(low)) / (high - low)
-  (F32(curve.stress(low) - slope * low), F32(slope))
+  unit_mpa = curve.stress(0.001)
+  (low_stress, high_stress) = (curve.stress(low) / unit_mpa, curve.stress(high) / unit_mpa)
+  slope = (high_stress - low_stress) / (high - low)
+  (F32(low_stress - slope * low), F32(slope))
 }
 
 // Returns the fastest front's pace.

@@ -11,8 +11,12 @@ const dropped_bits = 14
 const piece_count = 1 << 15
 const lowest_shear: F32 = 1.0 / 2048.0
 
-// Within a piece, the stress in MPa is `base + slope * shear rate`. Its two F32s share a word, so
-// that a lane gets both with one load.
+// Only the ratios of pressures steer the flow, so stress is counted in units of the melt's own at
+// this shear rate. Then resistances are from about 1e-32 to 1e31 with any melt, and fit an F32.
+const unit_shear = 0.001
+
+// Within a piece, the stress is `base + slope * shear rate`. Its two F32s share a word, so that a
+// lane gets both with one load.
 pub type Pieces = List<u64> where it.size == piece_count
 
 // The list wraps around, so that no offset has to be taken off.
@@ -41,10 +45,11 @@ fn start_of(piece: Size) -> F32 {
 }
 
 pub fn build(curve: melt.Curve) -> Pieces {
+  unit_mpa = curve.stress(unit_shear)
   var pieces = List.filled(piece_count, u64(0)), low = 0.0, low_stress = 0.0
   for piece in 0..piece_count {
     high = F64(start_of(piece + 1))
-    high_stress = curve.stress(high)
+    high_stress = curve.stress(high) / unit_mpa
     slope = (high_stress - low_stress) / (high - low)
     base = low_stress - slope * low
     at = position(start_of(piece).bits() >> dropped_bits)

@@ -6,7 +6,7 @@ test "the pieces follow the curve, at its corners and far past its ends" {
   for step in -1500..=1500 {
     shear = F32(10.0.pow(F64(step) / 100.0))
     stress = look_up(pieces, [shear; lane_count]).0[0]
-    expected = curve.stress(F64(shear))
+    expected = curve.stress(F64(shear)) / curve.stress(unit_shear)
     expect F64(stress).is_near(expected, expected * 2e-4)
   }
 
