@@ -1,6 +1,6 @@
 import random
 import ./generated { Kind }
-import ./mold_file { MoldFile }
+import ./mold_file { MoldFile, Wall }
 import ./plain
 import ./plain_steps
 import ./samples { fixed_file, fork_json, mold_of, remote_json }
@@ -101,6 +101,37 @@ test "a watery melt fills a mold whose starved branches barely resist" {
         (0, 0.01, 100.0),
       ],
       [(2, 0.001, none), (5, 0.001, none), (6, 0.001, none), (7, 0.001, none), (8, 1e5, none)],
+    )
+  )
+}
+
+test "a small cavity's flow that surges late in a step is seen" {
+  expect_only_design_fills_plainly(
+    fixed_file(
+      27.6,
+      [(2230.0, 3000.0), (37_300.0, 238.0), (458_000.0, 238.0)],
+      [(none, 1.02, 0.505), (0, 2.89, 0.554), (0, 53.6, 5.55)],
+      [(1, 0.107, none), (2, 4.57, none)],
+    )
+  )
+}
+
+test "a flow that creeps along a corner of the melt's curve is followed" {
+  expect_only_design_fills_plainly(
+    fixed_file(
+      6.9822,
+      [
+        (180.89, 3000.0),
+        (1373.8, 2656.0),
+        (6193.9, 684.94),
+        (31_617.0, 534.53),
+        (47_741.0, 368.91),
+      ],
+      [(none, 12.237, 0.7881), (0, 22.88, 0.92696), (0, 94.041, 0.87169)],
+      [
+        (1, 9.8158, Wall { thickness_mm: 3.3788, flow_length_mm: 44.556 }),
+        (2, 0.20416, Wall { thickness_mm: 0.73249, flow_length_mm: 18.578 }),
+      ],
     )
   )
 }
