@@ -1,9 +1,11 @@
 // Random molds and designs.
+import math { pi }
 import random { Rng }
 import ./melt { Point }
 import ./mold { Mold }
 import ./mold_file { CavityEntry, ChannelEntry, Machine, MoldFile, Wall }
 import ./passage { Design }
+import ./samples
 
 // An extreme mold draws each number from the whole range that a file may have, and one that's
 // `at_limits` has nearly all of them at an end of it.
@@ -11,14 +13,19 @@ pub type Kind = realistic | extreme | at_limits
 
 type Maker { rng: Rng, kind: Kind, channels: List<ChannelEntry>, cavities: List<CavityEntry> }
 
-// Each power of ten is as likely as another, and an extreme mold often takes a range's ends.
+// Each power of ten is as likely as another.
+fn log_between(edit rng: Rng, low: F64, high: F64) -> F64 {
+  (low * (high / low).pow(rng.float())).clamp(low, high)
+}
+
+// An extreme mold often takes a range's ends.
 fn Maker.number(edit self, realistic: (F64, F64), extreme: (F64, F64)) -> F64 {
   (low, high) = if @kind is :realistic { realistic } else { extreme }
   if @kind is not :realistic and @rng.chance(if @kind is :extreme { 0.2 } else { 0.9 }) {
     return if @rng.chance(0.5) { low } else { high }
   }
 
-  (low * (high / low).pow(@rng.float())).clamp(low, high)
+  log_between(edit @rng, low, high)
 }
 
 fn Maker.length(edit self) -> F64 { @number((1.0, 200.0), (0.01, 10_000.0)) }
@@ -107,6 +114,30 @@ pub fn any_untidy_file(edit rng: Rng, kind: Kind, cavity_count: Int) -> MoldFile
   }
 
   file
+}
+
+// A mold of one design that's hard to step through. Its melt is level, then falls about as steeply
+// as a file may say, and then is level again. A small cavity's gate starts just short of that
+// cliff, so its flow surges once the pressure has risen a little.
+pub fn any_cliff_file(edit rng: Rng) -> MoldFile {
+  flow = log_between(edit rng, 5.0, 300.0)
+  gate_mm = log_between(edit rng, 0.5, 1.2)
+  runner_mm = gate_mm * log_between(edit rng, 6.0, 10.0)
+  top = 32_000.0 * flow / (pi * gate_mm.powi(3)) * log_between(edit rng, 0.0015, 0.006)
+  width = log_between(edit rng, 5.0, 20.0)
+  foot_pa_s = 3000.0 * width.pow(log_between(edit rng, 0.1001, 0.15) - 1.0)
+  channels: List<(Int?, F64, F64)> = [
+    (none, 1.0, runner_mm),
+    (0, log_between(edit rng, 1.0, 4.0), gate_mm),
+    (0, log_between(edit rng, 20.0, 150.0), runner_mm),
+  ]
+  small_cm3 = log_between(edit rng, 0.1, 0.3)
+  samples.fixed_file(
+    flow,
+    [(top, 3000.0), (top * width, foot_pa_s), (2.0 * top * width, foot_pa_s)],
+    channels,
+    [(1, small_cm3, none), (2, small_cm3 * log_between(edit rng, 10.0, 100.0), none)],
+  )
 }
 
 pub fn any_designs(edit rng: Rng, mold: Mold, count: Int) -> List<Design> {

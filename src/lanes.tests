@@ -78,10 +78,19 @@ test "molds with starved branches fill as the plain version says" {
   }
 }
 
+// A hard mold may use only a quarter of the tolerance, since one that no test draws may be harder.
 fn expect_only_design_fills_plainly(file: MoldFile) {
   mold = Mold(file)
   design = mold.channels.map(channel => channel.narrowest)
-  expect_plain_times(file, design, Filler(mold).fill_all(mold, [design])[0])
+  times = Filler(mold).fill_all(mold, [design])[0]
+  plain.fill(file, generated.diameters_mm(mold, design)).expect_times(times, 0.25)
+}
+
+test "molds whose melt has a cliff fill as the plain version says" (seed: u32) {
+  var rng = random.new(seed)
+  for _ in 0..8 {
+    expect_only_design_fills_plainly(generated.any_cliff_file(edit rng))
+  }
 }
 
 test "a watery melt fills a mold whose starved branches barely resist" {

@@ -190,9 +190,10 @@ pub fn fill(file: MoldFile, diameters_mm: [F64]) -> Shot {
 }
 
 // The tolerance is written out here, so that widening the program's own can't loosen a test.
-pub fn Shot.expect_times(self, full_at_s: [F64]) {
+pub fn Shot.expect_times(self, full_at_s: [F64], part_of_tolerance: F64 = 1.0) {
+  error_s = part_of_tolerance * 0.0025 * @duration_s
   expect full_at_s.size == @full_at_s.size
-  for at, time in full_at_s { expect time.is_near(@full_at_s[at], 0.0025 * @duration_s) }
+  for at, time in full_at_s { expect time.is_near(@full_at_s[at], error_s) }
 }
 
 // The fork's branches are 4 mm and 2 mm wide, so the narrow one resists 16 times as much.
