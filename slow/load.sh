@@ -49,8 +49,8 @@ run() {
   test "$sum" = "$3" || { echo "the report has changed, to $sum:"; cat "$folder/report"; exit 1; }
 }
 
-run 4 100000 1275838470
-run 8 100000 1151728457
-run 16 100000 870273815
-run 32 100000 4121162738
-run 8 1000000 3303426472
+run 4 100000 3283301854
+run 8 100000 1211382579
+run 16 100000 2454941972
+run 32 100000 2693453716
+run 8 1000000 3495325437

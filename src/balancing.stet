@@ -4,8 +4,9 @@
 // to work out. So each loop over children or segments has its first two passes written out.
 part of lanes
 
-// Limits on a flow's relative change in a round.
-const settled = Limit(0.01)  // Newton's method leaves an error of about this squared.
+// Limits on a flow's relative change in a round. Newton's method usually leaves an error of about
+// the change squared, but at a corner of the melt's curve it can leave more than the change.
+const settled = Limit(0.001)
 const nearly_settled = Limit(0.2)
 
 const min_flow: F32 = 1e-15  // Keeps a starved branch's flow from rounding to 0 and staying there.

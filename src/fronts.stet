@@ -160,7 +160,8 @@ inline fn survey(tree: [Branch], moving: [Size]) -> Findings {
       // A flow that has doubled by the step's middle may be many times greater by its end.
       gap = (branch.flow[k] - branch.last_flow[k]).abs()
       strayed = if branch.flow[k] > 2.0 * branch.last_flow[k] { 16.0 * gap } else { gap }
-      drift[k] = larger(drift[k], strayed * branch.drift_weight[k])
+      change = larger(strayed, min_change * branch.flow[k])
+      drift[k] = larger(drift[k], change * branch.drift_weight[k])
     }
 
     branch.raise_pace(edit pace)

@@ -25,6 +25,10 @@ pub const tolerance = 0.0025
 // counts everywhere, because a front that arrives late in one branch holds up its siblings too.
 const max_drift = 0.001
 
+// Flows are only worked out for a step's middle, and one that's steady until then may surge after.
+// So each is taken to have changed by at least this part, which keeps the unseen half short.
+const min_change: F32 = 0.025
+
 const min_steps: F32 = 12.0
 const max_tries: F32 = 500.0
 
@@ -299,6 +303,7 @@ fn Filler.load(self, mold: Mold, entries: [Entry]) -> Batch {
   }
 
   // The sprue's flow never changes, so it has no drift.
+  for edit segment in segments[..tree[0].end_segment] { segment.drift_weight = zeros }
   tree[0].start_front(ones, zeros)
   arrivals = List.filled(tree.size, Size(0))
   clocks = Clocks { longest, stride: longest }

@@ -145,6 +145,20 @@ test "a flow that creeps along a corner of the melt's curve is followed" {
   )
 }
 
+test "a flow isn't taken for settled too soon at a corner of the melt's curve" {
+  expect_only_design_fills_plainly(
+    fixed_file(
+      9.7711,
+      [(1000.0, 3000.0), (2709.6, 1223.3), (16_125.0, 627.19), (314_720.0, 627.19)],
+      [(none, 6.4732, 0.66042), (0, 11.02, 4.3759), (0, 9.1064, 2.4478)],
+      [
+        (1, 58.584, Wall { thickness_mm: 1.6156, flow_length_mm: 105.32 }),
+        (2, 6.0027, Wall { thickness_mm: 0.77204, flow_length_mm: 5.0 }),
+      ],
+    )
+  )
+}
+
 test "a design's times don't depend on its lane or its neighbors" {
   mold = mold_of(remote_json)
   filler = Filler(mold)

@@ -143,7 +143,8 @@ fn rebalance(edit tree: [Branch], tries: Int) -> (F32, F32, F32) {
       }
 
       surge: F32 = if flow > 2.0 * branch.last_flow { 16.0 } else { 1.0 }
-      drift = larger(drift, surge * (flow - branch.last_flow).abs() * branch.drift_weight)
+      strayed = larger(surge * (flow - branch.last_flow).abs(), 0.025 * flow)
+      drift = larger(drift, strayed * branch.drift_weight)
       pace = larger(pace, flow * branch.per_room)
       branch.flow = flow
     }
@@ -176,7 +177,7 @@ pub fn fill(mold: Mold, design: [Size]) -> List<F64> {
     step = if 1.0 / pace <= 1.2 * planned { 1.0 / pace } else { planned }
     error = drift * step
     fits = step >= 0.8 * planned and error <= 1.0
-    is_decided = change <= if fits { 0.01 } else { 0.2 }
+    is_decided = change <= if fits { 0.001 } else { 0.2 }
     taken = if is_decided and fits { step } else { 0.0 }
     now += taken
     tries = if is_decided { 0 } else { tries + 1 }
