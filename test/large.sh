@@ -39,3 +39,23 @@ awk '/^Peak pressure/ { ok = $3 <= 150 } END { exit !ok }' out
 for cores in 1 3 8; do
   STET_CORES=$cores "$PROGRAM" mold.json --designs 5000 | cmp - first
 done
+
+# Two channels and 317 cutters make just over the default number of designs.
+cat > fine.json <<END
+{
+  "machine": { "flow_cm3_per_s": 10, "max_pressure_mpa": 100 },
+  "cutters_mm": [$(seq -s , -f '%ge-2' 200 516)],
+  "melt": [{ "shear_per_s": 1, "viscosity_pa_s": 100 }],
+  "channels": [
+    { "name": "sprue", "length_mm": 50, "min_mm": 4, "max_mm": 4 },
+    { "name": "a", "from": "sprue", "length_mm": 20 },
+    { "name": "b", "from": "sprue", "length_mm": 20 }
+  ],
+  "cavities": [
+    { "name": "big", "from": "a", "volume_cm3": 16 },
+    { "name": "small", "from": "b", "volume_cm3": 1 }
+  ]
+}
+END
+timeout 20 "$PROGRAM" fine.json > out
+grep -q '^Tried 100,000 of the designs' out
