@@ -1,5 +1,6 @@
 import random
-import ./samples { mold_of, remote_json }
+import ./mold_file
+import ./samples { fork_json, mold_of, remote_json }
 import ./trial { Bench }
 
 test "no design is proposed twice, and each keeps to its channels' cutters" {
@@ -18,6 +19,33 @@ test "no design is proposed twice, and each keeps to its channels' cutters" {
   }
 
   expect seen.size == 8 * generation_size
+}
+
+// The work is measured by the random numbers that are drawn, which doesn't depend on the machine.
+test "finding an untried design stays cheap, up to the last one" (seed: u32) {
+  var rng = random.new(seed), file = mold_file.parse(fork_json)
+  free_count = 1 + rng.below(3)
+  cutter_count = Int(F64(rng.between(1000, 4000)).pow(1.0 / F64(free_count)))
+  file.cutters_mm = List.filled_by(cutter_count, at => mold_file.Thickness(2.0 + F64(at) / 1000.0))
+  for at, edit channel in file.channels {
+    (channel.min_mm, channel.max_mm) = (none, if at < free_count { none } else { 2.0 })
+  }
+
+  mold = Mold(file)
+  count = cutter_count.pow(free_count)
+  var breeder = Breeder(mold, count), follower = copy breeder.rng, draws = 0
+  (used, round) = Bench(mold).run(mold, breeder, generation_size, _ => F64.infinity())
+  breeder = used
+  breeder.learn(mold, round.outcomes)
+  for _ in generation_size..count {
+    _ = breeder.next_design(mold)
+    while follower.stand_in() != breeder.rng.stand_in() {
+      _ = follower.next()
+      draws += 1
+    }
+
+    expect draws <= 100 * mold.channels.size * count
+  }
 }
 
 test "the first design is the widest, which is the likeliest to be within the pressure limit" {
