@@ -15,6 +15,10 @@ pub const generation_size = 256
 const waste_weight = 0.7
 const overload_weight = 30.0
 
+// An untried design is looked for nearby at first. But the way out of a large patch of tried ones
+// is long in single sizes, so after this it's looked for by leaps.
+const max_shakes_per_channel = 16
+
 // Parents are most of what the search holds, so their designs are kept in half the room.
 type Parent { cutters: List<u32>, routes: List<Route>, total_mpa: F64 }
 
@@ -58,7 +62,12 @@ pub Breeder is trial.Source {
       @child(mold)
     }
 
-    while not @seen.add(fingerprint(design)) { @shake(mold, edit design) }
+    var shakes_left = max_shakes_per_channel * design.size
+    while not @seen.add(fingerprint(design)) {
+      if shakes_left > 0 { @shake(mold, edit design) } else { @leap(mold, edit design) }
+      shakes_left -= 1
+    }
+
     @proposed += 1
     design
   }
@@ -188,6 +197,12 @@ fn Breeder.shake(edit self, mold: Mold, edit design: [Size]) {
   channel = mold.channels[at]
   next = design[at] + if @rng.chance(0.5) { 1 } else { -1 }
   if channel.narrowest <= next <= channel.widest { design[at] = next }
+}
+
+// Gives any channel any of its cutters.
+fn Breeder.leap(edit self, mold: Mold, edit design: [Size]) {
+  at = @rng.below(design.size)
+  design[at] = @rng.between(mold.channels[at].narrowest, mold.channels[at].widest)
 }
 
 fn fingerprint(design: [Size]) -> u64 {

@@ -55,7 +55,16 @@ fn breed(mold: Mold, budget: Int) -> List<Outcome> {
         breeder.child()
       }
 
-      while not seen.add(design) { breeder.shake(edit design) }
+      var misses = 0
+      while not seen.add(design) {
+        misses += 1
+        if misses <= 16 * design.size {
+          breeder.shake(edit design)
+        } else {
+          breeder.leap(edit design)
+        }
+      }
+
       designs.push(design)
     }
 
@@ -113,6 +122,11 @@ fn Breeder.shake(edit self, edit design: [Size]) {
   at = @rng.below(design.size)
   next = design[at] + if @rng.chance(0.5) { 1 } else { -1 }
   if @mold.channels[at].narrowest <= next <= @mold.channels[at].widest { design[at] = next }
+}
+
+fn Breeder.leap(edit self, edit design: [Size]) {
+  at = @rng.below(design.size)
+  design[at] = @rng.between(@mold.channels[at].narrowest, @mold.channels[at].widest)
 }
 
 fn Breeder.even_out(edit self, edit design: [Size], parent: Outcome) {
