@@ -53,6 +53,24 @@ test "the verdict turns at the goal" with scenarios {
   })
 }
 
+test "a quick shot's times have enough places to keep to the tolerance" with scenarios {
+  with_tool(() => {
+    source =
+      fork_json.replace(`_s": 10, "max_pressure_mpa": 100`, `_s": 2000, "max_pressure_mpa": 2e4`)
+    printed = run_command("-", input: source).stdout
+    expect printed.contains("1  big     0.008959 s\n    2  small   0.008971 s\n")
+    expect printed.contains("0.000012 s, within the 0.000085 s goal")
+    expect printed.contains("0.000022 s on each time")
+  })
+}
+
+test "a peak that's just within the limit isn't shown as over it" with scenarios {
+  with_tool(() => {
+    result = run_command("-", input: fork_json.replace(`_mpa": 100`, `_mpa": 58.888`))
+    expect result.stdout.contains("58.888 MPa, limit 58.888 MPa")
+  })
+}
+
 test "nothing is recommended if every design is over the pressure limit" with scenarios {
   with_tool(() => {
     stderr =
