@@ -105,7 +105,8 @@ fn rows_of(printed: Str, position: Int) -> List<List<Text>> {
   lines.map(line => line.words().map(word => "{word}"))
 }
 
-// Judges a report by the file and the plain version alone. A printed number may be rounded.
+// Judges a report by the file and the plain version alone. Rounding gets no extra allowance in a
+// filling time, and may move any other number by only a small part of what it's measured against.
 fn expect_true_report(file: MoldFile, printed: Str) {
   (cutters, filling, summary) = (rows_of(printed, 1), rows_of(printed, 2), rows_of(printed, 3))
   expect cutters[1..].map(row => row[0]) == file.channels.map(channel => "{channel.name}")
@@ -117,17 +118,22 @@ fn expect_true_report(file: MoldFile, printed: Str) {
   }
 
   shot = plain.fill(file, diameters_mm)
+  (tolerance_s, stated_s) = (0.0025 * shot.duration_s, number(summary[3][1]))
+  expect stated_s.is_near(tolerance_s, min(0.05 * tolerance_s, 1e-4 + 1e-9 * shot.duration_s))
+
   times = filling[1..].map(row => number(row[2]))
   expect times.size == file.cavities.size and times.is_sorted()
   for at, cavity in file.cavities {
     place = filling[1..].find_where(row => row[1] == cavity.name) else panic("it's listed")
-    expect times[place].is_near(shot.full_at_s[at], 0.0025 * shot.duration_s + 1e-4)
+    expect times[place].is_near(shot.full_at_s[at], min(tolerance_s, stated_s))
   }
 
-  expect number(summary[0][3]).is_near(times[times.size - 1] - times[0], 2e-4)
-  expect shot.peak_mpa <= min(number(summary[1][2]), file.machine.max_pressure_mpa) * (1.0 + 1e-4)
-  expect number(summary[2][1]).is_near(shot.waste_cm3, 1e-3)
-  expect number(summary[3][1]).is_near(0.0025 * shot.duration_s, 1e-4 + 1e-9 * shot.duration_s)
+  expect number(summary[0][3])
+    .is_near(times[times.size - 1] - times[0], min(0.2 * tolerance_s, 2e-4))
+  (peak_mpa, limit_mpa) = (number(summary[1][2]), number(summary[1][5]))
+  expect shot.peak_mpa <= peak_mpa * (1.0 + 1e-4)
+  expect peak_mpa <= limit_mpa and limit_mpa == file.machine.max_pressure_mpa
+  expect number(summary[2][1]).is_near(shot.waste_cm3, min(0.05 * shot.waste_cm3, 1e-3))
 }
 
 test "what's printed for a random mold is true of its file" (seed: u32, kind: Kind) with scenarios {
