@@ -17,7 +17,7 @@ pub fn text(advice: Advice, chosen: Recommendation) -> Text {
 
 pub fn over_limit(advice: Advice) -> Text {
   limit = advice.mold.max_pressure_mpa
-  lowest = rounded_up(advice.lowest_peak_mpa)
+  lowest = rounded_up(advice.lowest_peak_mpa).to_fixed(2)
   "{searched(advice)} None is within {limit} MPa, and the lowest peak is {lowest} MPa."
 }
 
@@ -38,28 +38,48 @@ fn cutter_table(mold: Mold, chosen: Recommendation) -> Text {
 
 fn filling_table(mold: Mold, outcome: Outcome) -> Text {
   var rows: List<List<Text>> = [["Order", "Cavity", "Full at"]]
+  error_s = tolerance_s(mold, outcome)
   order = List.filled_by(mold.cavities.size, at => at).sorted_by(at => outcome.full_at_s[at])
   for place, at in order {
-    rows.push(["{place + 1}", mold.cavities[at].name, seconds(outcome.full_at_s[at])])
+    rows.push(["{place + 1}", mold.cavities[at].name, seconds(outcome.full_at_s[at], error_s)])
   }
 
   unicode.format_table(rows, [:right, :left, :right])
 }
 
 fn summary(mold: Mold, outcome: Outcome) -> Text {
+  error_s = tolerance_s(mold, outcome)
+  (spread, goal) = (seconds(outcome.spread_s, error_s), seconds(mold.together_s, error_s))
   verdict = if outcome.spread_s <= mold.together_s { "within" } else { "NOT within" }
+  limit = mold.max_pressure_mpa
+  waste = outcome.waste_cm3.to_fixed(max(3, places_to_show(outcome.waste_cm3)))
   percent = 100.0 * outcome.waste_cm3 / passage.shot_cm3(mold, outcome.waste_cm3)
-  error_s = lanes.tolerance * passage.shot_s(mold, outcome.waste_cm3)
   rows: List<List<Text>> = [
-    ["First to last", "{seconds(outcome.spread_s)}, {verdict} the {seconds(mold.together_s)} goal"],
-    ["Peak pressure", "{rounded_up(outcome.peak_mpa)} MPa, limit {mold.max_pressure_mpa} MPa"],
-    ["Waste", "{outcome.waste_cm3.to_fixed(3)} cm3, {percent.to_fixed(1)}% of the shot"],
-    ["Tolerance", "{seconds(error_s)} on each time"],
+    ["First to last", "{spread}, {verdict} the {goal} goal"],
+    ["Peak pressure", "{peak_within(outcome.peak_mpa, limit)} MPa, limit {limit} MPa"],
+    ["Waste", "{waste} cm3, {percent.to_fixed(1)}% of the shot"],
+    ["Tolerance", "{seconds(error_s, error_s)} on each time"],
   ]
   unicode.format_table(rows, [])
 }
 
-fn seconds(time_s: F64) -> Text { "{time_s.to_fixed(4)} s" }
+fn tolerance_s(mold: Mold, outcome: Outcome) -> F64 {
+  lanes.tolerance * passage.shot_s(mold, outcome.waste_cm3)
+}
+
+// The decimal places that show an amount's first two digits.
+fn places_to_show(amount: F64) -> Int { 1 - Int(amount.log10().floor()) }
+
+// Rounding takes at most a twentieth of the tolerance.
+fn seconds(time_s: F64, error_s: F64) -> Text {
+  "{time_s.to_fixed(max(4, places_to_show(error_s)))} s"
+}
 
 // A pressure is never shown as less than it is.
-fn rounded_up(pressure_mpa: F64) -> Text { ((pressure_mpa * 100.0).ceil() / 100.0).to_fixed(2) }
+fn rounded_up(pressure_mpa: F64) -> F64 { (pressure_mpa * 100.0).ceil() / 100.0 }
+
+// Nor is one that's within the limit shown as over it.
+fn peak_within(peak_mpa: F64, limit_mpa: F64) -> Text {
+  shown = rounded_up(peak_mpa)
+  if peak_mpa <= limit_mpa < shown { "{limit_mpa}" } else { shown.to_fixed(2) }
+}
