@@ -40,7 +40,7 @@ If a mold has at most 100,000 designs, all are tried. Otherwise the search breed
 the best so far, and may miss the very best. `--designs N` sets another number. A design is dropped as soon
 as its waste, or a cavity that's full too early, shows that it can neither win nor be bred from.
 
-On four cores with AVX-512, the example takes 0.2 s, 16 cavities take 1.5 s, and 32 take 5.5 s, in
+On four cores with AVX-512, the example takes 0.1 s, 16 cavities take 0.5 s, and 32 take 2.2 s, in
 5 to 7 MB. Each further million designs takes 10 MB. slow/load.sh times such molds, and checks that
 their reports haven't changed.
 
@@ -78,8 +78,8 @@ from. They cover runs that give an answer, and don't show that every run does.
 - The recommended design's peak is within the file's limit. That peak is the most that a late cavity
   needs to take the whole flow, through its route in the file with the recommended cutters, and
   through its own wall. A cavity is late if none fills after it, or it fills in the last 0.25% of
-  the shot. Reading the melt's curve, working out the shot's time, and that no earlier moment needs
-  more pressure, are only tested.
+  the shot. Reading the melt's curve, working out the shot's time, that the cavity that's really
+  last is among the late ones, and that no earlier moment needs more pressure, are only tested.
 - The waste is the volume of the channels as recommended, and "first to last" is the gap between the
   earliest and latest filling times.
 - Over the whole search, no design that was filled and is within the limit is better than the one
@@ -89,6 +89,8 @@ from. They cover runs that give an answer, and don't show that every run does.
   cavity filled if it was dropped part way.
 - Once the vector code counts a cavity as full, its flow is 0, and no later round changes what it
   holds or when it filled. That it's counted as full at the right moment is only tested.
+- Filling a design always ends, since its rounds are limited. That the limit is never reached is
+  only tested. If it were, the exit code would be 4.
 
 The proofs can't see the work that's shared among the cores. So they take each design's filling
 times as they come back, and it's only tested that those are the right design's.
@@ -101,10 +103,14 @@ times as they come back, and it's only tested that those are the right design's.
   If the design is dropped part way, the mold holds what has been delivered so far. If not, the exit
   code is 4.
 
-**Only tested,** on worked examples and on random molds, both realistic and extreme:
+**Only tested,** on worked examples and on random molds, from realistic to the ends of the ranges:
 - Each filling time is within **0.25% of the shot's time** of a plain version's (src/plain.tests),
   in molds of up to 32 cavities, and the plain version meets no more pressure than the reported
   peak. It works from the parsed file and the diameters, and calls none of the program's code.
+  Molds whose melt has a sudden cliff are the hardest, and those tested must keep to a quarter of
+  the tolerance.
+- The vector code fills the tree that the file describes, and at each step all of the machine's flow
+  reaches the fronts.
 - The vector code's times are exactly those of the same steps taken plainly (src/plain_steps.tests),
   which share the program's tree, passages and melt curve.
 - Each cavity gets its volume, and no more.
