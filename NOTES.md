@@ -1,33 +1,29 @@
 # Notes
 
 ## Open questions
-- **Does the machine slow down before the end of the shot?** The spec doesn't say, so it holds one
-  rate until the last cavity is full. That cavity then takes the whole flow, which sets the peak
-  pressure. A machine that switches to holding pressure early peaks lower, so this errs on the safe
-  side, and may refuse a design that such a machine could run.
-- **What is "the stated tolerance"?** The spec states none. It's 0.25% of the shot's time here.
-- **How close is "together"?** The spec doesn't say. The mold's file may, and otherwise it's 1% of
-  the time that the machine takes to deliver the cavities' volume. The verdict makes no allowance
-  for the tolerance, so a goal that's finer than the tolerance can be met on paper alone.
-- **Is "together" a matter of time alone?** It is here. The last cavity gets the whole flow, so one
-  of 0.15 cm3 beside one of 16 can be half empty when that's full, and still count as together. The
-  alternative is to ask too that each is nearly full when the first one is.
-- **Should a near tie for last be charged the worse peak?** It is here, to be safe, since the times
-  can't tell which cavity is last. A well-balanced design can then show 182 MPa where the plain
-  version meets 115, and be refused. The alternative is to fill near ties again with finer steps.
+- **What's the peak if the mold would be full before a switch that's 0.25% later?** That takes
+  channels that hold at least three times what the cavities do. Here it's the pressure at the end of
+  such a shot, when the last cavity takes the whole flow, or shares it with an exact twin.
 
 ## Rules that must always hold
 1. I own a cutter for every diameter that I'm told to cut, and it's within the channel's limits.
-2. I'm never told to cut a design that needs more pressure than my machine has.
+2. I'm never told to cut a design that needs more pressure than my machine has, before or after any
+   switch.
 3. A full cavity takes no more plastic, and no plastic goes missing.
-4. Each filling time is within 0.25% of the shot's time of what a plain version works out.
+4. Each filling time is within 0.25% of the shot's time of what a plain version works out. Each
+   share of a short shot is within half a point, except in the molds that README.md calls touchy.
 5. No design that was tried, and that my machine can run, is better than the one that I'm given.
+   With a switch, that's judged by the short shot's gap, and without one by time alone.
+6. After the switch, the machine exceeds neither the holding pressure nor its flow.
 
 ## Other rules
 - The same file and `--designs` always give the same answer. A larger `--designs` is a different
   search, and now and then finds a worse design.
 - A design counts as tried even if it's dropped early because it can't win.
 - If no design fills together, the closest is still recommended, and the report says "NOT within".
+- A verdict makes no allowance for the tolerance.
+- A cavity that's full just as the machine switches counts as "at the switch".
+- The switch goes by the plastic delivered, even if a starved channel isn't full by then.
 - Of equally good designs, the first that was tried wins.
 - The sprue and the gates are channels like any other, so they take their diameters from the
   cutters, and count as waste.
