@@ -108,17 +108,17 @@ fn Parent.new(model: steady.Model, mold: Mold, outcome: Outcome) -> Parent {
 fn cost(mold: Mold, outcome: Outcome) -> F64 {
   last_s = outcome.full_at_s.max() else panic("a mold has a cavity")
   mean_lead_s = last_s - outcome.full_at_s.sum() / F64(outcome.full_at_s.size)
-  imbalance = max(0.5 * outcome.spread_s + mean_lead_s, 1e-9)
-  miss = max(imbalance, max(mold.together_s, outcome.spread_s))
+  imbalance = max(0.5 * outcome.spread + mean_lead_s, 1e-9)
+  miss = max(imbalance, max(mold.together, outcome.spread))
   overload = max(outcome.peak_mpa / mold.max_pressure_mpa, 1.0)
   miss.ln() + waste_weight * outcome.waste_cm3.ln() + overload_weight * overload.ln()
 }
 
 // The widest spread with which a design that wastes this much could cost less than `cost_to_beat`,
 // or none if it can't. It errs on the wide side, by far more than `cost` can round.
-pub fn max_spread_s(mold: Mold, cost_to_beat: F64, waste_cm3: F64) -> F64? {
+pub fn max_spread(mold: Mold, cost_to_beat: F64, waste_cm3: F64) -> F64? {
   max_miss = (cost_to_beat - waste_weight * waste_cm3.ln() + 1e-9).exp()
-  if max_miss < mold.together_s { none } else { max_miss }
+  if max_miss < mold.together { none } else { max_miss }
 }
 
 // Every channel is the same part of the way from its widest cutter to its narrowest.

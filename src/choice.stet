@@ -7,19 +7,19 @@ import ./passage
 // A design is better if its cavities fill closer together. Once they count as filling together,
 // it's better if it wastes less.
 fn is_better(mold: Mold, a: Outcome, b: Outcome) -> Bool {
-  if a.spread_s <= mold.together_s and b.spread_s <= mold.together_s {
+  if a.spread <= mold.together and b.spread <= mold.together {
     a.waste_cm3 < b.waste_cm3
   } else {
-    a.spread_s < b.spread_s
+    a.spread < b.spread
   }
 }
 
 // The same rule from the mold maker's side. Claims use it, so that they don't rest on `is_better`.
 pub spec fn is_no_worse(mold: Mold, chosen: Outcome, rival: Outcome) -> Bool {
-  if rival.spread_s <= mold.together_s {
-    chosen.spread_s <= mold.together_s and chosen.waste_cm3 <= rival.waste_cm3
+  if rival.spread <= mold.together {
+    chosen.spread <= mold.together and chosen.waste_cm3 <= rival.waste_cm3
   } else {
-    chosen.spread_s <= rival.spread_s
+    chosen.spread <= rival.spread
   }
 }
 
@@ -44,15 +44,15 @@ pub spec fn is_sure_to_lose(mold: Mold, dropped: Dropped, leader: Outcome) -> Bo
 
 // The widest spread with which a design that wastes this much could beat the leader, or none if it
 // can't.
-pub fn max_spread_s(mold: Mold, leader: Outcome, waste_cm3: F64) -> F64? {
+pub fn max_spread(mold: Mold, leader: Outcome, waste_cm3: F64) -> F64? {
   claim every rival: Outcome {
     if rival.waste_cm3 == waste_cm3 and is_better(mold, rival, leader) {
-      result is some(limit_s) and rival.spread_s <= limit_s
+      result is some(widest) and rival.spread <= widest
     }
   }
 
-  if not (leader.spread_s <= mold.together_s) { return leader.spread_s }
-  if waste_cm3 < leader.waste_cm3 { mold.together_s } else { none }
+  if not (leader.spread <= mold.together) { return leader.spread }
+  if waste_cm3 < leader.waste_cm3 { mold.together } else { none }
 }
 
 // Whether enough is known of a dropped design to be sure that it wouldn't have beaten the leader.
@@ -60,23 +60,23 @@ pub fn is_ruled_out(mold: Mold, leader: Outcome, dropped: Dropped) -> Bool {
   claim if result { is_sure_to_lose(mold, dropped, leader) }
 
   waste_cm3 = passage.waste_cm3(mold, dropped.design)
-  limit_s = max_spread_s(mold, leader, waste_cm3) else return true
+  widest = max_spread(mold, leader, waste_cm3) else return true
   early_s = dropped.early_s else return false
   end_s = lanes.earliest_end_s(mold, waste_cm3)
   prove every rival: Outcome {
-    if dropped.could_end_as(mold, rival) and early_s < end_s { rival.spread_s >= end_s - early_s }
+    if dropped.could_end_as(mold, rival) and early_s < end_s { rival.spread >= end_s - early_s }
   } by {
     spread_covers(rival, early_s, end_s)
   }
 
-  early_s < end_s and end_s - early_s > limit_s
+  early_s < end_s and end_s - early_s > widest
 }
 
 proof fn spread_covers(outcome: Outcome, early_s: F64, end_s: F64) {
   require outcome.has_right_spread(), early_s < end_s
   require every time_s in outcome.full_at_s { 0.0 <= time_s <= 1e30 }
   require outcome.full_at_s.has(early_s), any time_s in outcome.full_at_s { time_s >= end_s }
-  claim outcome.spread_s >= end_s - early_s
+  claim outcome.spread >= end_s - early_s
 }
 
 // Returns the position of the best design that the machine can run. The first of equals wins.
@@ -93,8 +93,8 @@ pub fn find_best(mold: Mold, outcomes: [Outcome]) -> Size? {
   // The harm: being given a lopsided mold, or a wasteful one, when a design did fill together.
   claim if result is some(at) {
     every other in outcomes {
-      if other.peak_mpa <= limit and other.spread_s <= mold.together_s {
-        outcomes[at].spread_s <= mold.together_s and outcomes[at].waste_cm3 <= other.waste_cm3
+      if other.peak_mpa <= limit and other.spread <= mold.together {
+        outcomes[at].spread <= mold.together and outcomes[at].waste_cm3 <= other.waste_cm3
       }
     }
   }

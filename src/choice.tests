@@ -2,8 +2,8 @@ import ./samples { fork_json, mold_of }
 
 // The fork's limit is 100 MPa, and its cavities fill together within 0.017 s.
 fn best_of(rows: [(F64, F64, F64)]) -> Size? {
-  outcomes = rows.map(((spread_s, peak_mpa, waste_cm3)) => {
-    Outcome { design: [], full_at_s: [], spread_s, peak_mpa, waste_cm3 }
+  outcomes = rows.map(((spread, peak_mpa, waste_cm3)) => {
+    Outcome { design: [], full_at_s: [], spread, peak_mpa, waste_cm3 }
   })
 
   find_best(mold_of(fork_json), outcomes)

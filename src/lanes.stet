@@ -36,8 +36,8 @@ const max_tries: F32 = 500.0
 const max_rounds_per_segment = 2000
 
 // A design to fill. Its lane gives up once the time from the first cavity's filling to the last's
-// is sure to be over `max_spread_s`.
-pub data Entry { design: Design, waste_cm3: F64, max_spread_s: F64 }
+// is sure to be over `max_spread`.
+pub data Entry { design: Design, waste_cm3: F64, max_spread: F64 }
 
 pub type Ending =
   | filled(full_at_s: List<F64>)  // For each cavity.
@@ -299,7 +299,7 @@ fn Filler.load(self, mold: Mold, entries: [Entry]) -> Batch {
   for k in 0..lane_count {
     entry = entries[min(k, entries.size - 1)]
     end_s = earliest_end_s(mold, entry.waste_cm3)
-    too_early[k] = F32(end_s - entry.max_spread_s).nextafter(-F32.infinity())
+    too_early[k] = F32(end_s - entry.max_spread).nextafter(-F32.infinity())
   }
 
   // The sprue's flow never changes, so it has no drift.

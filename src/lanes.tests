@@ -5,8 +5,8 @@ import ./plain
 import ./plain_steps
 import ./samples { fixed_file, fork_json, mold_of, remote_json }
 
-fn entries_for(mold: Mold, designs: [Design], max_spread_s: F64) -> List<Entry> {
-  designs.map(design => Entry { design, waste_cm3: passage.waste_cm3(mold, design), max_spread_s })
+fn entries_for(mold: Mold, designs: [Design], max_spread: F64) -> List<Entry> {
+  designs.map(design => Entry { design, waste_cm3: passage.waste_cm3(mold, design), max_spread })
 }
 
 fn Filler.fill_all(self, mold: Mold, designs: [Design]) -> List<List<F64>> {
@@ -177,7 +177,7 @@ test "a lane gives up if its spread is too wide, and disturbs no other" (seed: u
   whole = filler.fill_all(mold, designs)
   entries = entries_for(mold, designs, spread_of(whole[0]))
   for lane, ending in filler.fill(mold, entries) {
-    excess_s = spread_of(whole[lane]) - entries[lane].max_spread_s
+    excess_s = spread_of(whole[lane]) - entries[lane].max_spread
     match ending {
       :gave_up(early_s) => {
         expect excess_s > 0.0

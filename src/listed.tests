@@ -17,16 +17,16 @@ pub fn run(
   bench: Bench,
   mold: Mold,
   designs: [Design],
-  max_spread_s: F64? = F64.infinity(),
+  max_spread: F64? = F64.infinity(),
 ) -> List<Outcome> {
-  round(bench, mold, designs, _ => max_spread_s).outcomes
+  round(bench, mold, designs, _ => max_spread).outcomes
 }
 
 pub fn round(
   bench: Bench,
   mold: Mold,
   designs: [Design],
-  max_spread_s: pure fn(F64) -> F64?,
+  max_spread: pure fn(F64) -> F64?,
 ) -> Round {
-  bench.run(mold, Listed { designs: copy designs }, designs.size, max_spread_s).1
+  bench.run(mold, Listed { designs: copy designs }, designs.size, max_spread).1
 }

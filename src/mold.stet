@@ -10,7 +10,7 @@ const default_together_share = 0.01
 pub type Mold {
   pub readonly flow_cm3_per_s: Flow,
   pub readonly max_pressure_mpa: Pressure,
-  pub readonly together_s: F64,  // Cavities that fill within this time count as filling together.
+  pub readonly together: F64,  // Cavities that fill within this time count as filling together.
   pub readonly cutters_mm: List<Thickness>,  // Narrowest first, with no repeats.
   pub readonly melt: melt.Curve,
   pub readonly channels: List<Channel>,  // The sprue is first, and each follows its feeder.
@@ -73,7 +73,7 @@ pub fn Mold.new(file: MoldFile) -> Mold {
   Mold {
     flow_cm3_per_s,
     max_pressure_mpa: file.machine.max_pressure_mpa,
-    together_s: file.together_s else (default_together_share * cavities_s),
+    together: file.together_s else (default_together_share * cavities_s),
     cutters_mm,
     melt: curve,
     channels,

@@ -13,8 +13,8 @@ test "a file becomes a tree, with the cutters that may cut each channel" {
 }
 
 test "together is 1% of the cavities' time, unless the file says" {
-  expect mold_of(fork_json).together_s.is_near(0.017, 1e-12)
-  expect mold_of(fork_json.replace(`"melt"`, `"together_s": 0.2, "melt"`)).together_s == 0.2
+  expect mold_of(fork_json).together.is_near(0.017, 1e-12)
+  expect mold_of(fork_json.replace(`"melt"`, `"together_s": 0.2, "melt"`)).together == 0.2
 }
 
 fn refusal(part: Str, replacement: Str) -> Text {

@@ -9,7 +9,7 @@ pub type Amount = F64 where it >= 0.0  // So it isn't a NaN, and designs can alw
 pub data Outcome {
   design: Design,
   full_at_s: List<F64>,  // For each cavity.
-  spread_s: Amount,      // From the first cavity's filling to the last's.
+  spread: Amount,        // From the first cavity's filling to the last's.
   peak_mpa: Amount,
   waste_cm3: Amount,
 }
@@ -28,7 +28,7 @@ pub spec fn Outcome.is_right_for(self, mold: Mold) -> Bool {
 pub spec fn Outcome.has_right_spread(self) -> Bool {
   any first_s in @full_at_s {
     any last_s in @full_at_s {
-      @spread_s == last_s - first_s and every time_s in @full_at_s { first_s <= time_s <= last_s }
+      @spread == last_s - first_s and every time_s in @full_at_s { first_s <= time_s <= last_s }
     }
   }
 }
@@ -144,7 +144,7 @@ pub fn Outcome.new(
   last_s = full_at_s.max() else panic("a mold has a cavity")
   late_s = min(last_s, lanes.earliest_end_s(mold, waste_cm3))
   peak_mpa = losses.peak_mpa(mold, design, full_at_s, late_s)
-  Outcome { design, full_at_s, spread_s: last_s - first_s, peak_mpa, waste_cm3 }
+  Outcome { design, full_at_s, spread: last_s - first_s, peak_mpa, waste_cm3 }
 }
 
 // The pressure peaks at the very end, when the last cavity's route is full and carries the whole

@@ -20,8 +20,8 @@ pub fn search(mold: Mold, budget: Int) -> (Outcome?, F64) {
 
   lowest_peak_mpa = tried.map(outcome => F64(outcome.peak_mpa)).min() else panic("one is tried")
   runnable = tried.filter(outcome => outcome.peak_mpa <= mold.max_pressure_mpa)
-  together = runnable.filter(outcome => outcome.spread_s <= mold.together_s)
-  best = together.min_by(it => it.waste_cm3) else runnable.min_by(it => it.spread_s)
+  together = runnable.filter(outcome => outcome.spread <= mold.together)
+  best = together.min_by(it => it.waste_cm3) else runnable.min_by(it => it.spread)
   (best.map(it => it), lowest_peak_mpa)
 }
 
@@ -81,8 +81,8 @@ fn breed(mold: Mold, budget: Int) -> List<Outcome> {
 fn cost(mold: Mold, outcome: Outcome) -> F64 {
   last_s = outcome.full_at_s.max() else panic("a mold has a cavity")
   mean_lead_s = last_s - outcome.full_at_s.sum() / F64(outcome.full_at_s.size)
-  imbalance = max(0.5 * outcome.spread_s + mean_lead_s, 1e-9)
-  miss = max(imbalance, max(mold.together_s, outcome.spread_s))
+  imbalance = max(0.5 * outcome.spread + mean_lead_s, 1e-9)
+  miss = max(imbalance, max(mold.together, outcome.spread))
   overload = max(outcome.peak_mpa / mold.max_pressure_mpa, 1.0)
   miss.ln() + 0.7 * outcome.waste_cm3.ln() + 30.0 * overload.ln()
 }

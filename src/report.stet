@@ -49,8 +49,8 @@ fn filling_table(mold: Mold, outcome: Outcome) -> Text {
 
 fn summary(mold: Mold, outcome: Outcome) -> Text {
   error_s = tolerance_s(mold, outcome)
-  (spread, goal) = (seconds(outcome.spread_s, error_s), seconds(mold.together_s, error_s))
-  verdict = if outcome.spread_s <= mold.together_s { "within" } else { "NOT within" }
+  (spread, goal) = (seconds(outcome.spread, error_s), seconds(mold.together, error_s))
+  verdict = if outcome.spread <= mold.together { "within" } else { "NOT within" }
   limit = mold.max_pressure_mpa
   waste = outcome.waste_cm3.to_fixed(max(3, places_to_show(outcome.waste_cm3)))
   percent = 100.0 * outcome.waste_cm3 / passage.shot_cm3(mold, outcome.waste_cm3)

@@ -150,12 +150,12 @@ fn Search.enter(edit self, outcomes: [Outcome]) {
 }
 
 // Until a design is within the limit, each is filled to the end, to find the lowest peak.
-fn Search.max_spread_s(self, waste_cm3: F64) -> F64? {
-  if @best is some(best) { choice.max_spread_s(@mold, best, waste_cm3) } else { F64.infinity() }
+fn Search.max_spread(self, waste_cm3: F64) -> F64? {
+  if @best is some(best) { choice.max_spread(@mold, best, waste_cm3) } else { F64.infinity() }
 }
 
-fn wider(a_s: F64?, b_s: F64?) -> F64? {
-  if a_s is some(a) and b_s is some(b) { max(a, b) } else { a_s else b_s }
+fn wider(a_spread: F64?, b_spread: F64?) -> F64? {
+  if a_spread is some(a) and b_spread is some(b) { max(a, b) } else { a_spread else b_spread }
 }
 
 fn Search.breed_designs(edit self, budget: Budget) {
@@ -165,7 +165,7 @@ fn Search.breed_designs(edit self, budget: Budget) {
     cost_to_beat = breeder.cost_to_beat()
     (used, round) = @bench.run(@mold, breeder, count, waste_cm3 => {
       cost = cost_to_beat else return F64.infinity()
-      wider(@max_spread_s(waste_cm3), breeding.max_spread_s(@mold, cost, waste_cm3))
+      wider(@max_spread(waste_cm3), breeding.max_spread(@mold, cost, waste_cm3))
     })
 
     breeder = used
@@ -178,7 +178,7 @@ fn Search.try_every_design(edit self, total: Int) {
   var odometer = Odometer(@mold)
   while @tried < total {
     count = min(designs_per_round, total - @tried)
-    (used, round) = @bench.run(@mold, odometer, count, waste_cm3 => @max_spread_s(waste_cm3))
+    (used, round) = @bench.run(@mold, odometer, count, waste_cm3 => @max_spread(waste_cm3))
     odometer = used
     @consider(round)
   }

@@ -39,7 +39,7 @@ test "the best design of all wins, over several rounds" {
   expect advice.tried == designs.size
 
   outcomes = listed.run(Bench(advice.mold), advice.mold, designs)
-  together = outcomes.filter(it => it.peak_mpa <= 100.0 and it.spread_s <= advice.mold.together_s)
+  together = outcomes.filter(it => it.peak_mpa <= 100.0 and it.spread <= advice.mold.together)
   expect advice.recommended?.outcome == together.min_by(it => it.waste_cm3).map(it => it)
 }
 
@@ -70,7 +70,7 @@ test "the designs that are dropped can be ruled out as they are" {
   var search = Search { mold, bench: Bench(mold) }
   search.breed_designs(each(256, 2000))
   best = search.best else panic("the example can be run")
-  round = search.bench.run(mold, Breeder(mold, 256), 256, waste => search.max_spread_s(waste)).1
+  round = search.bench.run(mold, Breeder(mold, 256), 256, waste => search.max_spread(waste)).1
   expect round.dropped.any(dropped => dropped.early_s is not none)
   expect round.dropped.all(dropped => choice.is_ruled_out(mold, best, dropped))
 }
@@ -111,7 +111,7 @@ test "a few thousand designs balance the example, and always in the same way" {
   file = mold_file.parse(remote_json)
   advice = advise(file, 2000)
   chosen = advice.recommended else panic("the example can be run")
-  expect chosen.outcome.spread_s <= advice.mold.together_s
+  expect chosen.outcome.spread <= advice.mold.together
   expect advise(file, 2000).recommended == chosen
 }
 

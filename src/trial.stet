@@ -37,14 +37,14 @@ type Result { entries: List<Entry>, endings: List<Ending> }
 // Tries the source's next `count` designs, and returns the source too. Each batch is drawn when a
 // core is free for it, so the others fill while one draws.
 //
-// `max_spread_s` gives the widest spread that's of any use in a design with that much waste, or
+// `max_spread` gives the widest spread that's of any use in a design with that much waste, or
 // none if no spread is. A design that's sure to be of no use may be dropped.
 pub fn Bench.run<S: Source + Owned>(
   self,
   mold: Mold,
   take source: S,
   count: Size,
-  max_spread_s: pure fn(F64) -> F64?,
+  max_spread: pure fn(F64) -> F64?,
 ) -> (S, Round) {
   proved require @is_for(mold)
   claim if succeeds { result.1.outcomes.size + result.1.dropped.size == count }
@@ -56,7 +56,7 @@ pub fn Bench.run<S: Source + Owned>(
   agenda = parallel.work_through(
     Agenda { source, left: count },
     at_once: @core_count,
-    next: (edit waiting) => waiting.next_job(mold, max_spread_s),
+    next: (edit waiting) => waiting.next_job(mold, max_spread),
     run: (take job) => (job.position, @settled_batch(mold, take job.entries)),
     finish: (edit waiting, take done) => waiting.results[done.0] = take done.1,
   )
@@ -71,14 +71,14 @@ pub fn Bench.run<S: Source + Owned>(
   (take agenda.source, round)
 }
 
-fn Agenda.next_job<S: Source>(edit self, mold: Mold, max_spread_s: fn(F64) -> F64?) -> Job? {
+fn Agenda.next_job<S: Source>(edit self, mold: Mold, max_spread: fn(F64) -> F64?) -> Job? {
   var entries = List<Entry>()
   while @left > 0 and entries.size < lane_count {
     design = @source.next_design(mold)
     @left -= 1
     waste_cm3 = passage.waste_cm3(mold, design)
-    match max_spread_s(waste_cm3) {
-      some(limit_s) => entries.push(Entry { design, waste_cm3, max_spread_s: limit_s })
+    match max_spread(waste_cm3) {
+      some(widest) => entries.push(Entry { design, waste_cm3, max_spread: widest })
       none => @skipped.push(Dropped { design, early_s: none })
     }
   }
@@ -119,7 +119,7 @@ pub fn Bench.fill_to_end(self, mold: Mold, design: Design) -> Outcome {
   proved require @is_for(mold)
   claim if succeeds { result.design == design and result.is_right_for(mold) }
 
-  entry = Entry { design, waste_cm3: passage.waste_cm3(mold, design), max_spread_s: F64.infinity() }
+  entry = Entry { design, waste_cm3: passage.waste_cm3(mold, design), max_spread: F64.infinity() }
   [:filled(full_at_s)] = @filler.fill(mold, [entry]) else panic("no spread is too wide")
   Outcome(mold, @losses, design, full_at_s)
 }

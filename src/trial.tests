@@ -33,7 +33,7 @@ test "each design comes back, with times that filling it alone would give" (seed
   designs = generated.any_designs(edit rng, mold, 40)
   typical = bench.fill_to_end(mold, designs[0])
   round = listed.round(bench, mold, designs, waste_cm3 => {
-    if waste_cm3 > 1.5 * typical.waste_cm3 { none } else { F64(typical.spread_s) }
+    if waste_cm3 > 1.5 * typical.waste_cm3 { none } else { F64(typical.spread) }
   })
 
   returned = round.outcomes.map(it => it.design) + round.dropped.map(it => it.design)
@@ -49,7 +49,7 @@ test "the fork's outcome is the plain version's" {
   mold = mold_of(fork_json)
   outcome = listed.run(Bench(mold), mold, [[2, 2, 1]])[0]
   shot = plain.fill(mold_file.parse(fork_json), [4.0, 4.0, 3.0])
-  expect outcome.spread_s.is_near(shot.full_at_s[0] - shot.full_at_s[1], 1e-3)
+  expect outcome.spread.is_near(shot.full_at_s[0] - shot.full_at_s[1], 1e-3)
   expect outcome.peak_mpa.is_near(shot.peak_mpa, 1e-9)
   expect outcome.waste_cm3 == passage.waste_cm3(mold, [2, 2, 1])
 }
