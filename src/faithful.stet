@@ -5,6 +5,9 @@ pub spec fn Mold.is_described_by(self, file: MoldFile) -> Bool {
   identical(@flow_cm3_per_s, file.machine.flow_cm3_per_s)
     and identical(@max_pressure_mpa, file.machine.max_pressure_mpa)
     and (if file.together_s is some(together_s) { @together == together_s })
+    and (if file.together_percent is some(percent) { @together == percent })
+    and identical(@switch, file.machine.switch)
+    and (if @switch is some(switch) { switch.hold_mpa <= @max_pressure_mpa })
     and identical(@melt.points, file.melt)
     and (every cutter in @cutters_mm { file.cutters_mm.has(cutter) })
     and (every cutter in file.cutters_mm { @cutters_mm.has(cutter) })

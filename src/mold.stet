@@ -3,14 +3,18 @@ part faithful
 
 import ./melt
 import ./mold_file { CavityEntry, ChannelEntry, Flow, Length, MoldFile, Pressure, Thickness }
-import ./mold_file { Volume, Wall }
+import ./mold_file { Switch, Volume, Wall }
 
 const default_together_share = 0.01
+const default_together_percent = 2.0
 
 pub type Mold {
   pub readonly flow_cm3_per_s: Flow,
   pub readonly max_pressure_mpa: Pressure,
-  pub readonly together: F64,  // Cavities that fill within this time count as filling together.
+  pub readonly switch: Switch?,
+  // The widest spread that counts as filling together. With a switch, a spread is the short shot's
+  // gap, in percentage points. Without one, it's the seconds from the first filling to the last.
+  pub readonly together: F64,
   pub readonly cutters_mm: List<Thickness>,  // Narrowest first, with no repeats.
   pub readonly melt: melt.Curve,
   pub readonly channels: List<Channel>,  // The sprue is first, and each follows its feeder.
@@ -40,6 +44,7 @@ pub data Invalid { message: Text }
 pub fn Mold.new(file: MoldFile) -> Mold {
   claim if succeeds { result.is_described_by(file) }
 
+  check_switch(file)
   curve = melt.Curve(file.melt) catch fault { fail Invalid { message: "melt: {fault.message}" } }
   if file.channels.is_empty() { fail Invalid { message: "channels: there are none" } }
 
@@ -70,14 +75,34 @@ pub fn Mold.new(file: MoldFile) -> Mold {
 
   flow_cm3_per_s = file.machine.flow_cm3_per_s
   cavities_s = cavities.sum(cavity => F64(cavity.volume_cm3)) / flow_cm3_per_s
+  together: F64 = match file.machine.switch {
+    some(_) => file.together_percent else default_together_percent
+    none => file.together_s else (default_together_share * cavities_s)
+  }
+
   Mold {
     flow_cm3_per_s,
     max_pressure_mpa: file.machine.max_pressure_mpa,
-    together: file.together_s else (default_together_share * cavities_s),
+    switch: file.machine.switch,
+    together,
     cutters_mm,
     melt: curve,
     channels,
     cavities,
+  }
+}
+
+fn check_switch(file: MoldFile) {
+  if file.machine.switch is some(switch) {
+    if switch.hold_mpa > file.machine.max_pressure_mpa {
+      fail Invalid { message: `"machine.switch.hold_mpa": must be from 1 to the machine's limit` }
+    }
+
+    if file.together_s is not none {
+      fail Invalid { message: `"together_s": with a switch, give "together_percent" in its place` }
+    }
+  } else if file.together_percent is not none {
+    fail Invalid { message: `"together_percent": needs a machine with a "switch"` }
   }
 }
 

@@ -1,5 +1,5 @@
 import json
-import ./samples { fork_json, mold_of, remote_json }
+import ./samples { fork_json, mold_of, remote_json, with_switch }
 
 test "a file becomes a tree, with the cutters that may cut each channel" {
   mold = mold_of(fork_json)
@@ -17,8 +17,8 @@ test "together is 1% of the cavities' time, unless the file says" {
   expect mold_of(fork_json.replace(`"melt"`, `"together_s": 0.2, "melt"`)).together == 0.2
 }
 
-fn refusal(part: Str, replacement: Str) -> Text {
-  _ = mold_of(fork_json.replace(part, replacement)) catch e {
+fn refusal(part: Str, replacement: Str, source: Str = fork_json) -> Text {
+  _ = mold_of(source.replace(part, replacement)) catch e {
     return match e {
       Invalid(invalid) => invalid.message
       json.Error(error) => "{error}"
@@ -61,4 +61,33 @@ test "a bad number, curve or field says where it is" {
     == "melt: needs at least one point"
   expect refusal(`"max_mm"`, `"maximum"`)
     == `"channels[2]": line 8: the name at column 54 isn't allowed here`
+}
+
+test "with a switch, together is 2 points, unless the file says" {
+  source = with_switch(fork_json, each(50.0, 99.0), each(1.0, 100.0))
+  expect mold_of(source).together == 2.0
+  goal = each(0.0, 3.5, 100.0)
+  expect mold_of(source.replace(`"melt"`, "\"together_percent\": {goal}, \"melt\"")).together
+    == goal
+}
+
+test "a switch needs both its numbers, each in its range" {
+  source = with_switch(fork_json, 98.0, 60.0)
+  expect refusal("98", each("49.9", "99.5"), source)
+    == `"machine.switch.at_percent": must be from 50 to 99`
+  expect refusal("60", each("0.9", "100.1"), source)
+    == `"machine.switch.hold_mpa": must be from 1 to the machine's limit`
+  expect refusal(`"at_percent": 98, `, "", source).contains("at_percent")
+  expect refusal(`, "hold_mpa": 60`, "", source).contains("hold_mpa")
+}
+
+test "the goal is in points with a switch, and in seconds without" {
+  source = with_switch(fork_json, 98.0, 60.0)
+  expect refusal(`"melt"`, `"together_s": 0.01, "melt"`, source)
+    == `"together_s": with a switch, give "together_percent" in its place`
+  expect refusal(`"melt"`, `"together_percent": 2, "melt"`)
+    == `"together_percent": needs a machine with a "switch"`
+  goal = each(-0.1, 100.1)
+  expect refusal(`"melt"`, "\"together_percent\": {goal}, \"melt\"", source)
+    == `"together_percent": must be from 0 to 100`
 }

@@ -10,6 +10,9 @@ pub type Flow = F64 where 0.01 <= it <= 100_000.0, "must be from 0.01 to 100000"
 
 pub type Pressure = F64 where it > 0.0, "must be above 0"
 pub type Seconds = F64 where it >= 0.0, "can't be negative"
+pub type Percent = F64 where 0.0 <= it <= 100.0, "must be from 0 to 100"
+pub type SwitchPercent = F64 where 50.0 <= it <= 99.0, "must be from 50 to 99"
+pub type HoldPressure = F64 where it >= 1.0, "must be from 1 to the machine's limit"
 pub type Name = Text where not it.is_blank(), "can't be blank"
 
 pub data MoldFile is Json {
@@ -19,9 +22,18 @@ pub data MoldFile is Json {
   channels: List<ChannelEntry>,
   cavities: List<CavityEntry>,
   together_s: Seconds?,
+  together_percent: Percent? = none,
 }
 
-pub data Machine is Json { flow_cm3_per_s: Flow, max_pressure_mpa: Pressure }
+pub data Machine is Json {
+  flow_cm3_per_s: Flow,
+  max_pressure_mpa: Pressure,
+  switch: Switch? = none,
+}
+
+// The machine changes to a holding pressure once it has delivered the channels' volume and this
+// much of the cavities'.
+pub data Switch is Json { at_percent: SwitchPercent, hold_mpa: HoldPressure }
 
 pub data ChannelEntry is Json {
   name: Name,

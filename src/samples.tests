@@ -23,6 +23,11 @@ pub const fork_json = """
   }
   """
 
+pub fn with_switch(source: [u8], at_percent: F64, hold_mpa: F64) -> Text {
+  switch = "\"switch\": \{ \"at_percent\": {at_percent}, \"hold_mpa\": {hold_mpa} }"
+  (source.utf8() else panic("it's text")).replace(`"flow_cm3`, "{switch}, \"flow_cm3")
+}
+
 pub fn mold_of(source: [u8]) -> Mold { Mold(mold_file.parse(source)) }
 
 // A mold with just one design. A point is its shear rate and viscosity, a channel is its feeder,
