@@ -4,11 +4,8 @@
 // It starts from the file and the diameters, and has its own tree, shapes and melt, in SI units.
 // Keep it from calling any of the program's code, so that one slip can't change both.
 import math { pi }
-import ./mold_file { MoldFile }
+import ./mold_file { MoldFile, Switch }
 import ./samples { fork_json }
-
-// No front crosses more than this part of its passage in a step.
-const max_advance = 0.02
 
 pub data Shot {
   full_at_s: List<F64>,    // For each cavity.
@@ -16,6 +13,13 @@ pub data Shot {
   peak_mpa: F64,           // The most that any step met.
   waste_cm3: F64,
   duration_s: F64,
+  switching: Switching?,
+}
+
+pub data Switching {
+  at_s: F64,
+  shares: List<F64>,   // For each cavity, its percentage in the short shot.
+  late_peak_mpa: F64,  // The peak if the switch were 0.25% later.
 }
 
 // In meters.
@@ -149,43 +153,96 @@ fn nudge(
   loss + mean
 }
 
-fn step_s(node: Node) -> F64 {
-  min(max_advance * node.volume, node.volume - node.held) / node.flow
+// A filling that's under way. A front crosses at most `max_advance` of its passage in a step.
+type Run {
+  melt: Melt,
+  nodes: List<Node>,
+  max_advance: F64,
+  max_flow: F64,
+  flow: F64,
+  max_pa: F64 = F64.infinity(),
+  now_s: F64 = 0.0,
+  peak_pa: F64 = 0.0,
 }
 
-pub fn fill(file: MoldFile, diameters_mm: [F64]) -> Shot {
-  melt = file.melt.map(point => (point.shear_per_s.ln(), point.viscosity_pa_s.ln()))
-  flow = file.machine.flow_cm3_per_s * 1e-6
-  var nodes = nodes_of(file, diameters_mm), now_s = 0.0, peak_pa = 0.0, fronts = List<Size>()
-  while has_room(nodes, 0) {
-    var step = 0.0, mismatch = 1.0, pull = 0.7
-    while mismatch > 1e-5 {
-      fronts.clear()
-      pour(edit nodes, 0, flow, edit fronts)
-      step = fronts.map(front => step_s(nodes[front])).min() else panic("something has room")
-      mismatch = 0.0
-      pressure = nudge(melt, edit nodes, 0, step / 2.0, pull, edit mismatch)
-      if mismatch <= 1e-5 { peak_pa = max(peak_pa, pressure) }
-      pull = max(0.999 * pull, 0.1)  // Gentler nudges stop a swing that won't die down.
+fn Run.step_s(self, node: Node) -> F64 {
+  min(@max_advance * node.volume, node.volume - node.held) / node.flow
+}
+
+fn Run.take_step(edit self, until_s: F64) {
+  var step = 0.0, mismatch = 1.0, pull = 0.7, fronts = List<Size>()
+  while mismatch > 1e-5 {
+    fronts.clear()
+    pour(edit @nodes, 0, @flow, edit fronts)
+    step = until_s - @now_s
+    for front in fronts { step = min(step, @step_s(@nodes[front])) }
+    mismatch = 0.0
+    pressure = nudge(@melt, edit @nodes, 0, step / 2.0, pull, edit mismatch)
+    if pressure > @max_pa or @flow < @max_flow {
+      mismatch = max(mismatch, (pressure / @max_pa - 1.0).abs())
+      @flow = min(@flow * (@max_pa / pressure).pow(pull), @max_flow)
     }
 
-    now_s += step
-    for front in fronts {
-      edit node = nodes[front]
-      node.held += node.flow * step
-      if node.held >= node.volume * (1.0 - 1e-9) { node.full_at_s = now_s }
-    }
+    if mismatch <= 1e-5 { @peak_pa = max(@peak_pa, pressure) }
+    pull = max(0.999 * pull, 0.1)  // Gentler nudges stop a swing that won't die down.
   }
 
+  @now_s = if step == until_s - @now_s { until_s } else { @now_s + step }
+  for front in fronts {
+    edit node = @nodes[front]
+    node.held += node.flow * step
+    if node.held >= node.volume * (1.0 - 1e-9) { node.full_at_s = @now_s }
+  }
+}
+
+fn Run.go_on(edit self, until_s: F64) {
+  while @now_s < until_s and has_room(@nodes, 0) { @take_step(until_s) }
+}
+
+// The most pressure that it would need by then. A step only shows the pressure at its middle, so
+// the last is very short.
+fn Run.peak_pa_by(self, time_s: F64) -> F64 {
+  var run = copy self
+  run.go_on(time_s)
+  run.go_on(time_s * (1.0 + 1e-14))
+  run.peak_pa
+}
+
+// Runs up to the switch, and changes to the holding pressure.
+fn Run.reach_switch(edit self, switch: Switch, first_cavity: Size) -> Switching {
+  channels = @nodes[..first_cavity].sum(node => node.volume)
+  cavities = @nodes[first_cavity..].sum(node => node.volume)
+  at_s = (channels + cavities * switch.at_percent / 100.0) / @max_flow
+  while @now_s < at_s and @nodes[first_cavity..].all(node => node.full_at_s is none) {
+    @take_step(at_s)
+  }
+
+  shares = @nodes[first_cavity..].map(node => 100.0 * node.held / node.volume)
+  @go_on(at_s)
+  late_peak_mpa = max(@peak_pa_by(1.0025 * at_s) * 1e-6, switch.hold_mpa)
+  @peak_pa = @peak_pa_by(at_s)
+  @max_pa = switch.hold_mpa * 1e6
+  Switching { at_s, shares, late_peak_mpa }
+}
+
+pub fn fill(file: MoldFile, diameters_mm: [F64], max_advance: F64 = 0.02) -> Shot {
+  melt = file.melt.map(point => (point.shear_per_s.ln(), point.viscosity_pa_s.ln()))
+  flow = file.machine.flow_cm3_per_s * 1e-6
   first_cavity = file.channels.size
+  var run = Run { melt, nodes: nodes_of(file, diameters_mm), max_advance, max_flow: flow, flow }
+  switching = file.machine.switch.map(switch => run.reach_switch(switch, first_cavity))
+  run.go_on(F64.infinity())
+
+  nodes = run.nodes
   Shot {
     full_at_s: nodes[first_cavity..].map(node => node.full_at_s else panic("all are full")),
     if_last_mpa: List.filled_by(file.cavities.size, at => {
       route_pa(melt, nodes, first_cavity + at, flow) * 1e-6
     }),
-    peak_mpa: peak_pa * 1e-6,
+    peak_mpa: run.peak_pa * 1e-6,
     waste_cm3: nodes[..first_cavity].sum(node => node.volume) * 1e6,
-    duration_s: now_s,
+    duration_s: run.now_s,
+    switching,
   }
 }
 
@@ -214,4 +271,19 @@ test "the fork fills as it does on paper" {
   expect shot.peak_mpa.is_near(sprue_mpa + narrow_mpa, 1e-9)
   expect shot.if_last_mpa[0].is_near(sprue_mpa + wide_mpa, 1e-9)
   expect shot.waste_cm3.is_near(channels, 1e-12)
+}
+
+test "a mold with a switch fills as it does on paper" {
+  hold_mpa = each(25.0, 55.0)
+  file = samples.two_gates_file((2.0, 8.0), Switch { at_percent: 95.0, hold_mpa })
+  shot = fill(file, [4.0, 1.0, 1.0])
+  switching = shot.switching else panic("it has a switch")
+  (channels_cm3, whole_flow_mpa) = (0.2005 * pi, 153.0 / pi)
+  expect shot.full_at_s[0].is_near((channels_cm3 + 4.0) / 10.0, 1e-9)
+  expect switching.shares[0].is_near(100.0, 1e-6) and switching.shares[1].is_near(25.0, 1e-6)
+  expect switching.at_s.is_near((channels_cm3 + 9.5) / 10.0, 1e-9)
+  expect switching.late_peak_mpa.is_near(max(whole_flow_mpa, hold_mpa), 1e-9)
+
+  held_flow = 10.0 * min(hold_mpa / whole_flow_mpa, 1.0)
+  expect shot.full_at_s[1].is_near(switching.at_s + 0.5 / held_flow, 1e-6)
 }

@@ -1,7 +1,7 @@
 // Molds that several modules' tests share.
 import ./melt { Point }
 import ./mold { Mold }
-import ./mold_file { CavityEntry, ChannelEntry, Machine, MoldFile, Wall }
+import ./mold_file { CavityEntry, ChannelEntry, Machine, MoldFile, Switch, Wall }
 
 pub const remote_json: [u8] = embed "../examples/remote.json"
 
@@ -52,4 +52,17 @@ pub fn fixed_file(
     }),
     together_s: none,
   }
+}
+
+// Two cavities on equal gates, which share the flow evenly until one is full. The whole flow takes
+// 25 / pi MPa in the sprue, and 128 / pi in a gate.
+pub fn two_gates_file(volumes_cm3: (F64, F64), switch: Switch) -> MoldFile {
+  var file = fixed_file(
+    10.0,
+    [(100.0, 100.0)],
+    [(none, 50.0, 4.0), (0, 1.0, 1.0), (0, 1.0, 1.0)],
+    [(1, volumes_cm3.0, none), (2, volumes_cm3.1, none)],
+  )
+  file.machine.switch = switch
+  file
 }
