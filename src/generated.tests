@@ -3,8 +3,9 @@ import math { pi }
 import random { Rng }
 import ./melt { Point }
 import ./mold { Mold }
-import ./mold_file { CavityEntry, ChannelEntry, Machine, MoldFile, Wall }
+import ./mold_file { CavityEntry, ChannelEntry, Machine, MoldFile, Switch, Wall }
 import ./passage { Design }
+import ./plain_steps
 import ./samples
 
 // An extreme mold draws each number from the whole range that a file may have, and one that's
@@ -138,6 +139,43 @@ pub fn any_cliff_file(edit rng: Rng) -> MoldFile {
     channels,
     [(1, small_cm3, none), (2, small_cm3 * log_between(edit rng, 10.0, 100.0), none)],
   )
+}
+
+// Gives the machine a switch, often at an end of its range, and no limit to speak of. The holding
+// pressure is from 1 MPa to a little over what the whole flow needs.
+pub fn add_switch(edit rng: Rng, edit file: MoldFile, needed_mpa: F64) {
+  at_percent = [50.0, 99.0, 50.0 + 49.0 * rng.float(), 95.0 + 4.0 * rng.float()][rng.below(4)]
+  part = if rng.chance(0.25) { 0.0 } else { log_between(edit rng, 0.05, 1.5) }
+  file.machine.switch = Switch { at_percent, hold_mpa: max(part * needed_mpa, 1.0) }
+  file.machine.max_pressure_mpa = 1e30
+}
+
+// A mold with a switch, and one of its designs. A random design is far from balanced, so some of
+// these have their cavities resized toward what they get. With no kind, the melt has a cliff.
+pub fn any_switched_case(seed: Int, kind: Kind?, max_cavities: Int = 8) -> (MoldFile, Design) {
+  var rng = random.new(seed)
+  cavity_count = 1 + rng.below(max_cavities)
+  var file = match kind {
+    some(chosen) => any_untidy_file(edit rng, chosen, cavity_count)
+    none => any_cliff_file(edit rng)
+  }
+
+  mold = Mold(file)
+  design = any_designs(edit rng, mold, 1)[0]
+  for _ in 0..[0, 0, 1, 4][rng.below(4)] {
+    times = plain_steps.fill(Mold(file), design)
+    last_s = times.max() else panic("it has a cavity")
+    for at, edit cavity in file.cavities {
+      cavity.volume_cm3 = max(cavity.volume_cm3 * times[at] / last_s, 0.001)
+    }
+  }
+
+  needed_mpa = mold.cavities[0].route.sum(at => {
+    passage.of_channel(mold, at, design[at]).loss(mold.melt, mold.flow_cm3_per_s)
+  })
+
+  add_switch(edit rng, edit file, needed_mpa)
+  (file, design)
 }
 
 pub fn any_designs(edit rng: Rng, mold: Mold, count: Int) -> List<Design> {

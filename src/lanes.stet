@@ -166,7 +166,7 @@ pub type Filler {
 }
 
 pub fn Filler.new(mold: Mold) -> Filler {
-  smallest = mold.cavities.map(cavity => F64(cavity.volume_cm3)).min() else panic("it has a tip")
+  smallest = mold.smallest_cavity_cm3()
   channel_shapes = List.filled_by(mold.channels.size, at => {
     List.filled_by(mold.cutters_mm.size, cutter => {
       Shape(mold, smallest, passage.of_channel(mold, at, cutter))

@@ -12,7 +12,10 @@ pub data Point is Json { shear_per_s: ShearRate, viscosity_pa_s: Viscosity }
 const min_flow_index = 0.1
 
 // The points are joined by straight lines on log-log paper.
-pub type Curve { pub readonly points: List<Point> } where points.size > 0
+pub type Curve {
+  pub readonly points: List<Point>,
+  indexes: List<F64>,  // The flow index from each point to the next.
+} where points.size == indexes.size + 1
 
 pub table Fault | message: Str {
   no_points     | "needs at least one point"
@@ -29,14 +32,17 @@ fn flow_index(slower: Point, faster: Point) -> F64 {
 
 pub fn Curve.new(points: [Point]) -> Curve {
   if points.is_empty() { fail Fault.no_points }
+  var indexes = List<F64>()
   for i in 1..points.size {
     (slower, faster) = (points[i - 1], points[i])
     if faster.shear_per_s <= slower.shear_per_s { fail Fault.not_in_order }
     if faster.viscosity_pa_s > slower.viscosity_pa_s { fail Fault.thickens }
-    if flow_index(slower, faster) < min_flow_index { fail Fault.too_steep }
+    index = flow_index(slower, faster)
+    if index < min_flow_index { fail Fault.too_steep }
+    indexes.push(index)
   }
 
-  Curve { points: copy points }
+  Curve { points: copy points, indexes }
 }
 
 // The shear stress in MPa. Below the first point the viscosity is level, and past the last point
@@ -44,14 +50,19 @@ pub fn Curve.new(points: [Point]) -> Curve {
 pub fn Curve.stress(self, shear_per_s: F64) -> F64 {
   claim never panics
 
+  @stress_and_index(shear_per_s).0
+}
+
+// The stress, and the power of the shear rate that it follows there.
+pub fn Curve.stress_and_index(self, shear_per_s: F64) -> (F64, F64) {
   first = @points[0]
   if not (shear_per_s > first.shear_per_s) or @points.size == 1 {
-    return first.viscosity_pa_s * shear_per_s / 1e6
+    return (first.viscosity_pa_s * shear_per_s / 1e6, 1.0)
   }
 
   passed = @points.partition_point(point => point.shear_per_s < shear_per_s)
   next = min(passed, @points.size - 1)
-  (slower, faster) = (@points[next - 1], @points[next])
-  growth = (shear_per_s / slower.shear_per_s).pow(flow_index(slower, faster))
-  slower.viscosity_pa_s * slower.shear_per_s / 1e6 * growth
+  (slower, index) = (@points[next - 1], @indexes[next - 1])
+  growth = (shear_per_s / slower.shear_per_s).pow(index)
+  (slower.viscosity_pa_s * slower.shear_per_s / 1e6 * growth, index)
 }

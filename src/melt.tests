@@ -29,3 +29,9 @@ test "a curve that no melt has is refused" {
   expect curve_of([(1.0, 80.0), (10.0, 10.0)]) fails Fault.too_steep
   expect has_viscosity(curve_of([(1.0, 79.0), (10.0, 10.0)]), 10.0, 10.0)
 }
+
+test "the index is the power of the shear rate that the stress follows" {
+  curve = curve_of([(1.0, 1000.0), (100.0, 100.0), (1e4, 100.0)])
+  (shear_per_s, index) = each((0.5, 1.0), (10.0, 0.5), (1e6, 1.0))
+  expect curve.stress_and_index(shear_per_s).1.is_near(index, 1e-12)
+}

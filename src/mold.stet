@@ -120,6 +120,12 @@ pub fn Mold.allows(self, design: [Size]) -> Bool {
   true
 }
 
+pub fn Mold.cavities_cm3(self) -> F64 { @cavities.sum(cavity => F64(cavity.volume_cm3)) }
+
+pub fn Mold.smallest_cavity_cm3(self) -> F64 {
+  @cavities.map(cavity => F64(cavity.volume_cm3)).min() else panic("a mold has a cavity")
+}
+
 fn Channel.is_dead_end(self) -> Bool { @feeds is :channels([]) }
 
 fn invalid_channel(name: Str, reason: Str) -> Invalid {

@@ -2,6 +2,7 @@
 import math { pi }
 import ./melt
 import ./mold { Cavity, Mold }
+import ./mold_file { Switch }
 
 // For each channel, the position of its cutter in the mold's list.
 pub type Design = List<Size>
@@ -64,8 +65,17 @@ pub fn waste_cm3(mold: Mold, design: [Size]) -> F64 {
   total
 }
 
-pub fn shot_cm3(mold: Mold, waste_cm3: F64) -> F64 {
-  waste_cm3 + mold.cavities.sum(cavity => F64(cavity.volume_cm3))
+pub fn shot_cm3(mold: Mold, waste_cm3: F64) -> F64 { waste_cm3 + mold.cavities_cm3() }
+
+// How long a shot takes at the machine's whole flow.
+pub fn shot_s(mold: Mold, waste_cm3: F64) -> F64 { shot_cm3(mold, waste_cm3) / mold.flow_cm3_per_s }
+
+pub fn switch_s(mold: Mold, switch: Switch, waste_cm3: F64) -> F64 {
+  (waste_cm3 + switch.at_percent / 100.0 * mold.cavities_cm3()) / mold.flow_cm3_per_s
 }
 
-pub fn shot_s(mold: Mold, waste_cm3: F64) -> F64 { shot_cm3(mold, waste_cm3) / mold.flow_cm3_per_s }
+// A filling finds the switch by this, since a clock's rounding can be more than a small cavity
+// takes.
+pub fn room_at_switch_cm3(mold: Mold, switch: Switch) -> F64 {
+  (1.0 - switch.at_percent / 100.0) * mold.cavities_cm3()
+}

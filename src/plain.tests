@@ -153,11 +153,19 @@ fn nudge(
   loss + mean
 }
 
-// A filling that's under way. A front crosses at most `max_advance` of its passage in a step.
+// The most of its passage that a front crosses in a step, and how far pressures may differ.
+type Care { max_advance: F64, max_mismatch: F64 }
+
+const usual_care = Care { max_advance: 0.02, max_mismatch: 1e-5 }
+
+// What's left at a switch can be 1% of the plastic, and take nearly all of the time.
+const care_for_switch = Care { max_advance: 0.004, max_mismatch: 1e-7 }
+
+// A filling that's under way.
 type Run {
   melt: Melt,
   nodes: List<Node>,
-  max_advance: F64,
+  care: Care,
   max_flow: F64,
   flow: F64,
   max_pa: F64 = F64.infinity(),
@@ -166,12 +174,12 @@ type Run {
 }
 
 fn Run.step_s(self, node: Node) -> F64 {
-  min(@max_advance * node.volume, node.volume - node.held) / node.flow
+  min(@care.max_advance * node.volume, node.volume - node.held) / node.flow
 }
 
 fn Run.take_step(edit self, until_s: F64) {
   var step = 0.0, mismatch = 1.0, pull = 0.7, fronts = List<Size>()
-  while mismatch > 1e-5 {
+  while mismatch > @care.max_mismatch {
     fronts.clear()
     pour(edit @nodes, 0, @flow, edit fronts)
     step = until_s - @now_s
@@ -183,7 +191,7 @@ fn Run.take_step(edit self, until_s: F64) {
       @flow = min(@flow * (@max_pa / pressure).pow(pull), @max_flow)
     }
 
-    if mismatch <= 1e-5 { @peak_pa = max(@peak_pa, pressure) }
+    if mismatch <= @care.max_mismatch { @peak_pa = max(@peak_pa, pressure) }
     pull = max(0.999 * pull, 0.1)  // Gentler nudges stop a swing that won't die down.
   }
 
@@ -225,11 +233,12 @@ fn Run.reach_switch(edit self, switch: Switch, first_cavity: Size) -> Switching 
   Switching { at_s, shares, late_peak_mpa }
 }
 
-pub fn fill(file: MoldFile, diameters_mm: [F64], max_advance: F64 = 0.02) -> Shot {
+pub fn fill(file: MoldFile, diameters_mm: [F64]) -> Shot {
   melt = file.melt.map(point => (point.shear_per_s.ln(), point.viscosity_pa_s.ln()))
   flow = file.machine.flow_cm3_per_s * 1e-6
   first_cavity = file.channels.size
-  var run = Run { melt, nodes: nodes_of(file, diameters_mm), max_advance, max_flow: flow, flow }
+  care = if file.machine.switch is none { usual_care } else { care_for_switch }
+  var run = Run { melt, nodes: nodes_of(file, diameters_mm), care, max_flow: flow, flow }
   switching = file.machine.switch.map(switch => run.reach_switch(switch, first_cavity))
   run.go_on(F64.infinity())
 
