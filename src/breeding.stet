@@ -22,7 +22,8 @@ const max_shakes_per_channel = 16
 // Parents are most of what the search holds, so their designs are kept in half the room.
 type Parent { cutters: List<u32>, routes: List<Route>, total_mpa: F64 }
 
-// A cavity's pressure in the steady model, and how early it was, as a part of the mean time.
+// A cavity's pressure in the steady model, and how far ahead it was, as a part of the mean time or
+// share.
 type Route { mpa: F64, lead: F64 }
 
 type Ranked { cost: F64, parent: Box<Parent> }
@@ -93,10 +94,14 @@ pub fn Breeder.cost_to_beat(self) -> F64? {
 }
 
 fn Parent.new(model: steady.Model, mold: Mold, outcome: Outcome) -> Parent {
-  mean_s = outcome.full_at_s.sum() / F64(mold.cavities.size)
+  marks = outcome.reading.marks()
+  mean = marks.sum() / F64(marks.size)
   routes = List.filled_by(mold.cavities.size, at => Route {
     mpa: model.route_mpa(outcome.design, mold.cavities[at]),
-    lead: 1.0 - outcome.full_at_s[at] / mean_s,
+    lead: match outcome.reading {
+      :whole(full_at_s) => 1.0 - full_at_s[at] / mean
+      :short(shot, _) => shot.shares[at] / mean - 1.0
+    },
   })
 
   cutters = outcome.design.map(cutter => u32(cutter))
@@ -106,9 +111,10 @@ fn Parent.new(model: steady.Model, mold: Mold, outcome: Outcome) -> Parent {
 // Lower is more promising. This has the same aims as the final choice, but slopes where that has
 // cliffs, so a near miss is kept to breed from, and so is a gain in any one cavity.
 fn cost(mold: Mold, outcome: Outcome) -> F64 {
-  last_s = outcome.full_at_s.max() else panic("a mold has a cavity")
-  mean_lead_s = last_s - outcome.full_at_s.sum() / F64(outcome.full_at_s.size)
-  imbalance = max(0.5 * outcome.spread + mean_lead_s, 1e-9)
+  marks = outcome.reading.marks()
+  most = marks.max() else panic("a mold has a cavity")
+  mean_distance = most - marks.sum() / F64(marks.size)
+  imbalance = max(0.5 * outcome.spread + mean_distance, 1e-9)
   miss = max(imbalance, max(mold.together, outcome.spread))
   overload = max(outcome.peak_mpa / mold.max_pressure_mpa, 1.0)
   miss.ln() + waste_weight * outcome.waste_cm3.ln() + overload_weight * overload.ln()

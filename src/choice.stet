@@ -1,7 +1,7 @@
 // Which of the designs that were tried is the best.
 import ./lanes
 import ./mold { Mold }
-import ./outcome { Dropped, Outcome }
+import ./outcome { Dropped, Outcome, is_spread_of }
 import ./passage
 
 // A design is better if its cavities fill closer together. Once they count as filling together,
@@ -61,22 +61,27 @@ pub fn is_ruled_out(mold: Mold, leader: Outcome, dropped: Dropped) -> Bool {
 
   waste_cm3 = passage.waste_cm3(mold, dropped.design)
   widest = max_spread(mold, leader, waste_cm3) else return true
-  early_s = dropped.early_s else return false
+  early_s = match dropped.clue {
+    some(:early(full_at_s)) => full_at_s
+    some(:gap(points)) => return points > widest
+    none => return false
+  }
+
   end_s = lanes.earliest_end_s(mold, waste_cm3)
   prove every rival: Outcome {
     if dropped.could_end_as(mold, rival) and early_s < end_s { rival.spread >= end_s - early_s }
   } by {
-    spread_covers(rival, early_s, end_s)
+    spread_covers(rival.spread, rival.reading.marks(), early_s, end_s)
   }
 
   early_s < end_s and end_s - early_s > widest
 }
 
-proof fn spread_covers(outcome: Outcome, early_s: F64, end_s: F64) {
-  require outcome.has_right_spread(), early_s < end_s
-  require every time_s in outcome.full_at_s { 0.0 <= time_s <= 1e30 }
-  require outcome.full_at_s.has(early_s), any time_s in outcome.full_at_s { time_s >= end_s }
-  claim outcome.spread >= end_s - early_s
+proof fn spread_covers(spread: F64, times: [F64], early_s: F64, end_s: F64) {
+  require is_spread_of(spread, times), early_s < end_s
+  require every time_s in times { 0.0 <= time_s <= 1e30 }
+  require times.has(early_s), any time_s in times { time_s >= end_s }
+  claim spread >= end_s - early_s
 }
 
 // Returns the position of the best design that the machine can run. The first of equals wins.

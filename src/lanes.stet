@@ -14,6 +14,7 @@ import cpu/simd
 import ./branches
 import ./mold { Mold }
 import ./passage { Design, Passage }
+import ./reading { Clue, Reading }
 import ./row { Row, any_lane, lane_count, larger, ones, smaller, zeros }
 import ./stress_table { Pieces }
 
@@ -39,9 +40,7 @@ const max_rounds_per_segment = 2000
 // is sure to be over `max_spread`.
 pub data Entry { design: Design, waste_cm3: F64, max_spread: F64 }
 
-pub type Ending =
-  | filled(full_at_s: List<F64>)  // For each cavity.
-  | gave_up(early_s: F64)         // One of the cavities was full at this time.
+pub type Ending = filled(Reading) | gave_up(Clue)
 
 // The end of a shot may be worked out early by the tolerance, and no more.
 pub fn earliest_end_s(mold: Mold, waste_cm3: F64) -> F64 {
@@ -198,7 +197,7 @@ pub fn Filler.fill(self, mold: Mold, entries: [Entry]) -> List<Ending> {
   claim terminates
   claim if succeeds {
     result.size == entries.size and every lane, ending in result {
-      if ending is :filled(times) {
+      if ending is :filled(:whole(times)) {
         ends_on_time(times, passage.shot_s(mold, entries[lane].waste_cm3))
       }
     }
@@ -218,7 +217,7 @@ pub fn Filler.fill(self, mold: Mold, entries: [Entry]) -> List<Ending> {
 // these are real checks of their work. They'd fail if a full cavity took more, or plastic went
 // missing.
 fn Filler.ending(self, mold: Mold, batch: Batch, entry: Entry, lane: Int, held: F32) -> Ending {
-  claim if succeeds and result is :filled(times) {
+  claim if succeeds and result is :filled(:whole(times)) {
     ends_on_time(times, passage.shot_s(mold, entry.waste_cm3))
   }
 
@@ -226,7 +225,7 @@ fn Filler.ending(self, mold: Mold, batch: Batch, entry: Entry, lane: Int, held: 
   if batch.has_given_up[lane] > 0.0 {
     now_s = F64(batch.clocks.now[lane])
     if not now_s.is_near(F64(held), tolerance * shot_s) { fail Unsettled {} }
-    return :gave_up(batch.early_s(lane))
+    return :gave_up(:early(batch.early_s(lane)))
   }
 
   var times = List.filled(mold.cavities.size, 0.0)
@@ -237,7 +236,7 @@ fn Filler.ending(self, mold: Mold, batch: Batch, entry: Entry, lane: Int, held: 
   last_s = times.max() else panic("it has a tip")
   earliest_s = earliest_end_s(mold, entry.waste_cm3)
   if not (earliest_s <= last_s <= (1.0 + tolerance) * shot_s) { fail Unsettled {} }
-  :filled(times)
+  :filled(:whole(times))
 }
 
 fn Batch.early_s(self, lane: Int) -> F64 {

@@ -11,7 +11,7 @@ fn entries_for(mold: Mold, designs: [Design], max_spread: F64) -> List<Entry> {
 
 fn Filler.fill_all(self, mold: Mold, designs: [Design]) -> List<List<F64>> {
   @fill(mold, entries_for(mold, designs, F64.infinity())).map(ending => match ending {
-    :filled(times) => times
+    :filled(found) => copy found.marks()
     :gave_up(_) => panic("no spread is too wide")
   })
 }
@@ -179,12 +179,12 @@ test "a lane gives up if its spread is too wide, and disturbs no other" (seed: u
   for lane, ending in filler.fill(mold, entries) {
     excess_s = spread_of(whole[lane]) - entries[lane].max_spread
     match ending {
-      :gave_up(early_s) => {
+      :gave_up(clue) => {
         expect excess_s > 0.0
-        expect whole[lane].has(early_s)
+        expect clue is :early(early_s) and whole[lane].has(early_s)
       }
-      :filled(times) => {
-        expect times == whole[lane]
+      :filled(found) => {
+        expect found == :whole(whole[lane])
         expect excess_s <= 2.0 * tolerance * passage.shot_s(mold, entries[lane].waste_cm3)
       }
     }

@@ -79,9 +79,9 @@ fn breed(mold: Mold, budget: Int) -> List<Outcome> {
 }
 
 fn cost(mold: Mold, outcome: Outcome) -> F64 {
-  last_s = outcome.full_at_s.max() else panic("a mold has a cavity")
-  mean_lead_s = last_s - outcome.full_at_s.sum() / F64(outcome.full_at_s.size)
-  imbalance = max(0.5 * outcome.spread + mean_lead_s, 1e-9)
+  marks = outcome.reading.marks()
+  mean_distance = (marks.max() else panic("a mold has a cavity")) - marks.sum() / F64(marks.size)
+  imbalance = max(0.5 * outcome.spread + mean_distance, 1e-9)
   miss = max(imbalance, max(mold.together, outcome.spread))
   overload = max(outcome.peak_mpa / mold.max_pressure_mpa, 1.0)
   miss.ln() + 0.7 * outcome.waste_cm3.ln() + 30.0 * overload.ln()
@@ -133,14 +133,15 @@ fn Breeder.even_out(edit self, edit design: [Size], parent: Outcome) {
   before = @mold.cavities.map(cavity => @route_mpa(parent.design, cavity))
   after = @mold.cavities.map(cavity => @route_mpa(design, cavity))
   count = F64(@mold.cavities.size)
-  mean_s = parent.full_at_s.sum() / count
+  mean = parent.reading.marks().sum() / count
   gain = 2.0 * @rng.float()
   drift = if @rng.chance(0.3) { 0.05 * @rng.normal() * (before.sum() / count) } else { 0.0 }
   shift = (after.sum() - before.sum()) / count * @rng.float() + drift
   share = @rng.float()
   for at in 0..before.size {
     if drift == 0.0 and after[at] == before[at] and not @rng.chance(share * share) { continue }
-    lead = 1.0 - parent.full_at_s[at] / mean_s
+    ratio = parent.reading.marks()[at] / mean
+    lead = if @mold.switch is none { 1.0 - ratio } else { ratio - 1.0 }
     @refit(edit design, @mold.cavities[at], before[at] * (1.0 + gain * lead) + shift)
   }
 }

@@ -10,7 +10,7 @@ pub fn text(advice: Advice, chosen: Recommendation) -> Text {
   [
     "{searched(advice)}\n",
     cutter_table(advice.mold, chosen),
-    filling_table(advice.mold, chosen.outcome),
+    filling_table(advice.mold, chosen),
     summary(advice.mold, chosen.outcome),
   ].join("\n")
 }
@@ -36,12 +36,12 @@ fn cutter_table(mold: Mold, chosen: Recommendation) -> Text {
   unicode.format_table(rows, [:left, :right])
 }
 
-fn filling_table(mold: Mold, outcome: Outcome) -> Text {
+fn filling_table(mold: Mold, chosen: Recommendation) -> Text {
   var rows: List<List<Text>> = [["Order", "Cavity", "Full at"]]
-  error_s = tolerance_s(mold, outcome)
-  order = List.filled_by(mold.cavities.size, at => at).sorted_by(at => outcome.full_at_s[at])
+  error_s = tolerance_s(mold, chosen.outcome)
+  order = List.filled_by(mold.cavities.size, at => at).sorted_by(at => chosen.full_at_s[at])
   for place, at in order {
-    rows.push(["{place + 1}", mold.cavities[at].name, seconds(outcome.full_at_s[at], error_s)])
+    rows.push(["{place + 1}", mold.cavities[at].name, seconds(chosen.full_at_s[at], error_s)])
   }
 
   unicode.format_table(rows, [:right, :left, :right])

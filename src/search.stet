@@ -1,6 +1,8 @@
 // Tries a mold's designs, and recommends one.
 import ./breeding { Breeder }
 import ./choice
+import ./holding
+import ./lanes
 import ./mold { Mold, is_within_limits }
 import ./mold_file { MoldFile, Thickness }
 import ./outcome { Dropped, Outcome }
@@ -22,7 +24,11 @@ pub data Advice {
   dropped: ProofOnly<List<Dropped>>,
 }
 
-pub data Recommendation { diameters_mm: List<Thickness>, outcome: Outcome }
+pub data Recommendation {
+  diameters_mm: List<Thickness>,
+  outcome: Outcome,
+  full_at_s: List<F64>,  // For each cavity.
+}
 
 // Every design is tried through this. The last two fields hold all that have been, for proofs.
 type Search {
@@ -89,7 +95,8 @@ pub fn advise(file: MoldFile, budget: Budget) -> Advice {
   }
 
   recommended = search.best.map(outcome => {
-    Recommendation { diameters_mm: outcome.design.map(cutter => mold.cutters_mm[cutter]), outcome }
+    diameters_mm = outcome.design.map(cutter => mold.cutters_mm[cutter])
+    Recommendation { diameters_mm, outcome, full_at_s: filling_times(mold, outcome) }
   })
 
   Advice {
@@ -101,6 +108,14 @@ pub fn advise(file: MoldFile, budget: Budget) -> Advice {
     filled: search.filled,
     dropped: search.dropped,
   }
+}
+
+// With a switch, this fills the design afresh, which is also a check on the lanes' pressure.
+fn filling_times(mold: Mold, winner: Outcome) -> List<F64> {
+  switch = mold.switch else return copy winner.reading.marks()
+  shot = holding.fill(mold, switch, winner.design)
+  if not (shot.switch_mpa <= (1.0 + 1e-3) * mold.max_pressure_mpa) { fail lanes.Unsettled {} }
+  shot.full_at_s
 }
 
 // Returns none if there are more than an Int can hold.

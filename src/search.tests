@@ -3,6 +3,7 @@ import ./generated { Kind }
 import ./listed
 import ./plain
 import ./plain_search
+import ./reading { Clue }
 import ./samples { fork_json, remote_json }
 
 fn advice_for(source: Str) -> Advice { advise(mold_file.parse(source), 10_000) }
@@ -59,7 +60,7 @@ test "a design that was dropped in error still wins" {
     search.consider(Round { outcomes: listed.run(search.bench, mold, [[2, 2, 1]]) })
   }
 
-  dropped = Dropped { design: [2, 2, 0], early_s: each(none, some(1.7919)) }
+  dropped = Dropped { design: [2, 2, 0], clue: each(none, some(Clue.early(1.7919))) }
   search.consider(Round { dropped: [dropped] })
   expect search.best == listed.run(search.bench, mold, [[2, 2, 0]])[0]
 }
@@ -71,7 +72,7 @@ test "the designs that are dropped can be ruled out as they are" {
   search.breed_designs(each(256, 2000))
   best = search.best else panic("the example can be run")
   round = search.bench.run(mold, Breeder(mold, 256), 256, waste => search.max_spread(waste)).1
-  expect round.dropped.any(dropped => dropped.early_s is not none)
+  expect round.dropped.any(dropped => dropped.clue is not none)
   expect round.dropped.all(dropped => choice.is_ruled_out(mold, best, dropped))
 }
 
@@ -128,7 +129,7 @@ test "what's recommended for a random mold holds up in the plain version" (seed:
 
   shot = plain.fill(file, chosen.diameters_mm.map(diameter => F64(diameter)))
   expect shot.peak_mpa <= file.machine.max_pressure_mpa * (1.0 + 1e-4)
-  shot.expect_times(chosen.outcome.full_at_s)
+  shot.expect_times(chosen.full_at_s)
 }
 
 fn expect_plain_answer(file: MoldFile, budget: Budget) {

@@ -79,7 +79,7 @@ fn Agenda.next_job<S: Source>(edit self, mold: Mold, max_spread: fn(F64) -> F64?
     waste_cm3 = passage.waste_cm3(mold, design)
     match max_spread(waste_cm3) {
       some(widest) => entries.push(Entry { design, waste_cm3, max_spread: widest })
-      none => @skipped.push(Dropped { design, early_s: none })
+      none => @skipped.push(Dropped { design, clue: none })
     }
   }
 
@@ -109,8 +109,8 @@ fn Bench.add_batch(
   for lane, ending in take endings {
     design = replace(edit entries[lane].design, [])
     match take ending {
-      :filled(full_at_s) => round.outcomes.push(Outcome(mold, @losses, design, full_at_s))
-      :gave_up(early_s) => round.dropped.push(Dropped { design, early_s })
+      :filled(found) => round.outcomes.push(Outcome(mold, @losses, design, found))
+      :gave_up(clue) => round.dropped.push(Dropped { design, clue })
     }
   }
 }
@@ -120,6 +120,6 @@ pub fn Bench.fill_to_end(self, mold: Mold, design: Design) -> Outcome {
   claim if succeeds { result.design == design and result.is_right_for(mold) }
 
   entry = Entry { design, waste_cm3: passage.waste_cm3(mold, design), max_spread: F64.infinity() }
-  [:filled(full_at_s)] = @filler.fill(mold, [entry]) else panic("no spread is too wide")
-  Outcome(mold, @losses, design, full_at_s)
+  [:filled(found)] = @filler.fill(mold, [entry]) else panic("no spread is too wide")
+  Outcome(mold, @losses, design, found)
 }

@@ -40,8 +40,10 @@ test "each design comes back, with times that filling it alone would give" (seed
   expect returned.sorted() == designs.sorted()
   for outcome in round.outcomes { expect outcome == bench.fill_to_end(mold, outcome.design) }
   for dropped in round.dropped {
-    early_s = dropped.early_s else continue
-    expect bench.fill_to_end(mold, dropped.design).full_at_s.has(early_s)
+    match dropped.clue else continue {
+      :early(early_s) => expect bench.fill_to_end(mold, dropped.design).reading.marks().has(early_s)
+      :gap(points) => expect bench.fill_to_end(mold, dropped.design).spread == points
+    }
   }
 }
 
@@ -81,7 +83,7 @@ test "when the last cavity is too close to call, the peak is that of the harder 
   // The small cavity is on the narrow branch, and it's first by a hair.
   mold = mold_of(fork_json.replace(`"volume_cm3": 1 `, `"volume_cm3": 0.975 `))
   outcome = listed.run(Bench(mold), mold, [[2, 2, 0]])[0]
-  expect outcome.full_at_s[1] < outcome.full_at_s[0]
+  expect outcome.reading is :whole([big_s, small_s]) and small_s < big_s
   sprue = passage.of_channel(mold, 0, 2).loss(mold.melt, 10.0)
   narrow = passage.of_channel(mold, 2, 0).loss(mold.melt, 10.0)
   expect outcome.peak_mpa.is_near(sprue + narrow, 1e-9)
