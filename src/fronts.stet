@@ -80,7 +80,7 @@ inline fn Batch.arrive(edit self, at: Size, edit pace: Row) {
   if first_child == end_child {
     for k in 0..lane_count {
       is_too_early = (is_ending[k] > 0.0) & (@clocks.now[k] < @too_early[k])
-      @has_given_up[k] = if is_too_early { 1.0 } else { @has_given_up[k] }
+      @has_stopped[k] = if is_too_early { 1.0 } else { @has_stopped[k] }
     }
   }
 
@@ -152,8 +152,8 @@ inline fn Branch.raise_pace(self, edit pace: Row) {
 }
 
 // Looks at the moving fronts, once the flow has been divided afresh.
-inline fn survey(tree: [Branch], moving: [Size]) -> Findings {
-  var drift = zeros, pace = zeros
+inline fn survey(tree: [Branch], moving: [Size], min_pace: Row) -> Findings {
+  var drift = zeros, pace = copy min_pace
   for at in moving {
     branch = tree[at]
     for k in 0..lane_count {

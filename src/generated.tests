@@ -5,6 +5,7 @@ import ./melt { Point }
 import ./mold { Mold }
 import ./mold_file { CavityEntry, ChannelEntry, Machine, MoldFile, Switch, Wall }
 import ./passage { Design }
+import ./plain
 import ./plain_steps
 import ./samples
 
@@ -175,6 +176,28 @@ pub fn any_switched_case(seed: Int, kind: Kind?, max_cavities: Int = 8) -> (Mold
   })
 
   add_switch(edit rng, edit file, needed_mpa)
+  (file, design)
+}
+
+// A mold whose shares are hard to get right. One cavity is far smaller than its route, so melt only
+// just reaches it, and the others are sized to be about as full as it is.
+pub fn any_barely_reached_case(seed: Int, kind: Kind?) -> (MoldFile, Design) {
+  (drawn, design) = any_switched_case(seed, kind, max_cavities: 4)
+  mold = Mold(drawn)
+  var file = copy drawn, rng = random.new(seed + 1)
+  file.machine.switch = Switch { at_percent: 99.0, hold_mpa: 1.0 }
+  small = rng.below(file.cavities.size)
+  route_cm3 =
+    mold.cavities[small].route.sum(at => passage.of_channel(mold, at, design[at]).volume_cm3)
+  for edit cavity in file.cavities { (cavity.volume_cm3, cavity.wall) = (1e5, none) }
+  file.cavities[small].volume_cm3 = (route_cm3 / log_between(edit rng, 5.0, 20.0)).clamp(0.001, 1e5)
+
+  switching = plain.fill(file, diameters_mm(mold, design)).switching else panic("it has a switch")
+  for at, edit cavity in file.cavities {
+    got_cm3 = cavity.volume_cm3 * switching.shares[at] / 100.0
+    cavity.volume_cm3 = (got_cm3 / if at == small { 0.95 } else { 0.99 }).clamp(0.001, 1e5)
+  }
+
   (file, design)
 }
 

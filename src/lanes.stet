@@ -8,13 +8,14 @@
 // neighbors.
 //
 // Flows are parts of the machine's flow, and so volumes are in seconds of that flow.
-part balancing, fronts
+part balancing, fronts, short_shots
 
 import cpu/simd
 import ./branches
 import ./mold { Mold }
+import ./mold_file { Switch }
 import ./passage { Design, Passage }
-import ./reading { Clue, Reading }
+import ./reading { Clue, Load, Loads, Reading, ShortShot }
 import ./row { Row, any_lane, lane_count, larger, ones, smaller, zeros }
 import ./stress_table { Pieces }
 
@@ -36,8 +37,7 @@ const max_tries: F32 = 500.0
 // No mold is known to take a tenth of this. It turns a bug that stalls the fronts into a failure.
 const max_rounds_per_segment = 2000
 
-// A design to fill. Its lane gives up once the time from the first cavity's filling to the last's
-// is sure to be over `max_spread`.
+// A design to fill. Its lane gives up once the spread is sure to be over `max_spread`.
 pub data Entry { design: Design, waste_cm3: F64, max_spread: F64 }
 
 pub type Ending = filled(Reading) | gave_up(Clue)
@@ -145,8 +145,8 @@ type Batch {
   moving: List<Size>,    // Those that have been reached in some lane, and aren't full in all.
   arrivals: List<Size>,  // Room to list those in which a front has reached a segment's end.
   clocks: Clocks,
-  too_early: Row,  // A lane gives up if a cavity is full before this.
-  has_given_up: Row = zeros,
+  too_early: Row,            // A lane gives up if a cavity is full before this.
+  has_stopped: Row = zeros,  // It gave up, or has got as far past a switch as it needs to.
 }
 
 // The flow found no balance in some lane, the filling didn't end, or the plastic didn't add up. No
@@ -203,6 +203,8 @@ pub fn Filler.fill(self, mold: Mold, entries: [Entry]) -> List<Ending> {
     }
   }
 
+  if mold.switch is some(switch) { return @fill_short(mold, switch, entries) }
+
   var batch = @load(mold, entries), rounds_left = max_rounds_per_segment * batch.segments.size
   while batch.run_round(@pieces) {
     if rounds_left <= 0 { fail Unsettled {} }
@@ -222,9 +224,8 @@ fn Filler.ending(self, mold: Mold, batch: Batch, entry: Entry, lane: Int, held: 
   }
 
   shot_s = passage.shot_s(mold, entry.waste_cm3)
-  if batch.has_given_up[lane] > 0.0 {
-    now_s = F64(batch.clocks.now[lane])
-    if not now_s.is_near(F64(held), tolerance * shot_s) { fail Unsettled {} }
+  if batch.has_stopped[lane] > 0.0 {
+    batch.check_held(lane, held, shot_s)
     return :gave_up(:early(batch.early_s(lane)))
   }
 
@@ -237,6 +238,10 @@ fn Filler.ending(self, mold: Mold, batch: Batch, entry: Entry, lane: Int, held: 
   earliest_s = earliest_end_s(mold, entry.waste_cm3)
   if not (earliest_s <= last_s <= (1.0 + tolerance) * shot_s) { fail Unsettled {} }
   :filled(:whole(times))
+}
+
+fn Batch.check_held(self, lane: Int, held: F32, shot_s: F64) {
+  if not F64(@clocks.now[lane]).is_near(F64(held), tolerance * shot_s) { fail Unsettled {} }
 }
 
 fn Batch.early_s(self, lane: Int) -> F64 {
@@ -293,12 +298,14 @@ fn Filler.load(self, mold: Mold, entries: [Entry]) -> Batch {
     for k in 0..lane_count { longest[k] += segment.volume[k] / min_steps }
   }
 
-  // The last cavity is full at the end of the shot, within the tolerance.
+  // With no switch, the last cavity is full at the end of the shot, within the tolerance.
   var too_early = zeros
-  for k in 0..lane_count {
-    entry = entries[min(k, entries.size - 1)]
-    end_s = earliest_end_s(mold, entry.waste_cm3)
-    too_early[k] = F32(end_s - entry.max_spread).nextafter(-F32.infinity())
+  if mold.switch is none {
+    for k in 0..lane_count {
+      entry = entries[min(k, entries.size - 1)]
+      end_s = earliest_end_s(mold, entry.waste_cm3)
+      too_early[k] = F32(end_s - entry.max_spread).nextafter(-F32.infinity())
+    }
   }
 
   // The sprue's flow never changes, so it has no drift.
@@ -314,9 +321,18 @@ simd fn Batch.run_round(edit self, pieces: Pieces) -> Bool {
   claim all_stay_full(old @branches, @branches)
 
   simd.enable_gathers()
-  var pace = @advance()
+  pace = @advance()
+  @choose_steps(pieces, pace, min_pace: zeros)
+}
+
+// No step is longer than the inverse of `min_pace`. Returns false if no lane needs another.
+inline fn Batch.choose_steps(edit self, pieces: Pieces, fronts_pace: Row, min_pace: Row) -> Bool {
+  claim all_stay_full(old @branches, @branches)
+
+  var pace = zeros
   for k in 0..lane_count {
-    pace[k] = if @has_given_up[k] > 0.0 { 0.0 } else { pace[k] }
+    is_done = (@has_stopped[k] > 0.0) | (fronts_pace[k] == 0.0)
+    pace[k] = if is_done { 0.0 } else { larger(min_pace[k], fronts_pace[k]) }
   }
 
   if not any_lane(k => pace[k] != 0.0) { return false }
@@ -324,7 +340,7 @@ simd fn Batch.run_round(edit self, pieces: Pieces) -> Bool {
   @clocks.plan(pace)
   linearize(@segments, edit @branches, pieces, @clocks.planned)
   change = rebalance(edit @branches, @forks, @clocks.tries)
-  @clocks.decide(survey(@branches, @moving), change, pace)
+  @clocks.decide(survey(@branches, @moving, min_pace), change, pace)
   if any_lane(k => @clocks.tries[k] > max_tries) { fail Unsettled {} }
   true
 }

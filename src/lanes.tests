@@ -266,3 +266,54 @@ test "a change is over a limit just when the division says so" (seed: u32, is_ne
     expect (excess(moved, size, limit) > 0.0) == (moved / size > limit.ratio)
   }
 }
+
+fn short_shot_of(file: MoldFile, design: Design) -> ShortShot {
+  mold = Mold(file)
+  endings = Filler(mold).fill(mold, entries_for(mold, [design], F64.infinity()))
+  [:filled(:short(shot, _))] = endings else panic("no gap is too wide")
+  shot
+}
+
+test "a short shot's shares are the plain version's" (seed: u32, kind: Kind?, is_hard: Bool) {
+  set_time_limit(120s)
+  (file, design) = if is_hard {
+    generated.any_barely_reached_case(seed, kind)
+  } else {
+    generated.any_switched_case(seed, kind)
+  }
+
+  shot = plain.fill(file, generated.diameters_mm(Mold(file), design))
+  (shot.switching else panic("it has a switch")).expect_shares(short_shot_of(file, design).shares)
+}
+
+test "a short shot is before the switch only if a cavity is full sooner" {
+  (small_cm3, is_before) = each((4.899, true), (4.9, false), (4.901, false))
+  switch = Switch { at_percent: 98.0, hold_mpa: 20.0 }
+  shot = short_shot_of(samples.two_gates_file((small_cm3, 10.0 - small_cm3), switch), [1, 0, 0])
+  expect shot.is_before_switch == is_before
+  expect shot.shares[0].is_near(min(490.0 / small_cm3, 100.0), 1e-3)
+}
+
+test "a tiny cavity behind a vast sprue is stopped at the switch" {
+  var file = fixed_file(10.0, [(1.0, 100.0)], [(none, 1e4, 100.0)], [(0, 0.001, none)])
+  file.machine.switch = Switch { at_percent: 90.0, hold_mpa: 1.0 }
+  expect short_shot_of(file, [0]).shares[0].is_near(90.0, 1e-3)
+}
+
+// Rounding swallowed the last step to the switch in each of these, over and over.
+test "a switch that comes while a front is in a vast channel is reached" {
+  (file, design) = generated.any_switched_case(each(560, 766, 1105), Kind.extreme)
+  expect short_shot_of(file, design).is_before_switch
+}
+
+test "a lane gives up just if its gap is too wide, and disturbs no other" (seed: u32, kind: Kind) {
+  mold = Mold(generated.any_switched_case(seed, kind).0)
+  filler = Filler(mold)
+  var rng = random.new(seed)
+  designs = generated.any_designs(edit rng, mold, lane_count)
+  gaps = filler.fill_all(mold, designs).map(shares => spread_of(shares))
+  for lane, ending in filler.fill(mold, entries_for(mold, designs, gaps[0])) {
+    alone = filler.fill(mold, entries_for(mold, designs[lane..=lane], F64.infinity()))[0]
+    expect ending == if gaps[lane] > gaps[0] { Ending.gave_up(:gap(gaps[lane])) } else { alone }
+  }
+}

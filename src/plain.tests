@@ -18,8 +18,9 @@ pub data Shot {
 
 pub data Switching {
   at_s: F64,
-  shares: List<F64>,   // For each cavity, its percentage in the short shot.
-  late_peak_mpa: F64,  // The peak if the switch were 0.25% later.
+  max_route_ratio: F64,       // The most that a cavity's route holds, as a multiple of the cavity.
+  shares: List<F64>,          // For each cavity, its percentage in the short shot.
+  late_peaks_mpa: List<F64>,  // The peak if the switch were 0.24%, 0.25% and 0.26% later.
 }
 
 // In meters.
@@ -99,6 +100,12 @@ fn route_pa(melt: Melt, nodes: [Node], at: Size, flow: F64) -> F64 {
   own = drop_pa(melt, nodes[at].shape, flow)
   feeder = nodes.find_where(node => node.children.has(at)) else return own
   own + route_pa(melt, nodes, feeder, flow)
+}
+
+// What the channels hold from the sprue to a node.
+fn route_volume(nodes: [Node], at: Size) -> F64 {
+  feeder = nodes.find_where(node => node.children.has(at)) else return 0.0
+  nodes[feeder].volume + route_volume(nodes, feeder)
 }
 
 fn has_room(nodes: [Node], at: Size) -> Bool {
@@ -208,12 +215,20 @@ fn Run.go_on(edit self, until_s: F64) {
 }
 
 // The most pressure that it would need by then. A step only shows the pressure at its middle, so
-// the last is very short.
+// the last is very short, or if it fills the mold, its route is added up afterward.
 fn Run.peak_pa_by(self, time_s: F64) -> F64 {
   var run = copy self
   run.go_on(time_s)
   run.go_on(time_s * (1.0 + 1e-14))
-  run.peak_pa
+  if has_room(run.nodes, 0) { return run.peak_pa }
+
+  var at = run.nodes.find_last_where(node => node.full_at_s == run.now_s), end_pa = 0.0
+  while at is some(position) {
+    end_pa += drop_pa(@melt, run.nodes[position].shape, run.nodes[position].flow)
+    at = run.nodes.find_where(node => node.children.has(position))
+  }
+
+  max(run.peak_pa, end_pa)
 }
 
 // Runs up to the switch, and changes to the holding pressure.
@@ -227,10 +242,16 @@ fn Run.reach_switch(edit self, switch: Switch, first_cavity: Size) -> Switching 
 
   shares = @nodes[first_cavity..].map(node => 100.0 * node.held / node.volume)
   @go_on(at_s)
-  late_peak_mpa = max(@peak_pa_by(1.0025 * at_s) * 1e-6, switch.hold_mpa)
+  late_peaks_mpa =
+    [1.0024, 1.0025, 1.0026].map(late => max(@peak_pa_by(late * at_s) * 1e-6, switch.hold_mpa))
   @peak_pa = @peak_pa_by(at_s)
   @max_pa = switch.hold_mpa * 1e6
-  Switching { at_s, shares, late_peak_mpa }
+  ratios = List.filled_by(shares.size, i => {
+    route_volume(@nodes, first_cavity + i) / @nodes[first_cavity + i].volume
+  })
+
+  max_route_ratio = ratios.max() else panic("a mold has a cavity")
+  Switching { at_s, max_route_ratio, shares, late_peaks_mpa }
 }
 
 pub fn fill(file: MoldFile, diameters_mm: [F64]) -> Shot {
@@ -262,6 +283,13 @@ pub fn Shot.expect_times(self, full_at_s: [F64], part_of_tolerance: F64 = 1.0) {
   for at, time in full_at_s { expect time.is_near(@full_at_s[at], error_s) }
 }
 
+// Half a point, and in proportion more for a mold that README.md calls touchy.
+pub fn Switching.expect_shares(self, shares: [F64]) {
+  error = 0.5 * max(@max_route_ratio / 20.0, 1.0)
+  expect shares.size == @shares.size
+  for at, share in shares { expect share.is_near(@shares[at], error) }
+}
+
 // The fork's branches are 4 mm and 2 mm wide, so the narrow one resists 16 times as much.
 test "the fork fills as it does on paper" {
   (sprue_cm3, wide_cm3, narrow_cm3) = (0.2 * pi, 0.08 * pi, 0.02 * pi)
@@ -291,7 +319,7 @@ test "a mold with a switch fills as it does on paper" {
   expect shot.full_at_s[0].is_near((channels_cm3 + 4.0) / 10.0, 1e-9)
   expect switching.shares[0].is_near(100.0, 1e-6) and switching.shares[1].is_near(25.0, 1e-6)
   expect switching.at_s.is_near((channels_cm3 + 9.5) / 10.0, 1e-9)
-  expect switching.late_peak_mpa.is_near(max(whole_flow_mpa, hold_mpa), 1e-9)
+  expect switching.late_peaks_mpa[1].is_near(max(whole_flow_mpa, hold_mpa), 1e-9)
 
   held_flow = 10.0 * min(hold_mpa / whole_flow_mpa, 1.0)
   expect shot.full_at_s[1].is_near(switching.at_s + 0.5 / held_flow, 1e-6)

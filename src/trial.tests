@@ -1,7 +1,7 @@
 import random
 import ./generated { Kind }
 import ./listed
-import ./mold_file
+import ./mold_file { MoldFile }
 import ./plain
 import ./samples { fork_json, mold_of, remote_json }
 
@@ -28,7 +28,9 @@ test "designs that are of no use are left out" {
 test "each design comes back, with times that filling it alone would give" (seed: u32, kind: Kind) {
   var rng = random.new(seed)
   cavity_count = 1 + rng.below(6)
-  mold = Mold(generated.any_untidy_file(edit rng, kind, cavity_count))
+  var file = generated.any_untidy_file(edit rng, kind, cavity_count)
+  if each(false, true) { generated.add_switch(edit rng, edit file, 100.0) }
+  mold = Mold(file)
   bench = Bench(mold)
   designs = generated.any_designs(edit rng, mold, 40)
   typical = bench.fill_to_end(mold, designs[0])
@@ -87,4 +89,29 @@ test "when the last cavity is too close to call, the peak is that of the harder 
   sprue = passage.of_channel(mold, 0, 2).loss(mold.melt, 10.0)
   narrow = passage.of_channel(mold, 2, 0).loss(mold.melt, 10.0)
   expect outcome.peak_mpa.is_near(sprue + narrow, 1e-9)
+}
+
+// Rounding decides whether twins share the flow to the very end, and that sets the peak if the mold
+// would be full before a late switch.
+fn ends_in_a_tie_by(file: MoldFile, diameters_mm: [F64], time_s: F64) -> Bool {
+  var unswitched = copy file
+  unswitched.machine.switch = none
+  shot = plain.fill(unswitched, diameters_mm)
+  shot.duration_s <= time_s and shot.full_at_s.count(it => it >= 0.9999 * shot.duration_s) > 1
+}
+
+test "the peak is the plain version's with a switch that's 0.25% late" (seed: u32, kind: Kind?) {
+  set_time_limit(120s)
+  (file, design) = generated.any_switched_case(seed, kind)
+  mold = Mold(file)
+  diameters_mm = generated.diameters_mm(mold, design)
+  peak_mpa = Bench(mold).fill_to_end(mold, design).peak_mpa
+  shot = plain.fill(file, diameters_mm)
+  switching = shot.switching else panic("it has a switch")
+  if ends_in_a_tie_by(file, diameters_mm, 1.0026 * switching.at_s) {
+    expect (shot.if_last_mpa + [shot.peak_mpa]).any(needed_mpa => peak_mpa <= 1.001 * needed_mpa)
+  } else {
+    expect max(shot.peak_mpa, switching.late_peaks_mpa[0]) <= peak_mpa * (1.0 + 1e-4)
+    expect peak_mpa <= 1.001 * switching.late_peaks_mpa[2]
+  }
 }
