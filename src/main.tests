@@ -2,7 +2,7 @@
 import random
 import server/scenarios { CommandResult, run_command }
 import ./generated { Kind }
-import ./mold_file { MoldFile }
+import ./mold_file { CavityEntry, ChannelEntry, MoldFile, Switch }
 import ./plain
 import ./samples { fork_json }
 
@@ -97,6 +97,162 @@ test "--designs limits the search, and the report says that it wasn't complete" 
   })
 }
 
+// A 4 mm sprue, and a gate of 1 mm for each cavity.
+fn gated_file(cavities: [(Str, F64)], at_percent: F64, hold_mpa: F64) -> MoldFile {
+  var file = samples.fixed_file(10.0, [(100.0, 100.0)], [(none, 50.0, 4.0)], [])
+  file.machine.max_pressure_mpa = 60.0
+  file.machine.switch = Switch { at_percent, hold_mpa }
+  file.cutters_mm.push(1.0)
+  file.channels[0].name = "sprue"
+  for (name, volume_cm3) in cavities {
+    gate = "{name} gate"
+    file.channels.push(ChannelEntry {
+      name: gate,
+      from: "sprue",
+      length_mm: 1.0,
+      min_mm: none,
+      max_mm: 2.0,
+    })
+
+    file.cavities.push(CavityEntry { name, from: gate, volume_cm3, wall: none })
+  }
+
+  file
+}
+
+fn run_on(file: MoldFile) -> CommandResult { run_command("-", input: json.encode(file)) }
+
+test "a low holding pressure slows the end of the shot" with scenarios {
+  file = gated_file([("cap", 10.0)], 90.0, 20.0)
+  stdout = """
+    Tried the only design.
+
+    Channel   Cutter
+    sprue       4 mm
+    cap gate    1 mm
+
+    Order  Cavity  Short shot   Full at
+        1  cap          90.0%  1.2064 s
+
+    Short shot     0.0% apart at the switch, within the 2% goal
+    Switch         0.9629 s, to 20 MPa
+    Peak pressure  48.71 MPa, limit 60 MPa
+    Waste          0.629 cm3, 5.9% of the shot
+    Tolerance      0.0030 s on each time
+
+    """
+  with_tool(() => { expect run_on(file) == CommandResult { stdout } })
+}
+
+test "a high holding pressure is the peak, and gives no more flow" with scenarios {
+  var file = gated_file([("lid", 5.24), ("tray", 5.1)], 96.0, 55.0)
+  file.together_percent = 3.0
+  stdout = """
+    Tried the only design.
+
+    Channel    Cutter
+    sprue        4 mm
+    lid gate     1 mm
+    tray gate    1 mm
+
+    Order  Cavity  Short shot   Full at
+        1  tray         97.3%  1.0830 s
+        2  lid          94.7%  1.0970 s
+
+    Short shot     2.6% apart at the switch, within the 3% goal
+    Switch         1.0556 s, to 55 MPa
+    Peak pressure  55.00 MPa, limit 60 MPa
+    Waste          0.630 cm3, 5.7% of the shot
+    Tolerance      0.0027 s on each time
+
+    """
+  with_tool(() => { expect run_on(file) == CommandResult { stdout } })
+}
+
+test "with a switch, the design is chosen by its short shot" with scenarios {
+  var file = gated_file([("lid", 4.0), ("tray", 8.4)], 97.0, 15.0)
+  file.machine.max_pressure_mpa = 40.0
+  file.cutters_mm = [1.0, 1.2, 1.44, 4.0]
+  stdout = """
+    Tried all 9 designs.
+
+    Channel    Cutter
+    sprue        4 mm
+    lid gate     1 mm
+    tray gate  1.2 mm
+
+    Order  Cavity  Short shot   Full at
+        1  lid          97.8%  1.3035 s
+        2  tray         96.6%  1.3229 s
+
+    Short shot     1.2% apart at the switch, within the 2% goal
+    Switch         1.2658 s, to 15 MPa
+    Peak pressure  21.22 MPa, limit 40 MPa
+    Waste          0.630 cm3, 4.8% of the shot
+    Tolerance      0.0033 s on each time
+
+    """
+  with_tool(() => { expect run_on(file) == CommandResult { stdout } })
+}
+
+test "the short shot is taken before the switch if a cavity is full" with scenarios {
+  file = gated_file([("clip", 2.0), ("tray", 8.0)], 95.0, 25.0)
+  stdout = """
+    Tried the only design.
+
+    Channel    Cutter
+    sprue        4 mm
+    clip gate    1 mm
+    tray gate    1 mm
+
+    Order  Cavity  Short shot   Full at
+        1  clip        100.0%  0.4630 s
+        2  tray         25.0%  1.1104 s
+
+    Short shot     75.0% apart before the switch, NOT within the 2% goal
+    Switch         1.0130 s, to 25 MPa
+    Peak pressure  48.71 MPa, limit 60 MPa
+    Waste          0.630 cm3, 5.9% of the shot
+    Tolerance      0.0028 s on each time
+
+    """
+  with_tool(() => { expect run_on(file) == CommandResult { stdout } })
+}
+
+test "a cavity that's full within 0.25% of the switch raises the peak" with scenarios {
+  var file = gated_file([("lid", 5.0), ("tray", 5.2)], 98.0, 20.0)
+  file.machine.max_pressure_mpa = 40.0
+  stderr =
+    "balance: Tried the only design. None is within 40 MPa, and the lowest peak is 48.71 MPa.\n"
+  with_tool(() => {
+    source = json.encode(file)
+    expect run_command("-", input: source.replace("98", each("98", "97.79")))
+      == CommandResult { exit_code: 1, stderr }
+    expect run_command("-", input: source.replace("98", "97.77")).stdout.contains("28.33 MPa")
+  })
+}
+
+test "a bad switch is refused, and its field is named" with scenarios {
+  (field, good, bad) = each(
+    ("hold_mpa", `"hold_mpa":20`, `"hold_mpa":61`),
+    ("at_percent", `"at_percent":90`, `"at_percent":99.5`),
+    ("together_s", `"melt"`, `"together_s":0.01,"melt"`),
+  )
+  source = json.encode(gated_file([("cap", 10.0)], 90.0, 20.0)).replace(good, bad)
+  with_tool(() => {
+    result = run_command("-", input: source)
+    expect result.exit_code == 2 and result.stdout == "" and result.stderr.contains(field)
+  })
+}
+
+test "a peak that's the holding pressure isn't rounded up past it" with scenarios {
+  var file = gated_file([("cap", 10.0)], 90.0, 64.4)
+  file.machine.max_pressure_mpa = 70.0
+  with_tool(() => {
+    expect run_on(file).stdout.contains("to 64.4 MPa\nPeak pressure  64.40 MPa")
+  })
+}
+
 fn number(word: Str) -> F64 { word.to_float() else panic("{word} isn't a number") }
 
 // The words of each row in one of the report's tables, with its heading.
@@ -109,6 +265,7 @@ fn rows_of(printed: Str, position: Int) -> List<List<Text>> {
 // filling time, and may move any other number by only a small part of what it's measured against.
 fn expect_true_report(file: MoldFile, printed: Str) {
   (cutters, filling, summary) = (rows_of(printed, 1), rows_of(printed, 2), rows_of(printed, 3))
+  [peak_row, waste_row, tolerance_row] = summary.last_items(3) else panic("it has those lines")
   expect cutters[1..].map(row => row[0]) == file.channels.map(channel => "{channel.name}")
   diameters_mm = cutters[1..].map(row => number(row[1]))
   for at, diameter in diameters_mm {
@@ -118,22 +275,37 @@ fn expect_true_report(file: MoldFile, printed: Str) {
   }
 
   shot = plain.fill(file, diameters_mm)
-  (tolerance_s, stated_s) = (0.0025 * shot.duration_s, number(summary[3][1]))
-  expect stated_s.is_near(tolerance_s, min(0.05 * tolerance_s, 1e-4 + 1e-9 * shot.duration_s))
+  (tolerance_s, stated_s) = (0.0025 * shot.duration_s, number(tolerance_row[1]))
 
-  times = filling[1..].map(row => number(row[2]))
+  // With a switch, the shot's time is itself a filling time, and is only as exact.
+  inexact_s = if shot.switching is none { 1e-9 * shot.duration_s } else { 0.0025 * tolerance_s }
+  expect stated_s.is_near(tolerance_s, min(0.05 * tolerance_s, 1e-4 + inexact_s))
+
+  times = filling[1..].map(row => number(row[row.size - 2]))
   expect times.size == file.cavities.size and times.is_sorted()
-  for at, cavity in file.cavities {
-    place = filling[1..].find_where(row => row[1] == cavity.name) else panic("it's listed")
+  places = file.cavities.map(cavity => {
+    filling[1..].find_where(row => row[1] == cavity.name) else panic("it's listed")
+  })
+
+  for at, place in places {
     expect times[place].is_near(shot.full_at_s[at], min(tolerance_s, stated_s))
   }
 
-  expect number(summary[0][3])
-    .is_near(times[times.size - 1] - times[0], min(0.2 * tolerance_s, 2e-4))
-  (peak_mpa, limit_mpa) = (number(summary[1][2]), number(summary[1][5]))
+  if shot.switching is some(switching) {
+    shares = places.map(place => number(filling[place + 1][2].trim_suffix("%")))
+    switching.expect_shares(shares)
+    gap = (shares.max() else 0.0) - (shares.min() else 0.0)
+    expect number(summary[0][2].trim_suffix("%")).is_near(gap, 0.11)
+    expect number(summary[1][1]).is_near(switching.at_s, 0.05 * tolerance_s)
+  } else {
+    expect number(summary[0][3])
+      .is_near(times[times.size - 1] - times[0], min(0.2 * tolerance_s, 2e-4))
+  }
+
+  (peak_mpa, limit_mpa) = (number(peak_row[2]), number(peak_row[5]))
   expect shot.peak_mpa <= peak_mpa * (1.0 + 1e-4)
   expect peak_mpa <= limit_mpa and limit_mpa == file.machine.max_pressure_mpa
-  expect number(summary[2][1]).is_near(shot.waste_cm3, min(0.05 * shot.waste_cm3, 1e-3))
+  expect number(waste_row[1]).is_near(shot.waste_cm3, min(0.05 * shot.waste_cm3, 1e-3))
 }
 
 test "what's printed for a random mold is true of its file" (seed: u32, kind: Kind) with scenarios {
@@ -145,7 +317,9 @@ test "what's printed for a random mold is true of its file" (seed: u32, kind: Ki
   built = mold.Mold(file)
   design = generated.any_designs(edit rng, built, 1)[0]
   needs_mpa = plain.fill(file, generated.diameters_mm(built, design)).if_last_mpa
-  file.machine.max_pressure_mpa = 1.001 * (needs_mpa.max() else panic("it has a cavity"))
+  limit_mpa = 1.001 * (needs_mpa.max() else panic("it has a cavity"))
+  if each(false, true) { generated.add_switch(edit rng, edit file, limit_mpa) }
+  file.machine.max_pressure_mpa = max(limit_mpa, file.machine.switch?.hold_mpa else 0.0)
   with_tool(() => {
     result = run_command("- --designs 300", input: json.encode(file))
     expect result.exit_code == 0

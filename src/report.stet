@@ -11,7 +11,7 @@ pub fn text(advice: Advice, chosen: Recommendation) -> Text {
     "{searched(advice)}\n",
     cutter_table(advice.mold, chosen),
     filling_table(advice.mold, chosen),
-    summary(advice.mold, chosen.outcome),
+    summary(advice.mold, chosen),
   ].join("\n")
 }
 
@@ -38,33 +38,60 @@ fn cutter_table(mold: Mold, chosen: Recommendation) -> Text {
 
 fn filling_table(mold: Mold, chosen: Recommendation) -> Text {
   var rows: List<List<Text>> = [["Order", "Cavity", "Full at"]]
-  error_s = tolerance_s(mold, chosen.outcome)
+  error_s = tolerance_s(mold, chosen)
   order = List.filled_by(mold.cavities.size, at => at).sorted_by(at => chosen.full_at_s[at])
   for place, at in order {
     rows.push(["{place + 1}", mold.cavities[at].name, seconds(chosen.full_at_s[at], error_s)])
   }
 
-  unicode.format_table(rows, [:right, :left, :right])
+  if chosen.outcome.reading is :short(shot, _) {
+    rows[0].insert(2, "Short shot")
+    for place, at in order { rows[place + 1].insert(2, "{shot.shares[at].to_fixed(1)}%") }
+  }
+
+  unicode.format_table(rows, [:right, :left, :right, :right])
 }
 
-fn summary(mold: Mold, outcome: Outcome) -> Text {
-  error_s = tolerance_s(mold, outcome)
-  (spread, goal) = (seconds(outcome.spread, error_s), seconds(mold.together, error_s))
-  verdict = if outcome.spread <= mold.together { "within" } else { "NOT within" }
+fn summary(mold: Mold, chosen: Recommendation) -> Text {
+  (outcome, error_s) = (chosen.outcome, tolerance_s(mold, chosen))
   limit = mold.max_pressure_mpa
   waste = outcome.waste_cm3.to_fixed(max(3, places_to_show(outcome.waste_cm3)))
   percent = 100.0 * outcome.waste_cm3 / passage.shot_cm3(mold, outcome.waste_cm3)
-  rows: List<List<Text>> = [
-    ["First to last", "{spread}, {verdict} the {goal} goal"],
-    ["Peak pressure", "{peak_within(outcome.peak_mpa, limit)} MPa, limit {limit} MPa"],
-    ["Waste", "{waste} cm3, {percent.to_fixed(1)}% of the shot"],
-    ["Tolerance", "{seconds(error_s, error_s)} on each time"],
-  ]
+  var rows: List<List<Text>> = [spread_row(mold, outcome, error_s)]
+  if mold.switch is some(switch) {
+    time = seconds(passage.switch_s(mold, switch, outcome.waste_cm3), error_s)
+    rows.push(["Switch", "{time}, to {switch.hold_mpa} MPa"])
+  }
+
+  rows.push(["Peak pressure", "{peak_within(outcome.peak_mpa, limit)} MPa, limit {limit} MPa"])
+  rows.push(["Waste", "{waste} cm3, {percent.to_fixed(1)}% of the shot"])
+  rows.push(["Tolerance", "{seconds(error_s, error_s)} on each time"])
   unicode.format_table(rows, [])
 }
 
-fn tolerance_s(mold: Mold, outcome: Outcome) -> F64 {
-  lanes.tolerance * passage.shot_s(mold, outcome.waste_cm3)
+fn spread_row(mold: Mold, outcome: Outcome, error_s: F64) -> List<Text> {
+  verdict = if outcome.spread <= mold.together { "within" } else { "NOT within" }
+  match outcome.reading {
+    :whole(_) => {
+      (spread, goal) = (seconds(outcome.spread, error_s), seconds(mold.together, error_s))
+      ["First to last", "{spread}, {verdict} the {goal} goal"]
+    }
+    :short(shot, _) => {
+      (gap, moment) =
+        (outcome.spread.to_fixed(1), if shot.is_before_switch { "before" } else { "at" })
+      ["Short shot", "{gap}% apart {moment} the switch, {verdict} the {mold.together}% goal"]
+    }
+  }
+}
+
+// The holding pressure may make a shot last longer than the machine's flow would.
+fn tolerance_s(mold: Mold, chosen: Recommendation) -> F64 {
+  shot_s = match mold.switch {
+    some(_) => chosen.full_at_s.max() else panic("a mold has a cavity")
+    none => passage.shot_s(mold, chosen.outcome.waste_cm3)
+  }
+
+  lanes.tolerance * shot_s
 }
 
 // The decimal places that show an amount's first two digits.
@@ -75,8 +102,12 @@ fn seconds(time_s: F64, error_s: F64) -> Text {
   "{time_s.to_fixed(max(4, places_to_show(error_s)))} s"
 }
 
-// A pressure is never shown as less than it is.
-fn rounded_up(pressure_mpa: F64) -> F64 { (pressure_mpa * 100.0).ceil() / 100.0 }
+// A pressure is never shown as less than it is. A holding pressure such as 64.4 needs no rounding,
+// though a hundred times its F64 is just over a whole number.
+fn rounded_up(pressure_mpa: F64) -> F64 {
+  hundredths = pressure_mpa * 100.0
+  if hundredths.round() / 100.0 == pressure_mpa { pressure_mpa } else { hundredths.ceil() / 100.0 }
+}
 
 // Nor is one that's within the limit shown as over it.
 fn peak_within(peak_mpa: F64, limit_mpa: F64) -> Text {

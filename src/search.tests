@@ -156,6 +156,14 @@ test "a random mold gets the plain search's answer" (seed: u32, kind: Kind) {
 
   for cutter in generated.any_file(edit rng, kind, 1).cutters_mm { file.cutters_mm.push(cutter) }
   if rng.chance(0.5) { file.machine.max_pressure_mpa = 1e12 }
-  if rng.chance(0.5) { file.together_s = rng.float().powi(4) }
+  if each(false, true) {
+    limit_mpa = max(file.machine.max_pressure_mpa, 1.0)
+    generated.add_switch(edit rng, edit file, 0.5 * limit_mpa)
+    file.machine.max_pressure_mpa = limit_mpa
+    if rng.chance(0.5) { file.together_percent = 100.0 * rng.float().powi(2) }
+  } else if rng.chance(0.5) {
+    file.together_s = rng.float().powi(4)
+  }
+
   expect_plain_answer(file, 300 + rng.below(900))
 }
