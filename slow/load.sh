@@ -40,10 +40,10 @@ family_mold() {
   }'
 }
 
-# Takes the cavities, the designs, and the checksum of the report.
+# Takes the cavities, the designs, the checksum of the report, and any switch.
 run() {
-  family_mold "$1" > "$folder/mold.json"
-  env time -f "$1 cavities, $2 designs: %e s, %M KB" \
+  family_mold "$1" | sed "s/:160}/:160${4:+,$4}}/" > "$folder/mold.json"
+  env time -f "$1 cavities, $2 designs${4:+, with a switch}: %e s, %M KB" \
     "$PROGRAM" "$folder/mold.json" --designs "$2" > "$folder/report"
   sum=$(cksum < "$folder/report" | cut -d ' ' -f 1)
   test "$sum" = "$3" || { echo "the report has changed, to $sum:"; cat "$folder/report"; exit 1; }
@@ -54,3 +54,9 @@ run 8 100000 1211382579
 run 16 100000 2454941972
 run 32 100000 2693453716
 run 8 1000000 3495325437
+
+switch='"switch":{"at_percent":98,"hold_mpa":60}'
+run 4 100000 3433849840 "$switch"
+run 8 100000 94376953 "$switch"
+run 16 100000 86127340 "$switch"
+run 32 100000 1039154956 "$switch"

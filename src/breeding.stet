@@ -15,6 +15,10 @@ pub const generation_size = 256
 const waste_weight = 0.7
 const overload_weight = 30.0
 
+// A change of resistance moves a share several times as far as a time, since a late cavity speeds
+// up once the others are full. Without this, refits overshoot.
+const share_lead_weight = 0.25
+
 // An untried design is looked for nearby at first. But the way out of a large patch of tried ones
 // is long in single sizes, so after this it's looked for by leaps.
 const max_shakes_per_channel = 16
@@ -100,7 +104,7 @@ fn Parent.new(model: steady.Model, mold: Mold, outcome: Outcome) -> Parent {
     mpa: model.route_mpa(outcome.design, mold.cavities[at]),
     lead: match outcome.reading {
       :whole(full_at_s) => 1.0 - full_at_s[at] / mean
-      :short(shot, _) => shot.shares[at] / mean - 1.0
+      :short(shot, _) => share_lead_weight * (shot.shares[at] / mean - 1.0)
     },
   })
 

@@ -141,7 +141,7 @@ fn Breeder.even_out(edit self, edit design: [Size], parent: Outcome) {
   for at in 0..before.size {
     if drift == 0.0 and after[at] == before[at] and not @rng.chance(share * share) { continue }
     ratio = parent.reading.marks()[at] / mean
-    lead = if @mold.switch is none { 1.0 - ratio } else { ratio - 1.0 }
+    lead = if @mold.switch is none { 1.0 - ratio } else { 0.25 * (ratio - 1.0) }
     @refit(edit design, @mold.cavities[at], before[at] * (1.0 + gain * lead) + shift)
   }
 }

@@ -167,3 +167,21 @@ test "a random mold gets the plain search's answer" (seed: u32, kind: Kind) {
 
   expect_plain_answer(file, 300 + rng.below(900))
 }
+
+test "with a switch, the example meets the default goal, and gets the plain search's answer" {
+  set_time_limit(120s)
+  file = mold_file.parse(samples.with_switch(remote_json, 98.0, 60.0))
+  chosen = advise(file, 5000).recommended else panic("the example can be run")
+  expect chosen.outcome.spread <= 2.0
+  expect_plain_answer(file, 5000)
+
+  shot = plain.fill(file, chosen.diameters_mm.map(diameter => F64(diameter)))
+  shot.expect_times(chosen.full_at_s)
+  expect shot.peak_mpa <= chosen.outcome.peak_mpa
+}
+
+test "a winner is refused if filling it afresh shows that it's over the limit" {
+  mold =
+    samples.mold_of(samples.with_switch(fork_json.replace(`_mpa": 100`, `_mpa": 11`), 98.0, 5.0))
+  expect filling_times(mold, Bench(mold).fill_to_end(mold, [2, 2, 1])) fails lanes.Unsettled {}
+}

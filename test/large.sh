@@ -40,6 +40,13 @@ for cores in 1 3 8; do
   STET_CORES=$cores "$PROGRAM" mold.json --designs 5000 | cmp - first
 done
 
+# The same with a switch.
+sed 's/:150}/:150,"switch":{"at_percent":98,"hold_mpa":60}}/' mold.json > switched.json
+"$PROGRAM" switched.json --designs 5000 > first
+test "$(grep -cE ' part-.*[0-9]% ' first)" = 16
+awk '/^Peak pressure/ { ok = 60 <= $3 && $3 <= 150 } END { exit !ok }' first
+STET_CORES=1 "$PROGRAM" switched.json --designs 5000 | cmp - first
+
 # Two channels and 317 cutters make just over the default number of designs.
 cat > fine.json <<END
 {
