@@ -3,7 +3,9 @@
 ## Open questions
 - **What's the peak if the mold would be full before a switch that's 0.25% later?** That takes
   channels that hold at least three times what the cavities do. Here it's the pressure at the end of
-  such a shot, when the last cavity takes the whole flow, or shares it with an exact twin.
+  such a shot, when the last cavity takes the whole flow, or shares it with an exact twin. If the
+  switch is in the shot's last 0.025%, each cavity that's full that late is charged the whole flow,
+  since rule 2 would otherwise rest on rounding.
 
 ## Rules that must always hold
 1. I own a cutter for every diameter that I'm told to cut, and it's within the channel's limits.

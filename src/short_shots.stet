@@ -12,6 +12,9 @@ const instant_part = 1e-7
 // Despite rounding, a cavity that's full just at the switch shouldn't count as before it.
 const instants_in_a_tie: F32 = 20.0
 
+// Events that are within this part of the shot's time may really come in either order.
+const near_tie = F32(0.1 * tolerance)
+
 // A flow this near `min_flow` may be held up by it, and so show a pressure that isn't there.
 const starved_flow: F32 = 1000.0 * min_flow
 
@@ -205,7 +208,27 @@ fn Filler.loads(self, mold: Mold, batch: Batch, watch: Watch, lane: Int) -> Load
     }
   }
 
+  for cavity in @tied_for_last(batch, watch, lane) {
+    cavities[cavity].flow_cm3_per_s = flows[0]
+    for channel in mold.cavities[cavity].route { channels[channel].flow_cm3_per_s = flows[0] }
+  }
+
   Loads { channels, cavities }
+}
+
+// Channels that dwarf the cavities put the switch so near the end that no delay is a safe margin.
+// Any cavity that's in a near tie for last might then have the whole flow before the switch.
+fn Filler.tied_for_last(self, batch: Batch, watch: Watch, lane: Int) -> List<Size> {
+  end = batch.clocks.now[lane]
+  if watch.switch_room > near_tie * end { return [] }
+
+  var tied = List<Size>()
+  for at, layout in @tree {
+    cavity = layout.cavity else continue
+    if batch.branches[at].full_at[lane] >= (1.0 - near_tie) * end { tied.push(cavity) }
+  }
+
+  tied
 }
 
 // How full one of its segments is, counted from its first.

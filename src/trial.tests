@@ -1,7 +1,8 @@
+import math { pi }
 import random
 import ./generated { Kind }
 import ./listed
-import ./mold_file { MoldFile }
+import ./mold_file { MoldFile, Switch }
 import ./plain
 import ./samples { fork_json, mold_of, remote_json }
 
@@ -97,7 +98,7 @@ fn ends_in_a_tie_by(file: MoldFile, diameters_mm: [F64], time_s: F64) -> Bool {
   var unswitched = copy file
   unswitched.machine.switch = none
   shot = plain.fill(unswitched, diameters_mm)
-  shot.duration_s <= time_s and shot.full_at_s.count(it => it >= 0.9999 * shot.duration_s) > 1
+  shot.duration_s <= time_s and shot.full_at_s.count(it => it >= 0.9995 * shot.duration_s) > 1
 }
 
 test "the peak is the plain version's with a switch that's 0.25% late" (seed: u32, kind: Kind?) {
@@ -108,10 +109,30 @@ test "the peak is the plain version's with a switch that's 0.25% late" (seed: u3
   peak_mpa = Bench(mold).fill_to_end(mold, design).peak_mpa
   shot = plain.fill(file, diameters_mm)
   switching = shot.switching else panic("it has a switch")
+  expect shot.peak_mpa <= peak_mpa * (1.0 + 1e-4)
   if ends_in_a_tie_by(file, diameters_mm, 1.0026 * switching.at_s) {
     expect (shot.if_last_mpa + [shot.peak_mpa]).any(needed_mpa => peak_mpa <= 1.001 * needed_mpa)
   } else {
-    expect max(shot.peak_mpa, switching.late_peaks_mpa[0]) <= peak_mpa * (1.0 + 1e-4)
+    expect switching.late_peaks_mpa[0] <= peak_mpa * (1.0 + 1e-4)
     expect peak_mpa <= 1.001 * switching.late_peaks_mpa[2]
   }
+}
+
+// The runners differ by less than the lanes can tell, but by far more than a cavity holds. So one
+// side is full before the switch, and the other then takes the whole flow.
+test "near twins aren't trusted to share the flow if the switch is too near the end to tell" {
+  channels: List<(Int?, F64, F64)> = [(none, 1.0, 100.0), (0, 1e4, 100.0), (0, 9999.98, 100.0)]
+  var file = samples.fixed_file(10.0, [(1.0, 1e7)], channels, [(1, 0.001, none), (2, 0.001, none)])
+  file.machine.switch = Switch { at_percent: 99.0, hold_mpa: 1.0 }
+  mold = Mold(file)
+  needed_mpa = plain.fill(file, [100.0, 100.0, 100.0]).peak_mpa
+  expect Bench(mold).fill_to_end(mold, [0, 0, 0]).peak_mpa.is_near(needed_mpa, 1e-4 * needed_mpa)
+}
+
+test "if the mold would be full before a late switch, the peak is that at its end" {
+  (other_cm3, gate_part) = each((0.05, 0.5), (0.06, 1.0))
+  mold = Mold(samples.two_gates_file((0.05, other_cm3), Switch { at_percent: 99.0, hold_mpa: 1.0 }))
+  expect Bench(mold)
+    .fill_to_end(mold, [1, 0, 0]).peak_mpa
+    .is_near((25.0 + gate_part * 128.0) / pi, 1e-9)
 }
