@@ -43,6 +43,21 @@ type Branch {
   junction_offset: F64 = 0.0,
   junction_give: F64 = 0.0,
   wanted: F64 = 0.0,  // Its next flow, before that's scaled to fit the junction's.
+} where first_child > 0
+  // Nothing flows toward a full cavity.
+  claim if @first_child == @end_child and @front >= @passages.size { @flow == 0.0 }
+
+// A branch that was full still is, with the same filling time.
+spec fn stays_full(before: Branch, after: Branch) -> Bool {
+  if before.front >= before.passages.size {
+    after.front >= after.passages.size
+      and (after.first_child, after.end_child) == (before.first_child, before.end_child)
+      and identical((after.held, after.full_at_s), (before.held, before.full_at_s))
+  }
+}
+
+spec fn all_stay_full(before: [Branch], after: [Branch]) -> Bool {
+  after.size == before.size and every at, branch in before { stays_full(branch, after[at]) }
 }
 
 type Filling {
@@ -104,18 +119,21 @@ fn Filling.new(mold: Mold, layout: [branches.Branch], design: [Size], precision:
     Branch { passages, first_child: branch.first_child, end_child: branch.end_child }
   })
 
-  tree[0].flow = mold.flow_cm3_per_s
+  tree[0].start_flow(mold.flow_cm3_per_s)
   Filling { tree, open: [0], precision, smallest_cavity_cm3: mold.smallest_cavity_cm3() }
 }
 
 // Goes on until the mold has that much room left, or else is full.
 fn Filling.run(edit self, mold: Mold, until_room_cm3: F64?) {
+  claim terminates
+  claim all_stay_full(old @tree, @tree)
+
   for _ in 0..max_steps_per_channel * mold.channels.size {
     left_s = until_room_cm3.map(room_cm3 => (@room_cm3() - room_cm3) / mold.flow_cm3_per_s)
       else F64.infinity()
     if left_s <= 0.0 or @open.is_empty() { return }
     step_s = @plan(mold, left_s)
-    @advance(step_s)
+    @advance(mold, step_s)
     if step_s == left_s { return }
   }
 
@@ -128,6 +146,9 @@ fn Filling.room_cm3(self) -> F64 {
 
 // Returns a step that's short enough, with the flows balanced for its middle.
 fn Filling.plan(edit self, mold: Mold, longest_s: F64) -> F64 {
+  claim all_stay_full(old @tree, @tree)
+  claim if succeeds { not (@tree[0].flow > mold.flow_cm3_per_s) }
+
   var step_s = @next_step_s(longest_s), tries = 0.0
   for _ in 0..max_tries {
     tries += 1.0
@@ -180,6 +201,8 @@ fn Filling.drift(self) -> F64 {
 
 // From the tips to the sprue, finds what each branch needs, with the fronts `ahead_s` further on.
 fn Filling.linearize(edit self, mold: Mold, ahead_s: F64) {
+  claim all_stay_full(old @tree, @tree)
+
   for at in reverse @open {
     var give = 0.0, offset = 0.0
     for fed in @tree[@tree[at].first_child..@tree[at].end_child] {
@@ -206,6 +229,9 @@ fn Filling.linearize(edit self, mold: Mold, ahead_s: F64) {
 
 // From the sprue to the tips, divides the flow afresh. Returns the largest relative change.
 fn Filling.rebalance(edit self, mold: Mold, damping: F64) -> F64 {
+  claim all_stay_full(old @tree, @tree)
+  claim not (@tree[0].flow > mold.flow_cm3_per_s)
+
   var change = 0.0
   @tree[0].set_flow(min(@tree[0].wanted_flow(@max_mpa, damping), mold.flow_cm3_per_s), edit change)
   for at in @open {
@@ -239,11 +265,17 @@ fn Branch.wanted_flow(self, pressure: F64, damping: F64) -> F64 {
 }
 
 fn Branch.set_flow(edit self, flow: F64, edit change: F64) {
+  require @flow > 0.0
+
   change = max(change, (flow - @flow).abs() / flow)
   @flow = flow
 }
 
-fn Filling.advance(edit self, step_s: F64) {
+fn Filling.advance(edit self, mold: Mold, step_s: F64) {
+  // No step pushes plastic in faster than the machine can.
+  proved require not (@tree[0].flow > mold.flow_cm3_per_s)
+  claim all_stay_full(old @tree, @tree)
+
   @now_s += step_s
   @delivered_cm3 += @tree[0].flow * step_s
 
@@ -257,7 +289,7 @@ fn Filling.advance(edit self, step_s: F64) {
     (first_child, end_child) = (@tree[at].first_child, @tree[at].end_child)
     if had_room {
       for child in first_child..end_child {
-        @tree[child].flow = @tree[at].flow / F64(end_child - first_child)
+        @tree[child].start_flow(@tree[at].flow / F64(end_child - first_child))
         @open.push(child)
       }
     }
@@ -269,11 +301,18 @@ fn Filling.advance(edit self, step_s: F64) {
   }
 }
 
+fn Branch.start_flow(edit self, flow: F64) {
+  require @has_room()
+
+  @flow = flow
+}
+
 fn Branch.move_front(edit self, step_s: F64, now_s: F64) {
   way = @passages.get(@front) else return
   @last_flow = @flow
   @held += @flow * step_s
   if @held >= way.volume_cm3 * (1.0 - full_within) {
     (@front, @held, @full_at_s) = (@front + 1, 0.0, now_s)
+    if @first_child == @end_child and @front == @passages.size { @flow = 0.0 }
   }
 }

@@ -71,7 +71,7 @@ test "the machine keeps to its hold and flow, and each cavity gets its volume" (
       room[at] -= branch.flow * step_s
     }
 
-    filling.advance(step_s)
+    filling.advance(mold, step_s)
   }
 
   for at, branch in filling.tree {

@@ -196,20 +196,42 @@ pub fn Outcome.new(
 // Balanced routes all need the same. If the balance is a little off, some route has at least its
 // true flow all the way, so taking the worst errs on the safe side.
 fn switched_peak_mpa(mold: Mold, design: [Size], loads: Loads, hold_mpa: Amount) -> Amount {
-  channels_mpa = List.filled_by(design.size, at => {
-    load = loads.channels[at]
-    load.filled_part * passage.of_channel(mold, at, design[at]).loss(mold.melt, load.flow_cm3_per_s)
-  })
+  claim hold_mpa <= result
+  claim every at in 0..mold.cavities.size { loaded_mpa(mold, design, loads, at) <= result }
+  claim result == hold_mpa
+    or any at in 0..mold.cavities.size { loaded_mpa(mold, design, loads, at) == result }
 
+  channels_mpa = List.filled_by(design.size, at => channel_loss(mold, design, loads, at))
   var peak = hold_mpa
-  for at, cavity in mold.cavities {
-    load = loads.cavities[at]
-    var pressure = load.filled_part * passage.of_cavity(cavity).loss(mold.melt, load.flow_cm3_per_s)
-    for channel in cavity.route { pressure += channels_mpa[channel] }
-    peak = max(peak, Amount(pressure))
+  for at in 0..mold.cavities.size {
+    invariant peak == hold_mpa
+      or any done in 0..at { loaded_mpa(mold, design, loads, done) == peak }
+
+    peak = max(peak, route_loss(mold, design, loads, channels_mpa, at))
   }
 
   peak
+}
+
+fn channel_loss(mold: Mold, design: [Size], loads: Loads, at: Size) -> F64 {
+  claim identical(result, loaded_channel_mpa(mold, design, loads, at))
+
+  load = loads.channels[at]
+  load.filled_part * passage.of_channel(mold, at, design[at]).loss(mold.melt, load.flow_cm3_per_s)
+}
+
+fn route_loss(mold: Mold, design: [Size], loads: Loads, channels_mpa: [F64], at: Size) -> Amount {
+  proved require every channel, loss in channels_mpa {
+    identical(loss, loaded_channel_mpa(mold, design, loads, channel))
+  }
+
+  claim identical(result, loaded_mpa(mold, design, loads, at))
+
+  (cavity, load) = (mold.cavities[at], loads.cavities[at])
+  var pressure = load.filled_part * passage.of_cavity(cavity).loss(mold.melt, load.flow_cm3_per_s)
+  for channel in cavity.route { pressure += channels_mpa[channel] }
+
+  pressure
 }
 
 // With no switch, the pressure peaks at the very end, when the last cavity's route is full and

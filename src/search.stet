@@ -11,6 +11,9 @@ import ./trial { Bench, Round }
 
 const designs_per_round = 4096
 
+// The winner's last filling only balances its flows so closely, and that mustn't fail its check.
+const pressure_slack = 1.0001
+
 // The most designs to try.
 pub type Budget = Int where it >= 1
 
@@ -52,6 +55,11 @@ pub fn advise(file: MoldFile, budget: Budget) -> Advice {
 
   claim if succeeds and result.recommended is some(chosen) {
     chosen.outcome.peak_mpa <= file.machine.max_pressure_mpa
+  }
+
+  // The harm after the switch: being told to hold a pressure that the machine doesn't have.
+  claim if succeeds and file.machine.switch is some(switch) {
+    switch.hold_mpa <= file.machine.max_pressure_mpa
   }
 
   // The diameters are those of the design whose pressure was checked.
@@ -114,7 +122,7 @@ pub fn advise(file: MoldFile, budget: Budget) -> Advice {
 fn filling_times(mold: Mold, winner: Outcome) -> List<F64> {
   switch = mold.switch else return copy winner.reading.marks()
   shot = holding.fill(mold, switch, winner.design)
-  if not (shot.switch_mpa <= (1.0 + 1e-3) * mold.max_pressure_mpa) { fail lanes.Unsettled {} }
+  if not (shot.switch_mpa <= pressure_slack * mold.max_pressure_mpa) { fail lanes.Unsettled {} }
   shot.full_at_s
 }
 
