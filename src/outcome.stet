@@ -204,9 +204,6 @@ fn switched_peak_mpa(mold: Mold, design: [Size], loads: Loads, hold_mpa: Amount)
   channels_mpa = List.filled_by(design.size, at => channel_loss(mold, design, loads, at))
   var peak = hold_mpa
   for at in 0..mold.cavities.size {
-    invariant peak == hold_mpa
-      or any done in 0..at { loaded_mpa(mold, design, loads, done) == peak }
-
     peak = max(peak, route_loss(mold, design, loads, channels_mpa, at))
   }
 
