@@ -81,6 +81,11 @@ pub fn advise(file: MoldFile, budget: Budget) -> Advice {
     chosen.outcome.is_right_for(result.mold)
   }
 
+  // With no switch, the times that are reported are those that the design was judged by.
+  claim if succeeds and file.machine.switch is none and result.recommended is some(chosen) {
+    identical(chosen.full_at_s, chosen.outcome.reading.marks())
+  }
+
   // No design that was tried is better.
   claim if succeeds {
     result.tried == result.filled.size + result.dropped.size
