@@ -47,26 +47,81 @@ their reports haven't changed.
 The exit code is 0 with a recommendation, 1 if every design tried is over the pressure limit, 2 for
 bad input, 3 if the output was lost, and 4 if the simulation failed its own check.
 
+## Switching to a holding pressure
+If the machine has a `switch`, balance is judged by a short shot. Give the example this machine:
+
+    "machine": { "flow_cm3_per_s": 40, "max_pressure_mpa": 110,
+                 "switch": { "at_percent": 98, "hold_mpa": 60 } },
+
+```text
+Tried 100,000 of the designs (--designs tries more).
+
+Channel        Cutter
+sprue            5 mm
+left           3.5 mm
+right          3.5 mm
+top runner       3 mm
+top gate       0.8 mm
+door runner    2.5 mm
+door gate      0.8 mm
+base runner      3 mm
+base gate      2.5 mm
+button runner  2.5 mm
+button gate    1.5 mm
+
+Order  Cavity        Short shot   Full at
+    1  battery door       99.4%  1.2805 s
+    2  button frame       99.2%  1.2819 s
+    3  base shell         98.0%  1.3120 s
+    4  top shell          97.5%  1.3236 s
+
+Short shot     1.9% apart at the switch, within the 2% goal
+Switch         1.2709 s, to 60 MPa
+Peak pressure  71.66 MPa, limit 110 MPa
+Waste          3.112 cm3, 6.0% of the shot
+Tolerance      0.0033 s on each time
+```
+
+The machine holds its flow until it has delivered the channels' volume plus `at_percent` of the
+cavities'. Then it pushes at `hold_mpa`, but never faster than its flow, until every cavity is full.
+The times include that stage, and so does the shot's time, of which the tolerance is 0.25%.
+
+The short shot is taken at the switch, or when the first cavity is full if that's sooner. It gives
+each cavity's share of its own volume, and the gap is the largest share less the smallest. The
+smallest gap wins, or the least waste among those within `together_percent`. The peak is the most
+pressure needed if the switch came 0.25% later, or `hold_mpa` if that's more.
+
+Each share is good to half a point, unless the mold is **touchy: the channels from the sprue to some
+cavity hold more than 20 times what that cavity does.** A tiny shift in when melt reaches such a
+cavity is much of its share. Allow half a point for each 20 times, so at 4,000 times the shares and
+the gap mean nothing. The times keep their tolerance even then.
+
+A search of 1,000 designs or more takes one to two times as long as without a switch. But the winner
+is then filled to the end in finer steps, which takes about 1 ms for 4 cavities, 20 ms for 32 and
+3.5 s for 1,000. That can make a run of just a few designs up to seven times as long.
+
 ## The mold's file
 Start from [examples/remote.json](examples/remote.json). Name `-` to read standard input.
 
 | Field | What it holds |
 |-|-|
-| `machine` | `flow_cm3_per_s`, the injection rate, and `max_pressure_mpa`, the limit at the sprue |
+| `machine` | `flow_cm3_per_s`, the injection rate, and `max_pressure_mpa`, the limit at the sprue. An optional `switch` has `at_percent`, from 50 to 99, and `hold_mpa`, from 1 to the limit |
 | `cutters_mm` | The diameters that the shop can cut |
 | `melt` | Points of `shear_per_s` and `viscosity_pa_s` at the melt's temperature, slowest first |
 | `channels` | Each has a `name` and a `length_mm`. The first is the sprue, and each other comes `from` one above it. `min_mm` and `max_mm` are optional, and setting both to one cutter fixes a channel |
 | `cavities` | Each has a `name` and a `volume_cm3`, and comes `from` a channel that feeds nothing else. An optional `wall`, with `thickness_mm` and `flow_length_mm`, makes it resist the flow |
-| `together_s` | Optional: the time from first to last that counts as together. The default is 1% of the cavities' volume divided by the flow |
+| `together_s` | Optional, with no switch: the time from first to last that counts as together. The default is 1% of the cavities' volume divided by the flow |
+| `together_percent` | Optional, with a switch: the short shot's gap that counts as together, from 0 to 100. The default is 2 |
 
 ## The model
-The mold starts empty, and the machine holds one flow until the last cavity is full. Channels are
-round, a cavity with a wall is a flat slit, and each resists in proportion to how full it is. The
-curve is read as apparent viscosity against apparent shear rate at the wall. The melt doesn't cool,
-heat, compress or lose pressure at corners, so check a thin or slow part with a trial shot.
+The mold starts empty, and the machine holds one flow until the switch, or with no switch until the
+last cavity is full. Channels are round, a cavity with a wall is a flat slit, and each resists in
+proportion to how full it is. The curve is read as apparent viscosity against apparent shear rate at
+the wall. The melt doesn't cool, heat, compress or lose pressure at corners, so check a thin or slow
+part with a trial shot.
 
-The peak pressure comes at the very end, when the last cavity takes the whole flow. If several
-cavities are within the tolerance of being last, the worst of them counts.
+With no switch, the peak pressure comes at the very end, when the last cavity takes the whole flow.
+If several cavities are within the tolerance of being last, the worst of them counts.
 
 ## What's proved, checked and tested
 The proofs start from the file once it's parsed, and end at the numbers that the report is made
@@ -75,20 +130,26 @@ from. They cover runs that give an answer, and don't show that every run does.
 **Proved:**
 - Every recommended diameter is in the file's list of cutters.
 - The cutters that a channel may have are just those within its `min_mm` and `max_mm`.
-- The recommended design's peak is within the file's limit. That peak is the most that a late cavity
+- The recommended design's peak is within the file's limit, and so is any holding pressure.
+- With no switch, that peak is the most that a late cavity
   needs to take the whole flow, through its route in the file with the recommended cutters, and
   through its own wall. A cavity is late if none fills after it, or it fills in the last 0.25% of
   the shot. Reading the melt's curve, working out the shot's time, that the cavity that's really
   last is among the late ones, and that no earlier moment needs more pressure, are only tested.
-- The waste is the volume of the channels as recommended, and "first to last" is the gap between the
-  earliest and latest filling times.
+- With a switch, the peak is the holding pressure or the most that any cavity's route needs, given
+  how full the vector code says that each passage is, and its flow. That those are right for a
+  switch that's 0.25% late, and that no earlier moment needs more, are only tested.
+- The waste is the volume of the channels as recommended, "first to last" is the gap between the
+  earliest and latest filling times, and a short shot's gap is its largest share less its smallest.
 - Over the whole search, no design that was filled and is within the limit is better than the one
   that's recommended. If none is recommended, every design tried was filled, and was over the limit.
 - No dropped design could have been better, whatever times its other cavities would have had, so
   long as its shot ended within the tolerance. That's judged from its waste, and from when one
-  cavity filled if it was dropped part way.
+  cavity filled, or its short shot's gap, if it was dropped part way.
 - Once the vector code counts a cavity as full, its flow is 0, and no later round changes what it
   holds or when it filled. That it's counted as full at the right moment is only tested.
+- When the winner is filled through the switch, no step has more than the machine's flow at the
+  sprue, and a cavity that's counted as full has no flow and keeps its filling time.
 - Filling a design always ends, since its rounds are limited. That the limit is never reached is
   only tested. If it were, the exit code would be 4.
 
@@ -100,8 +161,11 @@ times as they come back, and it's only tested that those are the right design's.
   back from the cores as were asked for. If not, the program panics, with exit code 101. The first
   check is what keeps each recommended cutter within `min_mm` and `max_mm`.
 - The last cavity is full when the machine has delivered the mold's volume, within the tolerance.
-  If the design is dropped part way, the mold holds what has been delivered so far. If not, the exit
+  If the design is stopped part way, the mold holds what has been delivered so far. If not, the exit
   code is 4.
+- When the winner is filled through the switch, the machine delivers the mold's volume, and the last
+  step before the switch is within the limit, to 0.01%. The steps are shortened until two fillings'
+  times agree within a twentieth of the tolerance. If any of that fails, the exit code is 4.
 
 **Only tested,** on worked examples and on random molds, from realistic to the ends of the ranges:
 - Each filling time is within **0.25% of the shot's time** of a plain version's (src/plain.tests),
@@ -109,13 +173,16 @@ times as they come back, and it's only tested that those are the right design's.
   peak. It works from the parsed file and the diameters, and calls none of the program's code.
   Molds whose melt has a sudden cliff are the hardest, and those tested must keep to a quarter of
   the tolerance.
+- With a switch, in molds of up to 8 cavities, each time is within a quarter of the tolerance of the
+  plain version's, and each share within **half a point**, or as said above if the mold is touchy.
+- After the switch, the machine is at its holding pressure or its flow, and over neither, to 0.02%.
 - The vector code fills the tree that the file describes, and at each step all of the machine's flow
   reaches the fronts.
-- The vector code's times are exactly those of the same steps taken plainly (src/plain_steps.tests),
-  which share the program's tree, passages and melt curve.
+- With no switch, the vector code's times are exactly those of the same steps taken plainly
+  (src/plain_steps.tests), which share the program's tree, passages and melt curve.
 - Each cavity gets its volume, and no more.
 - A design's times don't depend on its neighbors, or on whether it's dropped later.
 - The search recommends the same design as one that drops none (src/plain_search.tests), and the
   first of equal designs wins. "Tried all" means each design that the file allows, once.
-- Parsing the file, refusing a bad one, the default `together_s`, the printed report, and how good a
+- Parsing the file, refusing a bad one, the default goals, the printed report, and how good a
   design the search finds.
