@@ -111,7 +111,8 @@ test "the peak is the plain version's with a switch that's 0.25% late" (seed: u3
   switching = shot.switching else panic("it has a switch")
   expect shot.peak_mpa <= peak_mpa * (1.0 + 1e-4)
   if ends_in_a_tie_by(file, diameters_mm, 1.0026 * switching.at_s) {
-    expect (shot.if_last_mpa + [shot.peak_mpa]).any(needed_mpa => peak_mpa <= 1.001 * needed_mpa)
+    hold_mpa: F64 = file.machine.switch?.hold_mpa else panic("it has a switch")
+    expect (shot.if_last_mpa + [hold_mpa]).any(needed_mpa => peak_mpa <= 1.001 * needed_mpa)
   } else {
     expect switching.late_peaks_mpa[0] <= peak_mpa * (1.0 + 1e-4)
     expect peak_mpa <= 1.001 * switching.late_peaks_mpa[2]
