@@ -1,11 +1,9 @@
 # Notes
 
 ## Open questions
-- **What's the peak if the mold would be full before a switch that's 0.25% later?** That takes
-  channels that hold at least three times what the cavities do. Here it's the pressure at the end of
-  such a shot, when the last cavity takes the whole flow, or shares it with an exact twin. If the
-  switch is in the shot's last 0.025%, each cavity that's full that late is charged the whole flow,
-  since rule 2 would otherwise rest on rounding.
+- **What if no design steps down,** since a channel's `min_mm` needs a wider cutter than some channel
+  on its way from the sprue may have? Here that's bad input, as when no cutter fits a channel. The
+  exit code is 2, and the message names the channel and `step_down`.
 
 ## Rules that must always hold
 1. I own a cutter for every diameter that I'm told to cut, and it's within the channel's limits.
@@ -17,6 +15,9 @@
 5. No design that was tried, and that my machine can run, is better than the one that I'm given.
    With a switch, that's judged by the short shot's gap, and without one by time alone.
 6. After the switch, the machine exceeds neither the holding pressure nor its flow.
+7. With `step_down`, I'm never told to cut a channel wider than the one that feeds it.
+8. "Tried all" means that each design that counts was tried once. With `step_down`, only those that
+   step down count.
 
 ## Other rules
 - The same file and `--designs` always give the same answer. A larger `--designs` is a different
@@ -26,9 +27,14 @@
 - A verdict makes no allowance for the tolerance.
 - A cavity that's full just as the machine switches counts as "at the switch".
 - The switch goes by the plastic delivered, even if a starved channel isn't full by then.
-- Of equally good designs, the first that was tried wins.
+- If the mold would be full before a switch that's 0.25% later, the peak is the pressure at the end
+  of such a shot, when the last cavity takes the whole flow, or shares it with an exact twin. If the
+  switch is in the shot's last 0.025%, each cavity that's full that late is charged the whole flow,
+  since rule 2 would otherwise rest on rounding.
+- Of equally good designs, the first that was tried wins. When all are tried, those that step down
+  come in the same order as they do without `step_down`.
 - The sprue and the gates are channels like any other, so they take their diameters from the
-  cutters, and count as waste.
+  cutters, count as waste, and step down with the rest.
 - The melt's curve is straight between its points on log-log paper, level below the first, and goes
   on at its last slope. It's refused if viscosity rises, or falls more than 7.9-fold for tenfold
   shear, since the flow then has no clear balance.
