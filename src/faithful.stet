@@ -8,25 +8,23 @@ pub spec fn Mold.is_described_by(self, file: MoldFile) -> Bool {
     and (if file.together_percent is some(percent) { @together == percent })
     and identical(@switch, file.machine.switch)
     and (if @switch is some(switch) { switch.hold_mpa <= @max_pressure_mpa })
+    and @steps_down == (file.step_down == true)
     and identical(@melt.points, file.melt)
     and (every cutter in @cutters_mm { file.cutters_mm.has(cutter) })
     and (every cutter in file.cutters_mm { @cutters_mm.has(cutter) })
     and @channels.size == file.channels.size
-    and are_channels_of(@channels, file.channels, @cutters_mm)
+    and are_channels_of(@channels, file, @cutters_mm)
     and @cavities.size == file.cavities.size
     and every at, cavity in @cavities { is_cavity_of(cavity, file.cavities[at], @channels) }
 }
 
-// The channels are the first of the entries, and a name means just one of them.
-spec fn are_channels_of(
-  channels: [Channel],
-  entries: [ChannelEntry],
-  cutters_mm: [Thickness],
-) -> Bool {
+// The channels are the first of the file's, and a name means just one of them.
+spec fn are_channels_of(channels: [Channel], file: MoldFile, cutters_mm: [Thickness]) -> Bool {
+  entries = file.channels
   channels.size <= entries.size
     and (every at, channel in channels {
       is_channel_of(channel, entries[at], channels)
-        and has_right_range(channel, entries[at], cutters_mm)
+        and has_right_range(channel, entries[at], cutters_mm, channels, file.step_down == true)
     })
     and every later in 0..channels.size {
       every earlier in 0..later { entries[earlier].name != entries[later].name }
@@ -42,10 +40,21 @@ spec fn is_channel_of(channel: Channel, entry: ChannelEntry, channels: [Channel]
     }
 }
 
-// The channel's range has all the cutters that the file allows it, and no others.
-spec fn has_right_range(channel: Channel, entry: ChannelEntry, cutters_mm: [Thickness]) -> Bool {
+// The channel's range has all the cutters that the file allows it, and no others. To step down, it
+// leaves out those that are wider than any in its feeder's range.
+spec fn has_right_range(
+  channel: Channel,
+  entry: ChannelEntry,
+  cutters_mm: [Thickness],
+  channels: [Channel],
+  steps_down: Bool,
+) -> Bool {
   every at, cutter in cutters_mm {
-    (channel.narrowest <= at <= channel.widest) == is_within_limits(entry, cutter)
+    (channel.narrowest <= at <= channel.widest)
+      == (is_within_limits(entry, cutter)
+        and if steps_down and channel.feeder is some(feeder) {
+          feeder < channels.size and at <= channels[feeder].widest
+        })
   }
 }
 

@@ -16,6 +16,7 @@ pub type Mold {
   // gap, in percentage points. Without one, it's the seconds from the first filling to the last.
   pub readonly together: F64,
   pub readonly cutters_mm: List<Thickness>,  // Narrowest first, with no repeats.
+  pub readonly steps_down: Bool,             // No channel may be wider than its feeder.
   pub readonly melt: melt.Curve,
   pub readonly channels: List<Channel>,  // The sprue is first, and each follows its feeder.
   pub readonly cavities: List<Cavity>,
@@ -26,7 +27,7 @@ pub data Channel {
   feeder: Size?,
   length_mm: Length,
   narrowest: Size,  // The first and last of the mold's cutters that may cut it.
-  widest: Size,
+  widest: Size,     // If the mold steps down, this is at most its feeder's.
   feeds: Outlet,
 }
 
@@ -51,17 +52,18 @@ pub fn Mold.new(file: MoldFile) -> Mold {
   var cutters_mm = file.cutters_mm.sorted()
   cutters_mm.dedup()
 
+  steps_down = file.step_down else false
   var channels = List<Channel>(), positions = Map<Text, Size>()
   for done, entry in file.channels {
-    invariant channels.size == done and are_channels_of(channels, file.channels, cutters_mm)
+    invariant channels.size == done and are_channels_of(channels, file, cutters_mm)
 
-    add_channel(edit channels, edit positions, entry, cutters_mm)
+    add_channel(edit channels, edit positions, entry, cutters_mm, steps_down)
   }
 
   var cavities = List<Cavity>(), cavity_names = Set<Text>()
   for done, entry in file.cavities {
     invariant channels.size == file.channels.size
-    invariant are_channels_of(channels, file.channels, cutters_mm)
+    invariant are_channels_of(channels, file, cutters_mm)
     invariant cavities.size == done
     invariant every at, cavity in cavities { is_cavity_of(cavity, file.cavities[at], channels) }
 
@@ -86,6 +88,7 @@ pub fn Mold.new(file: MoldFile) -> Mold {
     switch: file.machine.switch,
     together,
     cutters_mm,
+    steps_down,
     melt: curve,
     channels,
     cavities,
@@ -153,6 +156,7 @@ fn add_channel(
   edit positions: Map<Text, Size>,
   entry: ChannelEntry,
   cutters_mm: [Thickness],
+  steps_down: Bool,
 ) {
   spec at = (old channels).size
   proved require is_index_of(positions, channels)
@@ -169,7 +173,9 @@ fn add_channel(
   }
 
   claim if succeeds { is_channel_of(channels[at], entry, old channels) }
-  claim if succeeds { has_right_range(channels[at], entry, cutters_mm) }
+  claim if succeeds {
+    has_right_range(channels[at], entry, cutters_mm, old channels, steps_down)
+  }
 
   name = entry.name
   if positions.has(name) { fail invalid_channel(name, "its name is used twice") }
@@ -187,8 +193,16 @@ fn add_channel(
 
   narrowest = cutters_mm.find_where(cutter => allows(entry, cutter))
     else fail invalid_channel(name, "no cutter fits it")
-  widest = cutters_mm.find_last_where(cutter => allows(entry, cutter))
+  var widest = cutters_mm.find_last_where(cutter => allows(entry, cutter))
     else panic("the narrowest cutter fits")
+  if steps_down and feeder is some(position) {
+    widest = min(widest, channels[position].widest)
+    if widest < narrowest {
+      limit = "with \"step_down\" it can be at most {cutters_mm[widest]} mm"
+      fail invalid_channel(name, "no cutter fits it, since {limit}")
+    }
+  }
+
   positions[name] = channels.size
   channels.push(Channel {
     name,

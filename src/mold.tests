@@ -1,5 +1,5 @@
 import json
-import ./samples { fork_json, mold_of, remote_json, with_switch }
+import ./samples { fork_json, mold_of, remote_json, with_step_down, with_switch }
 
 test "a file becomes a tree, with the cutters that may cut each channel" {
   mold = mold_of(fork_json)
@@ -90,4 +90,26 @@ test "the goal is in points with a switch, and in seconds without" {
   goal = each(-0.1, 100.1)
   expect refusal(`"melt"`, "\"together_percent\": {goal}, \"melt\"", source)
     == `"together_percent": must be from 0 to 100`
+}
+
+test "step_down is true or false, and a null counts as absent" {
+  expect mold_of(with_step_down(fork_json)).steps_down
+  expect not mold_of(fork_json).steps_down
+  expect not mold_of(with_step_down(fork_json, each("false", "null"))).steps_down
+  value = each(`"yes"`, `"true"`, "1", "0", "[]", "[true]", `{}`)
+  expect refusal("VALUE", value, with_step_down(fork_json, "VALUE")).contains("step_down")
+}
+
+test "to step down, a channel loses the cutters that are too wide for any on its way" {
+  mold = mold_of(with_step_down(remote_json).replace(`5, "max_mm": 6`, `5, "max_mm": 5`))
+  expect mold.channels.map(channel => F64(mold.cutters_mm[channel.widest]))
+    == [5.0, 5.0, 5.0, 5.0, 2.5, 5.0, 2.0, 5.0, 2.5, 5.0, 2.0]
+}
+
+test "a mold is refused if none of its designs steps down" {
+  (runner, wide_runner) = (`50, "min_mm": 2`, `50, "min_mm": 6.5`)
+  expect refusal(runner, wide_runner, with_step_down(remote_json))
+    == `channel "door runner": no cutter fits it, since with "step_down" it can be at most 6 mm`
+  expect refusal(runner, wide_runner, with_step_down(remote_json, "false")) == "accepted"
+  expect refusal(runner, `50, "min_mm": 6`, with_step_down(remote_json)) == "accepted"
 }

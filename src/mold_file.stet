@@ -18,6 +18,7 @@ pub type Name = Text where not it.is_blank(), "can't be blank"
 pub data MoldFile is Json {
   machine: Machine,
   cutters_mm: List<Thickness>,
+  step_down: Bool? = none,
   melt: List<melt.Point>,
   channels: List<ChannelEntry>,
   cavities: List<CavityEntry>,

@@ -28,6 +28,10 @@ pub fn with_switch(source: [u8], at_percent: F64, hold_mpa: F64) -> Text {
   (source.utf8() else panic("it's text")).replace(`"flow_cm3`, "{switch}, \"flow_cm3")
 }
 
+pub fn with_step_down(source: [u8], value: Str = "true") -> Text {
+  (source.utf8() else panic("it's text")).replace(`"melt"`, "\"step_down\": {value}, \"melt\"")
+}
+
 pub fn mold_of(source: [u8]) -> Mold { Mold(mold_file.parse(source)) }
 
 // A mold with just one design. A point is its shear rate and viscosity, a channel is its feeder,
