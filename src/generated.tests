@@ -213,3 +213,13 @@ pub fn any_designs(edit rng: Rng, mold: Mold, count: Int) -> List<Design> {
 pub fn diameters_mm(mold: Mold, design: [Size]) -> List<F64> {
   design.map(cutter => F64(mold.cutters_mm[cutter]))
 }
+
+// Whether no channel is wider than the one that the file says it comes from.
+pub fn steps_down(file: MoldFile, diameters_mm: [F64]) -> Bool {
+  for at, entry in file.channels {
+    feeder = file.channels.find_where(other => entry.from == other.name) else continue
+    if diameters_mm[at] > diameters_mm[feeder] { return false }
+  }
+
+  true
+}

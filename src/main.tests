@@ -253,6 +253,175 @@ test "a peak that's the holding pressure isn't rounded up past it" with scenario
   })
 }
 
+// A melt that doesn't thin. A channel is its name, its feeder and its length, and a cavity is its
+// name, its gate and its volume.
+fn stepped_file(
+  take cutters_mm: List<mold_file.Thickness>,
+  channels: [(Str, Str?, F64)],
+  cavities: [(Str, Str, F64)],
+) -> MoldFile {
+  var file = samples.fixed_file(10.0, [(100.0, 100.0)], [], [])
+  file.machine.max_pressure_mpa = 100.0
+  file.cutters_mm = cutters_mm
+  file.step_down = true
+  for (name, from, length_mm) in channels {
+    file.channels.push(ChannelEntry { name, from, length_mm, min_mm: none, max_mm: none })
+  }
+
+  for (name, from, volume_cm3) in cavities {
+    file.cavities.push(CavityEntry { name, from, volume_cm3, wall: none })
+  }
+
+  file
+}
+
+fn lid_and_tray_file() -> MoldFile {
+  var file = stepped_file(
+    [3.0, 4.0, 5.0],
+    [("sprue", none, 20.0), ("left", "sprue", 30.0), ("right", "sprue", 50.0)],
+    [("lid", "left", 4.0), ("tray", "right", 8.0)],
+  )
+  file.together_s = 0.2
+  file
+}
+
+test "with step_down, only the designs that step down count" with scenarios {
+  stdout = """
+    Tried all 14 designs.
+
+    Channel  Cutter
+    sprue      4 mm
+    left       3 mm
+    right      4 mm
+
+    Order  Cavity   Full at
+        1  lid     1.2564 s
+        2  tray    1.3092 s
+
+    First to last  0.0528 s, within the 0.2000 s goal
+    Peak pressure  11.15 MPa, limit 100 MPa
+    Waste          1.092 cm3, 8.3% of the shot
+    Tolerance      0.0033 s on each time
+
+    """
+  with_tool(() => {
+    expect run_command(each("-", "- --designs 14"), input: json.encode(lid_and_tray_file()))
+      == CommandResult { stdout }
+  })
+}
+
+test "without step_down, a runner may be wider than the sprue" with scenarios {
+  source = json.encode(lid_and_tray_file())
+  stdout = """
+    Tried all 27 designs.
+
+    Channel  Cutter
+    sprue      3 mm
+    left       3 mm
+    right      4 mm
+
+    Order  Cavity   Full at
+        1  lid     1.2454 s
+        2  tray    1.2982 s
+
+    First to last  0.0528 s, within the 0.2000 s goal
+    Peak pressure  18.02 MPa, limit 100 MPa
+    Waste          0.982 cm3, 7.6% of the shot
+    Tolerance      0.0032 s on each time
+
+    """
+  with_tool(() => {
+    field = each(`"step_down":false,`, `"step_down":null,`, "")
+    expect run_command("-", input: source.replace(`"step_down":true,`, field))
+      == CommandResult { stdout }
+  })
+}
+
+test "with a switch, a design that steps down is chosen by its short shot" with scenarios {
+  var file = stepped_file(
+    [2.0, 3.0, 4.0, 5.0],
+    [
+      ("sprue", none, 40.0),
+      ("main", "sprue", 25.0),
+      ("a", "main", 20.0),
+      ("b", "main", 45.0),
+      ("c", "sprue", 60.0),
+      ("c gate", "c", 1.0),
+    ],
+    [("cap", "a", 3.0), ("base", "b", 9.0), ("ring", "c gate", 5.0)],
+  )
+  file.machine.switch = Switch { at_percent: 95.0, hold_mpa: 20.0 }
+  file.together_percent = 2.0
+  file.channels[0].min_mm = 5.0
+  file.channels[5].max_mm = 3.0
+  stdout = """
+    Tried all 210 designs.
+
+    Channel  Cutter
+    sprue      5 mm
+    main       5 mm
+    a          3 mm
+    b          5 mm
+    c          4 mm
+    c gate     3 mm
+
+    Order  Cavity  Short shot   Full at
+        1  base         99.9%  1.9235 s
+        2  cap          89.3%  1.9922 s
+        3  ring         89.7%  2.0062 s
+
+    Short shot     10.6% apart at the switch, NOT within the 2% goal
+    Switch         1.9212 s, to 20 MPa
+    Peak pressure  20.00 MPa, limit 100 MPa
+    Waste          3.062 cm3, 15.3% of the shot
+    Tolerance      0.0050 s on each time
+
+    """
+  with_tool(() => { expect run_on(file) == CommandResult { stdout } })
+}
+
+test "a channel may be as wide as its feeder" with scenarios {
+  var file = stepped_file(
+    [4.0],
+    [("sprue", none, 50.0), ("runner", "sprue", 30.0)],
+    [("cap", "runner", 10.0)],
+  )
+  file.together_s = 0.01
+  stdout = """
+    Tried the only design.
+
+    Channel  Cutter
+    sprue      4 mm
+    runner     4 mm
+
+    Order  Cavity   Full at
+        1  cap     1.1005 s
+
+    First to last  0.0000 s, within the 0.0100 s goal
+    Peak pressure  12.74 MPa, limit 100 MPa
+    Waste          1.005 cm3, 9.1% of the shot
+    Tolerance      0.0028 s on each time
+
+    """
+  with_tool(() => { expect run_on(file) == CommandResult { stdout } })
+}
+
+test "the lowest peak is that of the designs that step down" with scenarios {
+  var file = lid_and_tray_file()
+  file.machine.max_pressure_mpa = 3.0
+  stderr = "balance: Tried all 14 designs. None is within 3 MPa, and the lowest peak is 4.57 MPa.\n"
+  with_tool(() => {
+    expect run_on(file) == CommandResult { exit_code: 1, stderr }
+  })
+}
+
+test "a step_down that's neither true nor false is refused by name" with scenarios {
+  with_tool(() => {
+    result = run_command("-", input: json.encode(lid_and_tray_file()).replace("true", `"yes"`))
+    expect result.exit_code == 2 and result.stdout == "" and result.stderr.contains("step_down")
+  })
+}
+
 fn number(word: Str) -> F64 { word.to_float() else panic("{word} isn't a number") }
 
 // The words of each row in one of the report's tables, with its heading.

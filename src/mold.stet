@@ -123,6 +123,14 @@ pub fn Mold.allows(self, design: [Size]) -> Bool {
   true
 }
 
+// If the mold steps down, this makes the design do so, by widening as little as it can.
+pub fn Mold.widen_feeders(self, edit design: [Size]) {
+  if not @steps_down { return }
+  for at, channel in reverse @channels {
+    if channel.feeder is some(feeder) { design[feeder] = max(design[feeder], design[at]) }
+  }
+}
+
 pub fn Mold.cavities_cm3(self) -> F64 { @cavities.sum(cavity => F64(cavity.volume_cm3)) }
 
 pub fn Mold.smallest_cavity_cm3(self) -> F64 {

@@ -70,3 +70,14 @@ pub fn two_gates_file(volumes_cm3: (F64, F64), switch: Switch) -> MoldFile {
   file.machine.switch = switch
   file
 }
+
+// One cavity at the end of a row of channels, which must step down.
+pub fn chain_file(channel_count: Size, cutter_count: Size) -> MoldFile {
+  channels =
+    List.filled_by(channel_count, at => (if at > 0 { some(at - 1) } else { none }, 5.0, 2.0))
+  var file = fixed_file(10.0, [(100.0, 100.0)], channels, [(channel_count - 1, 10.0, none)])
+  for edit channel in file.channels { (channel.min_mm, channel.max_mm) = (none, none) }
+  file.cutters_mm = List.filled_by(cutter_count, at => mold_file.Thickness(2.0 + F64(at) / 100.0))
+  file.step_down = true
+  file
+}

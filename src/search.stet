@@ -5,8 +5,8 @@ import ./holding
 import ./lanes
 import ./mold { Mold, is_within_limits }
 import ./mold_file { MoldFile, Thickness }
+import ./odometer { Odometer, count_designs }
 import ./outcome { Dropped, Outcome }
-import ./passage { Design }
 import ./trial { Bench, Round }
 
 const designs_per_round = 4096
@@ -100,7 +100,7 @@ pub fn advise(file: MoldFile, budget: Budget) -> Advice {
   mold = Mold(file)
   var search = Search { mold, bench: Bench(mold) }
   var tried_all = false
-  if count_designs(mold) is some(count) and count <= budget {
+  if count_designs(mold, budget) is some(count) {
     search.try_every_design(count)
     tried_all = true
   } else {
@@ -129,16 +129,6 @@ fn filling_times(mold: Mold, winner: Outcome) -> List<F64> {
   shot = holding.fill(mold, switch, winner.design)
   if not (shot.switch_mpa <= pressure_slack * mold.max_pressure_mpa) { fail lanes.Unsettled {} }
   shot.full_at_s
-}
-
-// Returns none if there are more than an Int can hold.
-fn count_designs(mold: Mold) -> Int? {
-  var count = 1
-  for channel in mold.channels {
-    count = try count.checked_mul(channel.widest - channel.narrowest + 1)
-  }
-
-  count
 }
 
 // The limits that the cores dropped designs by aren't trusted. If one can't be shown to lose, it's
@@ -209,28 +199,5 @@ fn Search.try_every_design(edit self, total: Int) {
     (used, round) = @bench.run(@mold, odometer, count, waste_cm3 => @max_spread(waste_cm3))
     odometer = used
     @consider(round)
-  }
-}
-
-// Counts through every design, with the first channel changing fastest.
-type Odometer { design: Design }
-
-fn Odometer.new(mold: Mold) -> Odometer {
-  Odometer { design: mold.channels.map(channel => channel.narrowest) }
-}
-
-Odometer is trial.Source {
-  fn next_design(edit self, mold: Mold) -> Design {
-    shown = copy @design
-    for at, channel in mold.channels {
-      if @design[at] < channel.widest {
-        @design[at] += 1
-        break
-      }
-
-      @design[at] = channel.narrowest
-    }
-
-    shown
   }
 }

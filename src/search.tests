@@ -1,6 +1,7 @@
 import random
 import ./generated { Kind }
 import ./listed
+import ./passage { Design }
 import ./plain
 import ./plain_search
 import ./reading { Clue }
@@ -94,7 +95,7 @@ test "trying all designs visits each that the file allows, once" (seed: u32) {
     )
   }
 
-  expect count_designs(mold) == count
+  expect count_designs(mold, count) == count
   var odometer = Odometer(mold), seen = Set<Design>()
   for _ in 0..count {
     design = odometer.next_design(mold)
