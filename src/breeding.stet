@@ -3,6 +3,7 @@
 import random { Rng }
 import ./fingerprints { Fingerprints }
 import ./mold { Mold }
+import ./odometer { Odometer }
 import ./outcome { Outcome }
 import ./passage { Design }
 import ./steady
@@ -23,6 +24,10 @@ const share_lead_weight = 0.25
 // is long in single sizes, so after this it's looked for by leaps.
 const max_shakes_per_channel = 16
 
+// If the mold steps down, a shake may move many channels, and leaps would favor some designs so
+// much that the last few were never found. So after this many shakes, it takes the next in order.
+const max_stepped_shakes = 16
+
 // Parents are most of what the search holds, so their designs are kept in half the room.
 type Parent { cutters: List<u32>, routes: List<Route>, total_mpa: F64 }
 
@@ -40,6 +45,7 @@ pub type Breeder {
   first_generation_size: Size,
   proposed: Int = 0,
   seen: Fingerprints,  // Of the designs that have been proposed.
+  sweep: Odometer,     // Every design before its own has been proposed.
 }
 
 // The seed is fixed, so a mold always gets the same answer.
@@ -55,6 +61,7 @@ pub fn Breeder.new(mold: Mold, budget: Int) -> Breeder {
     parent_count,
     first_generation_size: min(generation_size, budget),
     seen: Fingerprints(budget),
+    sweep: Odometer(mold),
   }
 }
 
@@ -68,8 +75,20 @@ pub Breeder is trial.Source {
     }
 
     var shakes_left = max_shakes_per_channel * design.size
+    if mold.steps_down {
+      step_down(mold, edit design)
+      shakes_left = max_stepped_shakes
+    }
+
     while not @seen.add(fingerprint(design)) {
-      if shakes_left > 0 { @shake(mold, edit design) } else { @leap(mold, edit design) }
+      if shakes_left > 0 {
+        @shake(mold, edit design)
+      } else if mold.steps_down {
+        design = @sweep.next_design(mold)
+      } else {
+        @leap(mold, edit design)
+      }
+
       shakes_left -= 1
     }
 
@@ -201,12 +220,33 @@ fn graft(mold: Mold, edit design: [Size], donor: [u32], root: Size) {
   }
 }
 
-// Changes any channel by a size, if it has a cutter in that direction.
+// Changes any channel by a size, if it has a cutter in that direction. If the mold steps down,
+// the channels that are in its way move with it.
 fn Breeder.shake(edit self, mold: Mold, edit design: [Size]) {
   at = @rng.below(design.size)
   channel = mold.channels[at]
   next = design[at] + if @rng.chance(0.5) { 1 } else { -1 }
-  if channel.narrowest <= next <= channel.widest { design[at] = next }
+  if not (channel.narrowest <= next <= channel.widest) { return }
+
+  is_narrower = next < design[at]
+  design[at] = next
+  if mold.steps_down and is_narrower { narrow_to_feeders(mold, edit design) }
+  mold.widen_feeders(edit design)
+}
+
+// Mends a design whose channels may be wider than their feeders. In trials, narrowing them wasted
+// about a fifth less than widening the feeders did, but it often missed a short shot's goal.
+fn step_down(mold: Mold, edit design: [Size]) {
+  if mold.switch is none { narrow_to_feeders(mold, edit design) }
+  mold.widen_feeders(edit design)
+}
+
+// A channel's own limit may still leave it wider than its feeder.
+fn narrow_to_feeders(mold: Mold, edit design: [Size]) {
+  for at, channel in mold.channels {
+    feeder = channel.feeder else continue
+    design[at] = max(min(design[at], design[feeder]), channel.narrowest)
+  }
 }
 
 // Gives any channel any of its cutters.

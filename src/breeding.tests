@@ -1,4 +1,5 @@
 import random
+import ./generated
 import ./mold_file
 import ./samples { fork_json, mold_of, remote_json }
 import ./trial { Bench }
@@ -46,6 +47,38 @@ test "finding an untried design stays cheap, up to the last one" (seed: u32) {
 
     expect draws <= 100 * mold.channels.size * count
   }
+}
+
+// Checks each of `count` proposals against the file, and learns from them as a search does.
+fn expect_new_stepped_designs(file: mold_file.MoldFile, count: Int) {
+  mold = Mold(file)
+  bench = Bench(mold)
+  var breeder = Breeder(mold, count), seen = Set<Design>()
+  while seen.size < count {
+    (used, round) =
+      bench.run(mold, breeder, min(generation_size, count - seen.size), _ => F64.infinity())
+    breeder = used
+    for outcome in round.outcomes {
+      expect seen.add(outcome.design)
+      expect generated.steps_down(file, generated.diameters_mm(mold, outcome.design))
+    }
+
+    breeder.learn(mold, round.outcomes)
+  }
+}
+
+test "if the mold steps down, so does each proposal, up to the last design" (seed: u32) {
+  var rng = random.new(seed)
+  cavity_count = 1 + rng.below(4)
+  var file = generated.any_untidy_file(edit rng, :realistic, cavity_count)
+  if rng.chance(0.5) { generated.add_switch(edit rng, edit file, 100.0) }
+  generated.add_step_down(edit file)
+  expect_new_stepped_designs(file, odometer.count_designs(Mold(file), 800) else 800)
+}
+
+// Hardly any of its designs step down, and a random walk would seldom reach some that do.
+test "the last designs of a long row of channels are found" {
+  expect_new_stepped_designs(samples.chain_file(60, 3), 62 * 61 / 2)
 }
 
 test "the first design is the widest, which is the likeliest to be within the pressure limit" {

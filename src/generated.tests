@@ -204,7 +204,9 @@ pub fn any_barely_reached_case(seed: Int, kind: Kind?) -> (MoldFile, Design) {
 pub fn any_designs(edit rng: Rng, mold: Mold, count: Int) -> List<Design> {
   var designs = List<Design>()
   for _ in 0..count {
-    designs.push(mold.channels.map(channel => Size(rng.between(channel.narrowest, channel.widest))))
+    var design = mold.channels.map(channel => Size(rng.between(channel.narrowest, channel.widest)))
+    mold.widen_feeders(edit design)
+    designs.push(design)
   }
 
   designs
@@ -222,4 +224,18 @@ pub fn steps_down(file: MoldFile, diameters_mm: [F64]) -> Bool {
   }
 
   true
+}
+
+// Makes the mold step down, and drops each `min_mm` that no design could then keep to.
+pub fn add_step_down(edit file: MoldFile) {
+  file.step_down = true
+  var widest_mm = Map<Text, F64>()
+  for edit entry in file.channels {
+    feeder_mm = if entry.from is some(from) { widest_mm[from] } else { F64.infinity() }
+    fitting =
+      file.cutters_mm.map(mm => F64(mm)).filter(mm => mm <= min(feeder_mm, entry.max_mm else mm))
+    widest = fitting.max() else panic("the narrowest cutter fits")
+    if entry.min_mm is some(min_mm) and min_mm > widest { entry.min_mm = none }
+    widest_mm[entry.name] = widest
+  }
 }

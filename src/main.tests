@@ -310,6 +310,15 @@ test "with step_down, only the designs that step down count" with scenarios {
   })
 }
 
+test "a search that's cut short steps down too" with scenarios {
+  (file, budget) = (lid_and_tray_file(), each(1, 2, 13))
+  with_tool(() => {
+    printed = run_command("- --designs {budget}", input: json.encode(file)).stdout
+    expect printed.starts_with("Tried {budget} of the designs")
+    expect_true_report(file, printed)
+  })
+}
+
 test "without step_down, a runner may be wider than the sprue" with scenarios {
   source = json.encode(lid_and_tray_file())
   stdout = """
@@ -443,6 +452,8 @@ fn expect_true_report(file: MoldFile, printed: Str) {
     if file.channels[at].max_mm is some(max_mm) { expect diameter <= max_mm }
   }
 
+  if file.step_down == true { expect generated.steps_down(file, diameters_mm) }
+
   shot = plain.fill(file, diameters_mm)
   (tolerance_s, stated_s) = (0.0025 * shot.duration_s, number(tolerance_row[1]))
 
@@ -477,18 +488,24 @@ fn expect_true_report(file: MoldFile, printed: Str) {
   expect number(waste_row[1]).is_near(shot.waste_cm3, min(0.05 * shot.waste_cm3, 1e-3))
 }
 
-test "what's printed for a random mold is true of its file" (seed: u32, kind: Kind) with scenarios {
+// The machine can just run one of its designs, so it can run the widest, which is always tried.
+fn any_runnable_file(seed: u32, kind: Kind, has_switch: Bool, steps_down: Bool) -> MoldFile {
   var rng = random.new(seed)
   cavity_count = 1 + rng.below(4)
   var file = generated.any_untidy_file(edit rng, kind, cavity_count)
+  if steps_down { generated.add_step_down(edit file) }
 
-  // The machine can just run one design, so it can run the widest, which is always tried.
   built = mold.Mold(file)
   design = generated.any_designs(edit rng, built, 1)[0]
   needs_mpa = plain.fill(file, generated.diameters_mm(built, design)).if_last_mpa
   limit_mpa = 1.001 * (needs_mpa.max() else panic("it has a cavity"))
-  if each(false, true) { generated.add_switch(edit rng, edit file, limit_mpa) }
+  if has_switch { generated.add_switch(edit rng, edit file, limit_mpa) }
   file.machine.max_pressure_mpa = max(limit_mpa, file.machine.switch?.hold_mpa else 0.0)
+  file
+}
+
+test "what's printed for a random mold is true of its file" (seed: u32, kind: Kind) with scenarios {
+  file = any_runnable_file(seed, kind, each(false, true), each(false, true))
   with_tool(() => {
     result = run_command("- --designs 300", input: json.encode(file))
     expect result.exit_code == 0

@@ -109,18 +109,30 @@ fn check_switch(file: MoldFile) {
   }
 }
 
-// Whether each channel has a cutter, and one that it may have.
+// Whether each channel has a cutter, and one that it may have beside its feeder's.
 pub fn Mold.allows(self, design: [Size]) -> Bool {
   claim result
     == (design.size == @channels.size
-      and every at, channel in @channels { channel.narrowest <= design[at] <= channel.widest })
+      and every at, channel in @channels { channel.narrowest <= design[at] <= channel.widest }
+      and if @steps_down { @is_stepped(design) })
 
   if design.size != @channels.size { return false }
   for at, channel in @channels {
     if not (channel.narrowest <= design[at] <= channel.widest) { return false }
+    if @steps_down and channel.feeder is some(feeder) and design[at] > design[feeder] {
+      return false
+    }
   }
 
   true
+}
+
+pub spec fn Mold.is_stepped(self, design: [Size]) -> Bool {
+  every at, channel in @channels {
+    if channel.feeder is some(feeder) {
+      at < design.size and feeder < design.size and design[at] <= design[feeder]
+    }
+  }
 }
 
 // If the mold steps down, this makes the design do so, by widening as little as it can.

@@ -113,3 +113,11 @@ test "a mold is refused if none of its designs steps down" {
   expect refusal(runner, wide_runner, with_step_down(remote_json, "false")) == "accepted"
   expect refusal(runner, `50, "min_mm": 6`, with_step_down(remote_json)) == "accepted"
 }
+
+test "a design that doesn't step down is allowed only without step_down" {
+  source = fork_json.replace(`"min_mm": 4`, `"min_mm": 2`)
+  mold = mold_of(with_step_down(source))
+  expect mold.allows([1, 1, 1]) and mold.allows([2, 0, 1])
+  design: List<Size> = each([1, 2, 0], [0, 0, 1])
+  expect not mold.allows(design) and mold_of(source).allows(design)
+}

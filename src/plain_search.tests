@@ -1,6 +1,6 @@
 // The search with no shortcuts: it fills every design to the end, one generation after another,
 // and works everything out afresh. The real one must recommend the same design. Keep it apart from
-// src/search, src/choice, src/breeding and src/steady.
+// src/search, src/choice, src/breeding, src/odometer and src/steady.
 import random { Rng }
 import ./listed
 import ./mold { Cavity, Mold }
@@ -12,10 +12,11 @@ type Breeder { mold: Mold, rng: Rng, losses: List<List<F64>>, parents: List<Outc
 
 // Returns the best of the designs that are tried, and their lowest peak.
 pub fn search(mold: Mold, budget: Int) -> (Outcome?, F64) {
-  tried = if every_design(mold, budget) is some(designs) {
-    listed.run(Bench(mold), mold, designs)
+  in_order = first_designs(mold, budget + 1)
+  tried = if in_order.size <= budget {
+    listed.run(Bench(mold), mold, in_order)
   } else {
-    breed(mold, budget)
+    breed(mold, budget, in_order)
   }
 
   lowest_peak_mpa = tried.map(outcome => F64(outcome.peak_mpa)).min() else panic("one is tried")
@@ -25,23 +26,57 @@ pub fn search(mold: Mold, budget: Int) -> (Outcome?, F64) {
   (best.map(it => it), lowest_peak_mpa)
 }
 
-// Returns none if there are too many. The first channel changes fastest.
-fn every_design(mold: Mold, budget: Int) -> List<Design>? {
-  var designs: List<Design> = [[]]
-  for channel in mold.channels {
+// The first `count` designs, or all if there are fewer. The first channel changes fastest.
+fn first_designs(mold: Mold, count: Int) -> List<Design> {
+  var tails: List<Design> = [[]]
+  for at, channel in reverse mold.channels {
     var longer = List<Design>()
-    for cutter in channel.narrowest..=channel.widest {
-      for design in designs { longer.push(design + [cutter]) }
+    for tail in tails {
+      for cutter in channel.narrowest..=channel.widest {
+        if mold.steps_down and fed_by(mold, at).any(fed => tail[fed - at - 1] > cutter) { continue }
+        longer.push([cutter] + tail)
+      }
+
+      if longer.size >= count { break }
     }
 
-    if longer.size > budget { return none }
-    designs = longer
+    longer.truncate(count)
+    tails = longer
   }
 
-  designs
+  tails
 }
 
-fn breed(mold: Mold, budget: Int) -> List<Outcome> {
+fn fed_by(mold: Mold, at: Size) -> List<Size> {
+  if mold.channels[at].feeds is :channels(fed) { fed } else { [] }
+}
+
+// Narrows all that's downstream of a channel to fit it, as far as each one's limit allows.
+fn narrow(mold: Mold, edit design: [Size], at: Size) {
+  for fed in fed_by(mold, at) {
+    while design[fed] > design[at] and design[fed] > mold.channels[fed].narrowest {
+      design[fed] -= 1
+    }
+
+    narrow(mold, edit design, fed)
+  }
+}
+
+// Widens a channel, and all that's downstream of it, to fit what each one feeds.
+fn widen(mold: Mold, edit design: [Size], at: Size) {
+  for fed in fed_by(mold, at) {
+    widen(mold, edit design, fed)
+    if design[fed] > design[at] { design[at] = design[fed] }
+  }
+}
+
+fn step_down(mold: Mold, edit design: [Size], narrows_first: Bool) {
+  if not mold.steps_down { return }
+  if narrows_first { narrow(mold, edit design, 0) }
+  widen(mold, edit design, 0)
+}
+
+fn breed(mold: Mold, budget: Int, in_order: [Design]) -> List<Outcome> {
   bench = Bench(mold)
   var breeder = Breeder { mold, rng: random.new(1), losses: steady_losses(mold) }
   var tried = List<Outcome>(), seen = Set<Design>()
@@ -55,11 +90,14 @@ fn breed(mold: Mold, budget: Int) -> List<Outcome> {
         breeder.child()
       }
 
+      step_down(mold, edit design, mold.switch is none)
       var misses = 0
       while not seen.add(design) {
         misses += 1
-        if misses <= 16 * design.size {
+        if misses <= if mold.steps_down { 16 } else { 16 * design.size } {
           breeder.shake(edit design)
+        } else if mold.steps_down {
+          design = in_order.first_where(other => not seen.has(other)) else panic("one is left")
         } else {
           breeder.leap(edit design)
         }
@@ -121,7 +159,11 @@ fn graft(mold: Mold, edit design: [Size], donor: [Size], at: Size) {
 fn Breeder.shake(edit self, edit design: [Size]) {
   at = @rng.below(design.size)
   next = design[at] + if @rng.chance(0.5) { 1 } else { -1 }
-  if @mold.channels[at].narrowest <= next <= @mold.channels[at].widest { design[at] = next }
+  if @mold.channels[at].narrowest <= next <= @mold.channels[at].widest {
+    is_narrower = next < design[at]
+    design[at] = next
+    step_down(@mold, edit design, is_narrower)
+  }
 }
 
 fn Breeder.leap(edit self, edit design: [Size]) {

@@ -146,8 +146,8 @@ test "the example gets the plain search's answer, with a machine that's strong o
   expect_plain_answer(mold_file.parse(source), 2000)
 }
 
-test "a random mold gets the plain search's answer" (seed: u32, kind: Kind) {
-  var rng = random.new(seed)
+// A mold that has a fair number of designs, and any sort of goal.
+fn any_searched_file(edit rng: random.Rng, kind: Kind, has_switch: Bool) -> MoldFile {
   cavity_count = 1 + rng.below(4)
   var file = if rng.chance(0.5) {
     generated.any_untidy_file(edit rng, kind, cavity_count)
@@ -157,7 +157,7 @@ test "a random mold gets the plain search's answer" (seed: u32, kind: Kind) {
 
   for cutter in generated.any_file(edit rng, kind, 1).cutters_mm { file.cutters_mm.push(cutter) }
   if rng.chance(0.5) { file.machine.max_pressure_mpa = 1e12 }
-  if each(false, true) {
+  if has_switch {
     limit_mpa = max(file.machine.max_pressure_mpa, 1.0)
     generated.add_switch(edit rng, edit file, 0.5 * limit_mpa)
     file.machine.max_pressure_mpa = limit_mpa
@@ -166,7 +166,32 @@ test "a random mold gets the plain search's answer" (seed: u32, kind: Kind) {
     file.together_s = rng.float().powi(4)
   }
 
+  file
+}
+
+test "a random mold gets the plain search's answer" (seed: u32, kind: Kind) {
+  var rng = random.new(seed)
+  file = any_searched_file(edit rng, kind, each(false, true))
   expect_plain_answer(file, 300 + rng.below(900))
+}
+
+test "a random mold that steps down gets the plain search's answer" (seed: u32, kind: Kind) {
+  set_time_limit(120s)
+  var rng = random.new(seed)
+  var file = any_searched_file(edit rng, kind, each(false, true))
+  generated.add_step_down(edit file)
+  expect_plain_answer(file, 300 + rng.below(900))
+}
+
+test "stepping down, the example meets its goal, with a switch or without" {
+  set_time_limit(120s)
+  source = samples.with_step_down(remote_json)
+  file = mold_file.parse(each(source, samples.with_switch(source, 98.0, 60.0)))
+  advice = advise(file, 5000)
+  chosen = advice.recommended else panic("the example can be run")
+  expect chosen.outcome.spread <= advice.mold.together
+  expect generated.steps_down(file, chosen.diameters_mm.map(diameter => F64(diameter)))
+  expect_plain_answer(file, 5000)
 }
 
 test "with a switch, the example meets the default goal, and gets the plain search's answer" {
