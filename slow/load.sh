@@ -40,15 +40,17 @@ family_mold() {
   }'
 }
 
-# Takes the cavities, the designs, the checksum of the report, and any switch.
+# Takes the cavities, the designs, the checksum of the report, and any switch. $step_down is a field
+# to add.
 run() {
-  family_mold "$1" | sed "s/:160}/:160${4:+,$4}}/" > "$folder/mold.json"
-  env time -f "$1 cavities, $2 designs${4:+, with a switch}: %e s, %M KB" \
+  family_mold "$1" | sed "s/:160}/:160${4:+,$4}}${step_down:+,$step_down}/" > "$folder/mold.json"
+  env time -f "$1 cavities, $2 designs${4:+, with a switch}${step_down:+, stepping down}: %e s, %M KB" \
     "$PROGRAM" "$folder/mold.json" --designs "$2" > "$folder/report"
   sum=$(cksum < "$folder/report" | cut -d ' ' -f 1)
   test "$sum" = "$3" || { echo "the report has changed, to $sum:"; cat "$folder/report"; exit 1; }
 }
 
+step_down=
 run 4 100000 3283301854
 run 8 100000 1211382579
 run 16 100000 2454941972
@@ -60,3 +62,11 @@ run 4 100000 3433849840 "$switch"
 run 8 100000 94376953 "$switch"
 run 16 100000 86127340 "$switch"
 run 32 100000 1039154956 "$switch"
+
+step_down='"step_down":true'
+run 4 100000 2734950570
+run 16 100000 2631041969
+run 32 100000 1225244043
+run 4 100000 1859542113 "$switch"
+run 16 100000 3833639459 "$switch"
+run 32 100000 633377449 "$switch"

@@ -245,7 +245,7 @@ fn step_down(mold: Mold, edit design: [Size]) {
 fn narrow_to_feeders(mold: Mold, edit design: [Size]) {
   for at, channel in mold.channels {
     feeder = channel.feeder else continue
-    design[at] = max(min(design[at], design[feeder]), channel.narrowest)
+    if design[at] > design[feeder] { design[at] = max(design[feeder], channel.narrowest) }
   }
 }
 

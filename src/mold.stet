@@ -139,7 +139,8 @@ pub spec fn Mold.is_stepped(self, design: [Size]) -> Bool {
 pub fn Mold.widen_feeders(self, edit design: [Size]) {
   if not @steps_down { return }
   for at, channel in reverse @channels {
-    if channel.feeder is some(feeder) { design[feeder] = max(design[feeder], design[at]) }
+    feeder = channel.feeder else continue
+    if design[feeder] < design[at] { design[feeder] = design[at] }
   }
 }
 

@@ -66,3 +66,36 @@ cat > fine.json <<END
 END
 timeout 20 "$PROGRAM" fine.json > out
 grep -q '^Tried 100,000 of the designs' out
+
+# Stepping down, no channel is wider than its feeder, whose name is its own less the last letter.
+for file in mold.json switched.json; do
+  sed 's/"melt"/"step_down":true,"melt"/' "$file" > stepped.json
+  "$PROGRAM" stepped.json > out
+  grep -q '^Tried 100,000 of the designs' out
+  awk '/^s[01g]* .* mm$/ {
+    mm[$1] = $2
+    if (count++ > 0 && $2 > mm[substr($1, 1, length($1) - 1)]) wider++
+  }
+  END { exit !(count == 47 && !wider) }' out
+  "$PROGRAM" stepped.json --designs 5000 > first
+  STET_CORES=1 "$PROGRAM" stepped.json --designs 5000 | cmp - first
+done
+
+# A row of 24 channels has 6^24 designs with 6 cutters, and just 118,755 of them step down.
+cat > row.json <<END
+{
+  "machine": { "flow_cm3_per_s": 10, "max_pressure_mpa": 100 },
+  "cutters_mm": [2, 3, 4, 5, 6, 7],
+  "step_down": true,
+  "melt": [{ "shear_per_s": 1, "viscosity_pa_s": 100 }],
+  "channels": [
+    { "name": "c1", "length_mm": 5 }
+    $(seq 2 24 | awk '{ printf ",{\"name\":\"c%d\",\"from\":\"c%d\",\"length_mm\":5}", $1, $1 - 1 }')
+  ],
+  "cavities": [{ "name": "cap", "from": "c24", "volume_cm3": 10 }]
+}
+END
+timeout 20 "$PROGRAM" row.json --designs 118755 > out
+grep -q '^Tried all 118,755 designs' out
+timeout 20 "$PROGRAM" row.json --designs 118754 > out
+grep -q '^Tried 118,754 of the designs' out
