@@ -12,6 +12,9 @@ pub spec fn Mold.is_described_by(self, file: MoldFile) -> Bool {
     and identical(@melt.points, file.melt)
     and (every cutter in @cutters_mm { file.cutters_mm.has(cutter) })
     and (every cutter in file.cutters_mm { @cutters_mm.has(cutter) })
+    and (every j in 0..@cutters_mm.size {
+      every i in 0..j { @cutters_mm[i] < @cutters_mm[j] }
+    })
     and @channels.size == file.channels.size
     and are_channels_of(@channels, file, @cutters_mm)
     and @cavities.size == file.cavities.size

@@ -21,6 +21,7 @@ pub type Mold {
   pub readonly channels: List<Channel>,  // The sprue is first, and each follows its feeder.
   pub readonly cavities: List<Cavity>,
 }
+  claim are_in_order(@channels, @steps_down)
 
 pub data Channel {
   name: Text,
@@ -56,6 +57,7 @@ pub fn Mold.new(file: MoldFile) -> Mold {
   var channels = List<Channel>(), positions = Map<Text, Size>()
   for done, entry in file.channels {
     invariant channels.size == done and are_channels_of(channels, file, cutters_mm)
+    invariant are_in_order(channels, steps_down)
 
     add_channel(edit channels, edit positions, entry, cutters_mm, steps_down)
   }
@@ -64,6 +66,7 @@ pub fn Mold.new(file: MoldFile) -> Mold {
   for done, entry in file.cavities {
     invariant channels.size == file.channels.size
     invariant are_channels_of(channels, file, cutters_mm)
+    invariant are_in_order(channels, steps_down)
     invariant cavities.size == done
     invariant every at, cavity in cavities { is_cavity_of(cavity, file.cavities[at], channels) }
 
@@ -160,6 +163,17 @@ fn invalid_cavity(entry: CavityEntry, reason: Str) -> Invalid {
   Invalid { message: "cavity \"{entry.name}\": {reason}" }
 }
 
+// Each channel has a cutter, and follows its feeder. To step down, its range is no wider at the
+// top.
+spec fn are_in_order(channels: [Channel], steps_down: Bool) -> Bool {
+  every at, channel in channels {
+    channel.narrowest <= channel.widest
+      and if channel.feeder is some(feeder) {
+        feeder < at and if steps_down { channel.widest <= channels[feeder].widest }
+      }
+  }
+}
+
 spec fn is_index_of(positions: Map<Text, Size>, channels: [Channel]) -> Bool {
   (every name, at in positions { at < channels.size and channels[at].name == name })
     and every channel in channels { positions.has(channel.name) }
@@ -191,6 +205,10 @@ fn add_channel(
 
   claim if succeeds {
     is_index_of(positions, channels) and not (old positions).has(entry.name)
+  }
+
+  claim if succeeds and are_in_order(old channels, steps_down) {
+    are_in_order(channels, steps_down)
   }
 
   claim if succeeds { is_channel_of(channels[at], entry, old channels) }

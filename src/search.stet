@@ -76,6 +76,15 @@ pub fn advise(file: MoldFile, budget: Budget) -> Advice {
     }
   }
 
+  // The harm: being told to cut a channel wider than the one that the file says it comes from.
+  claim if succeeds and file.step_down == true and result.recommended is some(chosen) {
+    every at, channel in file.channels {
+      every feeder, other in file.channels {
+        if channel.from == other.name { chosen.diameters_mm[at] <= chosen.diameters_mm[feeder] }
+      }
+    }
+  }
+
   claim if succeeds { result.mold.is_described_by(file) }
   claim if succeeds and result.recommended is some(chosen) {
     chosen.outcome.is_right_for(result.mold)
@@ -177,6 +186,9 @@ fn wider(a_spread: F64?, b_spread: F64?) -> F64? {
 }
 
 fn Search.breed_designs(edit self, budget: Budget) {
+  claim identical(@mold, old @mold)
+  claim if succeeds and old @tried <= budget { @tried == budget }
+
   var breeder = Breeder(@mold, budget)
   while @tried < budget {
     count = min(breeding.generation_size, budget - @tried)
