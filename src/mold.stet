@@ -114,10 +114,7 @@ fn check_switch(file: MoldFile) {
 
 // Whether each channel has a cutter, and one that it may have beside its feeder's.
 pub fn Mold.allows(self, design: [Size]) -> Bool {
-  claim result
-    == (design.size == @channels.size
-      and every at, channel in @channels { channel.narrowest <= design[at] <= channel.widest }
-      and if @steps_down { @is_stepped(design) })
+  claim result == (@is_in_range(design) and if @steps_down { @is_stepped(design) })
 
   if design.size != @channels.size { return false }
   for at, channel in @channels {
@@ -130,18 +127,60 @@ pub fn Mold.allows(self, design: [Size]) -> Bool {
   true
 }
 
-pub spec fn Mold.is_stepped(self, design: [Size]) -> Bool {
+pub spec fn Mold.is_in_range(self, design: [Size]) -> Bool {
+  design.size == @channels.size
+    and every at, channel in @channels { channel.narrowest <= design[at] <= channel.widest }
+}
+
+pub spec fn Mold.is_stepped(self, design: [Size]) -> Bool { @is_stepped_from(design, 0) }
+
+// No channel from `first` on feeds a wider one.
+pub spec fn Mold.is_stepped_from(self, design: [Size], first: Int) -> Bool {
   every at, channel in @channels {
-    if channel.feeder is some(feeder) {
+    if channel.feeder is some(feeder) and feeder >= first {
       at < design.size and feeder < design.size and design[at] <= design[feeder]
     }
   }
 }
 
+pub spec fn is_no_wider(a: [Size], b: [Size]) -> Bool {
+  a.size == b.size and every at in 0..a.size { a[at] <= b[at] }
+}
+
 // If the mold steps down, this makes the design do so, by widening as little as it can.
 pub fn Mold.widen_feeders(self, edit design: [Size]) {
+  require design.size == @channels.size
+  claim if @steps_down { @is_stepped(design) } else { design == old design }
+  claim if @is_in_range(old design) { @is_in_range(design) }
+  claim is_no_wider(old design, design)
+  claim every first: Size {
+    if @is_stepped_from(old design, first) {
+      every at in first..design.size { design[at] == (old design)[at] }
+    }
+  }
+
+  claim every other: List<Size> {
+    if @is_stepped(other) and is_no_wider(old design, other) { is_no_wider(design, other) }
+  }
+
   if not @steps_down { return }
   for at, channel in reverse @channels {
+    invariant is_no_wider(old design, design)
+    invariant if @is_in_range(old design) { @is_in_range(design) }
+    invariant every first: Size {
+      if @is_stepped_from(old design, first) {
+        every j in first..design.size { design[j] == (old design)[j] }
+      }
+    }
+
+    invariant every done in at..design.size {
+      if @channels[done].feeder is some(feeder) { design[done] <= design[feeder] }
+    }
+
+    invariant every other: List<Size> {
+      if @is_stepped(other) and is_no_wider(old design, other) { is_no_wider(design, other) }
+    }
+
     feeder = channel.feeder else continue
     if design[feeder] < design[at] { design[feeder] = design[at] }
   }

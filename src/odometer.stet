@@ -1,11 +1,23 @@
 // Counts through every design that a mold allows, with the first channel changing fastest.
-import ./mold { Mold }
+import ./mold { Mold, is_no_wider }
 import ./passage { Design }
 import ./trial
 
 pub type Odometer { design: Design }
 
+// At the last channel in which the designs differ, `a` is the narrower.
+spec fn is_before(a: [Size], b: [Size]) -> Bool {
+  a.size == b.size and any at in 0..a.size {
+    a[at] < b[at] and every later in at + 1..a.size { a[later] == b[later] }
+  }
+}
+
 pub fn Odometer.new(mold: Mold) -> Odometer {
+  claim mold.allows(result.design)
+  claim every other: Design {
+    if mold.allows(other) { not is_before(other, result.design) }
+  }
+
   var design = mold.channels.map(channel => channel.narrowest)
   mold.widen_feeders(edit design)
   Odometer { design }
@@ -21,19 +33,48 @@ pub Odometer is trial.Source {
 
 // Returns false if that was the last design, and then starts again.
 fn Odometer.advance(edit self, mold: Mold) -> Bool {
-  var has_next = false
-  for at, channel in mold.channels {
-    if @design[at] < channel.widest {
-      @design[at] += 1
-      has_next = true
-      break
-    }
+  claim if mold.allows(old @design) { mold.allows(@design) }
 
-    @design[at] = channel.narrowest
+  // No design comes twice, and none is skipped.
+  claim if mold.allows(old @design) and result { is_before(old @design, @design) }
+  claim every other: Design {
+    if mold.allows(old @design) and mold.allows(other) and is_before(old @design, other) {
+      result and not is_before(other, @design)
+    }
   }
 
+  spec before = @design
+  var at = 0
+  while at < @design.size and @design[at] == mold.channels[at].widest {
+    invariant 0 <= at <= @design.size and @design.size == before.size
+    invariant every j in 0..at {
+      before[j] == mold.channels[j].widest and @design[j] == mold.channels[j].narrowest
+    }
+
+    invariant every j in at..before.size { @design[j] == before[j] }
+
+    @design[at] = mold.channels[at].narrowest
+    at += 1
+  }
+
+  has_next = at < @design.size
+  if has_next { @design[at] += 1 }
+
   // This leaps over all the designs that don't step down, to the next one that does.
+  spec turned = @design
+  prove if mold.allows(before) { mold.is_in_range(turned) }
+  prove if mold.allows(before) and mold.steps_down { mold.is_stepped_from(turned, at) }
   mold.widen_feeders(edit @design)
+  prove if mold.allows(before) {
+    every j in at..before.size { @design[j] == turned[j] }
+  }
+
+  prove every other: Design {
+    if mold.allows(before) and mold.allows(other) and is_before(before, other) {
+      has_next and (is_before(@design, other) or is_no_wider(turned, other))
+    }
+  }
+
   has_next
 }
 
