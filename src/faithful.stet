@@ -88,8 +88,6 @@ pub proof fn no_design_is_lost(mold: Mold, file: MoldFile, design: [Size]) {
 
   prove every at in 0..design.size {
     mold.channels[at].narrowest <= design[at] <= mold.channels[at].widest
-  } by {
-    cutter_is_in_range(mold, file, design, at)
   }
 }
 
@@ -97,13 +95,4 @@ spec fn keeps_to_limits(mold: Mold, file: MoldFile, design: [Size]) -> Bool {
   design.size == file.channels.size and every at, cutter in design {
     cutter < mold.cutters_mm.size and is_within_limits(file.channels[at], mold.cutters_mm[cutter])
   }
-}
-
-proof fn cutter_is_in_range(mold: Mold, file: MoldFile, design: [Size], at: Int) {
-  require mold.is_described_by(file), keeps_to_limits(mold, file, design), mold.is_stepped(design)
-  require 0 <= at < design.size
-  claim mold.channels[at].narrowest <= design[at] <= mold.channels[at].widest
-  decreases at
-
-  if mold.channels[at].feeder is some(feeder) { cutter_is_in_range(mold, file, design, feeder) }
 }

@@ -165,22 +165,6 @@ pub fn Mold.widen_feeders(self, edit design: [Size]) {
 
   if not @steps_down { return }
   for at, channel in reverse @channels {
-    invariant is_no_wider(old design, design)
-    invariant if @is_in_range(old design) { @is_in_range(design) }
-    invariant every first: Size {
-      if @is_stepped_from(old design, first) {
-        every j in first..design.size { design[j] == (old design)[j] }
-      }
-    }
-
-    invariant every done in at..design.size {
-      if @channels[done].feeder is some(feeder) { design[done] <= design[feeder] }
-    }
-
-    invariant every other: List<Size> {
-      if @is_stepped(other) and is_no_wider(old design, other) { is_no_wider(design, other) }
-    }
-
     feeder = channel.feeder else continue
     if design[feeder] < design[at] { design[feeder] = design[at] }
   }

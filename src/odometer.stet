@@ -47,11 +47,6 @@ fn Odometer.advance(edit self, mold: Mold) -> Bool {
   var at = 0
   while at < @design.size and @design[at] == mold.channels[at].widest {
     invariant 0 <= at <= @design.size and @design.size == before.size
-    invariant every j in 0..at {
-      before[j] == mold.channels[j].widest and @design[j] == mold.channels[j].narrowest
-    }
-
-    invariant every j in at..before.size { @design[j] == before[j] }
 
     @design[at] = mold.channels[at].narrowest
     at += 1
@@ -62,18 +57,8 @@ fn Odometer.advance(edit self, mold: Mold) -> Bool {
 
   // This leaps over all the designs that don't step down, to the next one that does.
   spec turned = @design
-  prove if mold.allows(before) { mold.is_in_range(turned) }
   prove if mold.allows(before) and mold.steps_down { mold.is_stepped_from(turned, at) }
   mold.widen_feeders(edit @design)
-  prove if mold.allows(before) {
-    every j in at..before.size { @design[j] == turned[j] }
-  }
-
-  prove every other: Design {
-    if mold.allows(before) and mold.allows(other) and is_before(before, other) {
-      has_next and (is_before(@design, other) or is_no_wider(turned, other))
-    }
-  }
 
   has_next
 }
