@@ -100,6 +100,16 @@ A search of 1,000 designs or more takes one to two times as long as without a sw
 is then filled to the end in finer steps, which takes about 1 ms for 4 cavities, 20 ms for 32 and
 3.5 s for 1,000. That can make a run of just a few designs up to seven times as long.
 
+## Stepping down from the sprue
+With `"step_down": true` beside `cutters_mm`, no channel is wider than the one that it comes from.
+The same width is fine. Only such designs count: for the choice, for "Tried all", against
+`--designs`, and for the lowest peak. If the channels' `min_mm` and `max_mm` leave none, that's bad
+input, and the message names a channel that can't be cut.
+
+The example's two reports above step down already, and are the same with the field. A family mold's
+search takes about as long either way. One cavity at the end of 24 or more channels in a row takes
+two to three times as long, such as 0.14 s in place of 0.05 s.
+
 ## The mold's file
 Start from [examples/remote.json](examples/remote.json). Name `-` to read standard input.
 
@@ -107,6 +117,7 @@ Start from [examples/remote.json](examples/remote.json). Name `-` to read standa
 |-|-|
 | `machine` | `flow_cm3_per_s`, the injection rate, and `max_pressure_mpa`, the limit at the sprue. An optional `switch` has `at_percent`, from 50 to 99, and `hold_mpa`, from 1 to the limit |
 | `cutters_mm` | The diameters that the shop can cut |
+| `step_down` | Optional: `true` if no channel may be wider than the one that it comes from. `false` and `null` are the same as leaving it out |
 | `melt` | Points of `shear_per_s` and `viscosity_pa_s` at the melt's temperature, slowest first |
 | `channels` | Each has a `name` and a `length_mm`. The first is the sprue, and each other comes `from` one above it. `min_mm` and `max_mm` are optional, and setting both to one cutter fixes a channel |
 | `cavities` | Each has a `name` and a `volume_cm3`, and comes `from` a channel that feeds nothing else. An optional `wall`, with `thickness_mm` and `flow_length_mm`, makes it resist the flow |
@@ -129,7 +140,12 @@ from. They cover runs that give an answer, and don't show that every run does.
 
 **Proved:**
 - Every recommended diameter is in the file's list of cutters.
-- The cutters that a channel may have are just those within its `min_mm` and `max_mm`.
+- The cutters that a channel may have are just those within its `min_mm` and `max_mm`. With
+  `step_down`, it loses those that are wider than any that its feeder may have, and that rules out
+  no design that steps down.
+- The count through all designs starts at the first one that counts, and each step goes to the very
+  next, so it skips none and repeats none. That a search takes just as many steps as there are
+  designs is only tested.
 - The recommended design's peak is within the file's limit, and so is any holding pressure.
 - With no switch, that peak is the most that a late cavity
   needs to take the whole flow, through its route in the file with the recommended cutters, and
@@ -157,9 +173,10 @@ The proofs can't see the work that's shared among the cores. So they take each d
 times as they come back, and it's only tested that those are the right design's.
 
 **Checked as it runs:**
-- Each design that's filled to the end keeps to its channels' cutters, and as many designs come
-  back from the cores as were asked for. If not, the program panics, with exit code 101. The first
-  check is what keeps each recommended cutter within `min_mm` and `max_mm`.
+- Each design that's filled to the end keeps to its channels' cutters, and steps down if it must,
+  and as many designs come back from the cores as were asked for. If not, the program panics, with
+  exit code 101. It's proved that with the first check, each recommended cutter is within `min_mm`
+  and `max_mm`, and with `step_down` is no wider than that of the channel that it comes `from`.
 - The last cavity is full when the machine has delivered the mold's volume, within the tolerance.
   If the design is stopped part way, the mold holds what has been delivered so far. If not, the exit
   code is 4.
@@ -184,5 +201,7 @@ times as they come back, and it's only tested that those are the right design's.
 - A design's times don't depend on its neighbors, or on whether it's dropped later.
 - The search recommends the same design as one that drops none (src/plain_search.tests), and the
   first of equal designs wins. "Tried all" means each design that the file allows, once.
+- With `step_down`, each design that's bred steps down and is new, up to the very last one, and a
+  mold is refused for it just when no design steps down.
 - Parsing the file, refusing a bad one, the default goals, the printed report, and how good a
   design the search finds.
