@@ -1,9 +1,9 @@
 # Notes
 
 ## Open questions
-- **What if no design steps down,** since a channel's `min_mm` needs a wider cutter than some channel
-  on its way from the sprue may have? Here that's bad input, as when no cutter fits a channel. The
-  exit code is 2, and the message names the channel and `step_down`.
+- **What if no design steps down,** since a channel's `min_mm` needs a wider cutter than some
+  channel on its way from the sprue may have? Here that's bad input, as when no cutter fits a
+  channel. The exit code is 2, and the message names the channel and `step_down`.
 
 ## Rules that must always hold
 1. I own a cutter for every diameter that I'm told to cut, and it's within the channel's limits.

@@ -143,7 +143,7 @@ pub spec fn Mold.is_stepped_from(self, design: [Size], first: Int) -> Bool {
   }
 }
 
-pub spec fn is_no_wider(a: [Size], b: [Size]) -> Bool {
+spec fn is_no_wider(a: [Size], b: [Size]) -> Bool {
   a.size == b.size and every at in 0..a.size { a[at] <= b[at] }
 }
 

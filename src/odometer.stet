@@ -1,5 +1,5 @@
 // Counts through every design that a mold allows, with the first channel changing fastest.
-import ./mold { Mold, is_no_wider }
+import ./mold { Mold }
 import ./passage { Design }
 import ./trial
 
