@@ -138,45 +138,46 @@ If several cavities are within the tolerance of being last, the worst of them co
 The proofs start from the file once it's parsed, and end at the numbers that the report is made
 from. They cover runs that give an answer, and don't show that every run does.
 
+They take the program's own filling times and shares as given. That those match a plain version's
+is only tested. So is the work that's shared among the cores: that the right designs are handed out,
+and that each gets its own times back.
+
 **Proved:**
 - Every recommended diameter is in the file's list of cutters.
-- The cutters that a channel may have are just those within its `min_mm` and `max_mm`. With
-  `step_down`, it loses those that are wider than any that its feeder may have, and that rules out
-  no design that steps down.
-- The count through all designs starts at the first one that counts, and each step goes to the very
-  next, so it skips none and repeats none. That a search takes just as many steps as there are
-  designs is only tested.
-- The recommended design's peak is within the file's limit, and so is any holding pressure.
-- With no switch, that peak is the most that a late cavity
-  needs to take the whole flow, through its route in the file with the recommended cutters, and
-  through its own wall. A cavity is late if none fills after it, or it fills in the last 0.25% of
-  the shot. Reading the melt's curve, working out the shot's time, that the cavity that's really
-  last is among the late ones, and that no earlier moment needs more pressure, are only tested.
+- A channel may have just the cutters within its `min_mm` and `max_mm`. With `step_down`, it loses
+  those that are wider than any that its feeder may have, which rules out no design that steps down.
+- "Tried all" means that each design that counts was tried once. What's proved is that the counter
+  starts at the first design, and that each step goes to the very next. That the search follows the
+  counter to its end, and tries each design on the way, is only tested.
+- The recommended design's peak is within the file's limit, and so is any holding pressure. That the
+  filling never needs more pressure than this peak is only tested, and so is reading the melt's
+  curve.
+- With no switch, the peak is the most that a late cavity needs to take the whole flow, through its
+  channels as recommended and its own wall. A cavity is late if none fills after it, or it fills in
+  the last 0.25% of the shot. Working out the shot's time is only tested.
 - With a switch, the peak is the holding pressure or the most that any cavity's route needs, given
-  how full the vector code says that each passage is, and its flow. That those are right for a
-  switch that's 0.25% late, and that no earlier moment needs more, are only tested.
+  each passage's flow and how full it is. That those are right for a switch that's 0.25% late is
+  only tested.
 - The waste is the volume of the channels as recommended, "first to last" is the gap between the
   earliest and latest filling times, and a short shot's gap is its largest share less its smallest.
-- Over the whole search, no design that was filled and is within the limit is better than the one
-  that's recommended. If none is recommended, every design tried was filled, and was over the limit.
-- No dropped design could have been better, whatever times its other cavities would have had, so
-  long as its shot ended within the tolerance. That's judged from its waste, and from when one
-  cavity filled, or its short shot's gap, if it was dropped part way.
-- Once the vector code counts a cavity as full, its flow is 0, and no later round changes what it
-  holds or when it filled. That it's counted as full at the right moment is only tested.
-- When the winner is filled through the switch, no step has more than the machine's flow at the
-  sprue, and a cavity that's counted as full has no flow and keeps its filling time.
-- Filling a design always ends, since its rounds are limited. That the limit is never reached is
-  only tested. If it were, the exit code would be 4.
-
-The proofs can't see the work that's shared among the cores. So they take each design's filling
-times as they come back, and it's only tested that those are the right design's.
+- No design that was tried, and is within the limit, is better than the one that's recommended. That
+  includes a design that was dropped early, so long as its shot would have ended on time, within the
+  tolerance. If the goal is missed, "better" means only a smaller gap in time or share, even one
+  that's smaller just by rounding. A design that's really as even may then waste much less.
+- If no design is recommended, each one that was tried was filled, and was over the limit. The
+  "lowest peak" in that message is only tested.
+- A cavity that's counted as full has no flow, and keeps its plastic and its filling time. That it's
+  counted as full at the right moment is only tested.
+- When the winner is filled through the switch, the flow at the sprue is never more than the
+  machine's.
+- Filling a design always ends, since its steps are limited. That the limit is never reached is only
+  tested. If it were, the exit code would be 4.
 
 **Checked as it runs:**
-- Each design that's filled to the end keeps to its channels' cutters, and steps down if it must,
-  and as many designs come back from the cores as were asked for. If not, the program panics, with
-  exit code 101. It's proved that with the first check, each recommended cutter is within `min_mm`
-  and `max_mm`, and with `step_down` is no wider than that of the channel that it comes `from`.
+- Each recommended cutter is within its channel's `min_mm` and `max_mm`, and with `step_down` is no
+  wider than that of the channel that it comes `from`. Each design is checked before it can win, and
+  it's proved that this check is enough. If it fails, the program panics, with exit code 101.
+- As many designs come back from the cores as were asked for. If not, the exit code is 101 too.
 - The last cavity is full when the machine has delivered the mold's volume, within the tolerance.
   If the design is stopped part way, the mold holds what has been delivered so far. If not, the exit
   code is 4.
@@ -200,7 +201,7 @@ times as they come back, and it's only tested that those are the right design's.
 - Each cavity gets its volume, and no more.
 - A design's times don't depend on its neighbors, or on whether it's dropped later.
 - The search recommends the same design as one that drops none (src/plain_search.tests), and the
-  first of equal designs wins. "Tried all" means each design that the file allows, once.
+  first of designs whose numbers are exactly equal wins.
 - With `step_down`, each design that's bred steps down and is new, up to the very last one, and a
   mold is refused for it just when no design steps down.
 - Parsing the file, refusing a bad one, the default goals, the printed report, and how good a
