@@ -69,3 +69,71 @@ two take 26 s and 9 s.
 2. **If no design meets the goal, should waste count among designs that are about as even?** Today
    any smaller spread wins, however much it wastes, even if the gain is far below the tolerance.
    Bug 1 is the case in which there's no gain at all.
+
+## 2027-01-09, a second look at the same code (657b4a8)
+One more bug, and two more rules for the owner to look at. The review above checked the choice where
+all designs are tried. This one looked mostly at the search that breeds them, and at large molds.
+
+### What was tried
+- The default search against trying every design, on 79 molds of three or four cavities that have
+  100,000 to 4,000,000 designs. At three limits each, one just over the lowest peak, it did as well
+  as the full list. It also found the same lowest peak.
+- The same mold at several limits, with 4 to 64 cavities, laid out as trees, stars and fishbones.
+  That found bug 3.
+- 7,400 fixed designs of 8 to 128 cavities, half with jagged melt curves. Reordering the file,
+  cutting each channel in two, or adding a switch that never slows the flow moved no time by a tenth
+  of the tolerance. The first two left the peak as it was. With holds of 1 to 60 MPa, none failed
+  or took over 10 s.
+- 600 molds with tiny cavities, of which 274 were touchy (up to 1,300 times), against an exact
+  formula for one fork. Each share was right to the printed digit.
+- Bad `--designs` values, a folder, a link, a pipe, closed input and output, a full disk, Chinese
+  names, 751 cutters, a curve of 100,000 points, and one to four cores. All were handled well.
+
+### Bug 3: with a switch, a stronger machine can get a wildly unbalanced design
+The input is the project's own 32-cavity mold, with README.md's switch. Take `family_mold` from
+slow/load.sh, and change only the limit, from 160 to 200 MPa:
+
+```sh
+switch='"switch":{"at_percent":98,"hold_mpa":60}'
+family_mold 32 | sed "s/:160}/:200,$switch},\"step_down\":true/" | tmp/main -
+```
+
+**The right answer** has a gap of about 6 points or less. At 160 MPa, the program recommends a
+design that's 5.9 apart and needs just 60 MPa. Fixing the channels at those cutters shows that it's
+allowed at 200 MPa too, with the same gap. When the goal is missed, the smallest gap should win,
+whatever it wastes.
+
+**The program** recommends a design that's **63.4 points apart**. One cavity is full while another
+is at 36.6%, and they fill from 0.80 to 1.99 s. It does say "NOT within", but it says that of 5.9
+too, and the reader would conclude that this mold can't be balanced. README.md says only that the
+search "may miss the very best". `--designs 300000` gets 5.5.
+
+It isn't one unlucky run, and it doesn't need `step_down`. These are the gaps with that switch and
+the default `--designs`:
+
+| Mold | `step_down` | 110 MPa | 160 MPa | 200 MPa | 250 MPa |
+|-|-|-|-|-|-|
+| `family_mold 32` | true | 5.8 | 5.9 | **63.4** | **63.3** |
+| `family_mold 32` | false | 3.3 | 5.5 | **19.6** | **36.0** |
+| `family_mold 64` | true | not run | **46.5** | **71.6** | **88.2** |
+| `family_mold 64` | false | not run | 8.7 | 12.2 | **23.1** |
+
+A fishbone of 32 identical cavities is worse. Use the example's cutters and melt, 192 cm3/s, that
+switch and `step_down`. A 60 mm sprue feeds two rows of eight 40 mm channels, end to end. Each of
+those also feeds two 30 mm runners, each with a 1 mm long gate and a 6 cm3 cavity, whose wall is
+2 mm thick and 54 mm long. At 120 MPa the gap is 6.5, and at 200 MPa it's **96.0**.
+
+Smaller molds suffer less. A fishbone of 16 unequal cavities went from 3.1 at 120 MPa to 28.0 at
+200. Of 50 random trees of 12 or 16 cavities, 11 met the goal at 100 MPa and missed it at 200. None
+of 75 with 4 to 8 cavities did. With no switch the effect is milder: the worst that I saw was
+0.028 s at 160 MPa against 0.101 s at 400, with 32 cavities.
+
+### For the owner to decide
+3. **Should the report warn when a design shears the melt far beyond the curve's last point?**
+   NOTES.md says that the curve goes on at its last slope, but README.md and the report don't. Give
+   the example only its first three points, which end at 1,000 per second. It's told "0.0063 s,
+   within the 0.0122 s goal", with gates that run at over ten times that shear. With all five
+   points, those same cutters fill 0.0496 s apart, four times the goal.
+4. **Should a near miss get another decimal place?** `family_mold 16`, with the switch above, a
+   limit of 110 MPa and no `step_down`, is told "2.0% apart at the switch, NOT within the 2% goal".
+   The verdict goes by the unrounded gap, so the line seems to contradict itself.
