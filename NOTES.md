@@ -1,9 +1,7 @@
 # Notes
 
 ## Open questions
-- **What if no design steps down,** since a channel's `min_mm` needs a wider cutter than some
-  channel on its way from the sprue may have? Here that's bad input, as when no cutter fits a
-  channel. The exit code is 2, and the message names the channel and `step_down`.
+None.
 
 ## Rules that must always hold
 1. I own a cutter for every diameter that I'm told to cut, and it's within the channel's limits.
@@ -26,6 +24,8 @@
 - If no design fills together, the closest is still recommended, and the report says "NOT within".
 - A verdict makes no allowance for the tolerance.
 - A cavity that's full just as the machine switches counts as "at the switch".
+- With no switch, a cavity that's nearly last is charged the whole flow even if it has an exact twin,
+  since a runner that's cut 0.01 mm over would leave it that flow.
 - The switch goes by the plastic delivered, even if a starved channel isn't full by then.
 - If the mold would be full before a switch that's 0.25% later, the peak is the pressure at the end
   of such a shot, when the last cavity takes the whole flow, or shares it with an exact twin. If the
