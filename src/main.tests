@@ -431,6 +431,63 @@ test "a step_down that's neither true nor false is refused by name" with scenari
   })
 }
 
+test "a gap that just misses the goal gets the place that shows it" with scenarios {
+  var file = gated_file([("lid", 5.21), ("tray", 5.1)], 96.0, 55.0)
+  file.machine.max_pressure_mpa = 100.0
+  stdout = """
+    Tried the only design.
+
+    Channel    Cutter
+    sprue        4 mm
+    lid gate     1 mm
+    tray gate    1 mm
+
+    Order  Cavity  Short shot   Full at
+        1  tray         97.0%  1.0830 s
+        2  lid          95.0%  1.0940 s
+
+    Short shot     2.05% apart at the switch, NOT within the 2% goal
+    Switch         1.0527 s, to 55 MPa
+    Peak pressure  55.00 MPa, limit 100 MPa
+    Waste          0.630 cm3, 5.8% of the shot
+    Tolerance      0.0027 s on each time
+
+    """
+  with_tool(() => { expect run_on(file) == CommandResult { stdout } })
+}
+
+test "a gap that just meets the goal isn't rounded up past it" with scenarios {
+  var file = gated_file([("lid", 5.25), ("tray", 5.1)], 96.0, 55.0)
+  file.together_percent = 2.79
+  with_tool(() => {
+    expect run_on(file).stdout.contains("2.78% apart at the switch, within the 2.79% goal")
+  })
+}
+
+test "with no switch, a near miss adds a place to both times on its line" with scenarios {
+  var file = lid_and_tray_file()
+  (file.cutters_mm, file.step_down, file.together_s) = ([3.0, 4.0], none, 0.05276)
+  stdout = """
+    Tried all 8 designs.
+
+    Channel  Cutter
+    sprue      3 mm
+    left       3 mm
+    right      4 mm
+
+    Order  Cavity   Full at
+        1  lid     1.2454 s
+        2  tray    1.2982 s
+
+    First to last  0.05279 s, NOT within the 0.05276 s goal
+    Peak pressure  18.02 MPa, limit 100 MPa
+    Waste          0.982 cm3, 7.6% of the shot
+    Tolerance      0.0032 s on each time
+
+    """
+  with_tool(() => { expect run_on(file) == CommandResult { stdout } })
+}
+
 fn number(word: Str) -> F64 { word.to_float() else panic("{word} isn't a number") }
 
 // The words of each row in one of the report's tables, with its heading.
