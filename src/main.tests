@@ -539,6 +539,7 @@ fn expect_true_report(file: MoldFile, printed: Str) {
       .is_near(times[times.size - 1] - times[0], min(0.2 * tolerance_s, 2e-4))
   }
 
+  _ = expect_figures_to_agree(printed)
   (peak_mpa, limit_mpa) = (number(peak_row[2]), number(peak_row[5]))
   expect shot.peak_mpa <= peak_mpa * (1.0 + 1e-4)
   expect peak_mpa <= limit_mpa and limit_mpa == file.machine.max_pressure_mpa
@@ -568,4 +569,44 @@ test "what's printed for a random mold is true of its file" (seed: u32, kind: Ki
     expect result.exit_code == 0
     expect_true_report(file, result.stdout)
   })
+}
+
+// Reads the verdict's line as the mold maker does, and returns the spread's decimal places.
+fn expect_figures_to_agree(printed: Str) -> Int {
+  line = rows_of(printed, 3)[0]
+  figures = line.map(word => "{word.trim_suffix("%")}").filter(word => word.to_float() is not none)
+  [spread, goal] = figures else panic("it has two figures")
+  expect (number(spread) > number(goal)) == line.has("NOT")
+  if line[0] == "First" { expect places_in(spread) == places_in(goal) }
+  places_in(spread)
+}
+
+fn places_in(figure: Str) -> Int { (figure.cut('.').1 else "").size }
+
+// The report on a mold's widest design, and that design's spread.
+fn report_on_widest(file: MoldFile) -> (Text, F64) {
+  advice = search.advise(file, 1)
+  chosen = advice.recommended else panic("the widest design can be run")
+  (report.text(advice, chosen), chosen.outcome.spread)
+}
+
+test "the figures agree with the verdict, however near the goal is" (seed: u32, kind: Kind) {
+  has_switch = each(false, true)
+  var file = any_runnable_file(seed, kind, has_switch, false), rng = random.new(seed)
+  spread = report_on_widest(file).1
+  nudge = spread * F64(0.1).powi(rng.between(1, 16))
+  for goal in [0.0, 1e-300, spread, spread - nudge, min(spread + nudge, 100.0)] {
+    if has_switch { file.together_percent = goal } else { file.together_s = goal }
+    printed = report_on_widest(file).0
+    expect printed.contains("NOT within") == (spread > goal)
+    places = expect_figures_to_agree(printed)
+
+    // No place is added that isn't needed.
+    usual_places = if has_switch { 1 } else { places_in(rows_of(printed, 3)[3][1]) }
+    expect places >= usual_places
+    for fewer in usual_places..places {
+      shown_goal = if has_switch { goal } else { number(goal.to_fixed(fewer)) }
+      expect (number(spread.to_fixed(fewer)) > shown_goal) != (spread > goal)
+    }
+  }
 }
