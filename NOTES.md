@@ -1,7 +1,10 @@
 # Notes
 
 ## Open questions
-None.
+- **Should the places that a near miss adds be exact?** Here they're those of the spread that the
+  design was judged by, which is only good to the tolerance. So a mold whose exact spread is
+  0.052791 s is shown as 0.05278 s, and not 0.05279 s. A finer figure could fall on the other side
+  of the goal from the one that the choice went by.
 
 ## Rules that must always hold
 1. I own a cutter for every diameter that I'm told to cut, and it's within the channel's limits.
@@ -16,6 +19,7 @@ None.
 7. With `step_down`, I'm never told to cut a channel wider than the one that feeds it.
 8. "Tried all" means that each design that counts was tried once. With `step_down`, only those that
    step down count.
+9. The printed spread and goal never contradict the verdict.
 
 ## Other rules
 - The same file and `--designs` always give the same answer. A larger `--designs` is a different

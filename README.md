@@ -36,6 +36,9 @@ Waste          3.275 cm3, 6.3% of the shot
 Tolerance      0.0032 s on each time
 ```
 
+If rounding would make the spread and the goal contradict the verdict, that line gets the fewest
+extra decimal places that make them agree with it.
+
 If a mold has at most 100,000 designs, all are tried. Otherwise the search breeds new designs from
 the best so far, and may miss the very best. `--designs N` sets another number. A design is dropped as soon
 as its waste, or a cavity that's full too early, shows that it can neither win nor be bred from.
@@ -177,6 +180,8 @@ and that each gets its own times back.
 - Each recommended cutter is within its channel's `min_mm` and `max_mm`, and with `step_down` is no
   wider than that of the channel that it comes `from`. Each design is checked before it can win, and
   it's proved that this check is enough. If it fails, the program panics, with exit code 101.
+- The spread and the goal, read back as they're printed, agree with the verdict. That no needless
+  place is added is only tested.
 - As many designs come back from the cores as were asked for. If not, the exit code is 101 too.
 - The last cavity is full when the machine has delivered the mold's volume, within the tolerance.
   If the design is stopped part way, the mold holds what has been delivered so far. If not, the exit

@@ -73,16 +73,32 @@ fn spread_row(mold: Mold, outcome: Outcome, error_s: F64) -> List<Text> {
   verdict = if outcome.spread <= mold.together { "within" } else { "NOT within" }
   match outcome.reading {
     :whole(_) => {
-      (spread, goal) = (seconds(outcome.spread, error_s), seconds(mold.together, error_s))
-      ["First to last", "{spread}, {verdict} the {goal} goal"]
+      (spread, goal) = spread_and_goal(mold, outcome.spread, time_places(error_s))
+      ["First to last", "{spread} s, {verdict} the {goal} s goal"]
     }
     :short(shot, _) => {
-      (gap, moment) =
-        (outcome.spread.to_fixed(1), if shot.is_before_switch { "before" } else { "at" })
-      ["Short shot", "{gap}% apart {moment} the switch, {verdict} the {mold.together}% goal"]
+      (gap, goal) = spread_and_goal(mold, outcome.spread, 1)
+      moment = if shot.is_before_switch { "before" } else { "at" }
+      ["Short shot", "{gap}% apart {moment} the switch, {verdict} the {goal}% goal"]
     }
   }
 }
+
+// Adds decimal places until the two figures agree with the verdict. A short shot's goal is shown as
+// it was given.
+fn spread_and_goal(mold: Mold, spread: F64, usual_places: Int) -> (Text, Text) {
+  claim (as_read(result.0) <= as_read(result.1)) == (spread <= mold.together)
+
+  var places = usual_places
+  loop {
+    figure = spread.to_fixed(places)
+    goal = if mold.switch is none { mold.together.to_fixed(places) } else { "{mold.together}" }
+    if (as_read(figure) <= as_read(goal)) == (spread <= mold.together) { return (figure, goal) }
+    places += 1
+  }
+}
+
+fn as_read(figure: Str) -> F64 { figure.to_float() else panic("a figure is a finite number") }
 
 // The holding pressure may make a shot last longer than the machine's flow would.
 fn tolerance_s(mold: Mold, chosen: Recommendation) -> F64 {
@@ -98,9 +114,9 @@ fn tolerance_s(mold: Mold, chosen: Recommendation) -> F64 {
 fn places_to_show(amount: F64) -> Int { 1 - Int(amount.log10().floor()) }
 
 // Rounding takes at most a twentieth of the tolerance.
-fn seconds(time_s: F64, error_s: F64) -> Text {
-  "{time_s.to_fixed(max(4, places_to_show(error_s)))} s"
-}
+fn time_places(error_s: F64) -> Int { max(4, places_to_show(error_s)) }
+
+fn seconds(time_s: F64, error_s: F64) -> Text { "{time_s.to_fixed(time_places(error_s))} s" }
 
 // A pressure is never shown as less than it is. A holding pressure such as 64.4 needs no rounding,
 // though a hundred times its F64 is just over a whole number.
