@@ -2,6 +2,7 @@
 import random
 import server/scenarios { CommandResult, run_command }
 import ./generated { Kind }
+import ./melt
 import ./mold_file { CavityEntry, ChannelEntry, MoldFile, Switch }
 import ./plain
 import ./samples { fork_json }
@@ -487,6 +488,55 @@ test "with no switch, a near miss adds a place to both times on its line" with s
 
     """
   with_tool(() => { expect run_on(file) == CommandResult { stdout } })
+}
+
+// The tray's gate runs at 39,931 /s, and the lid's at 32,858 /s.
+fn sheared_file(last_shear_per_s: F64) -> MoldFile {
+  var file = gated_file([("lid", 4.0), ("tray", 8.4)], 90.0, 20.0)
+  (file.machine.switch, file.machine.max_pressure_mpa) = (none, 100.0)
+  file.cutters_mm.push(1.2)
+  file.channels[1].max_mm = 1.0
+  file.channels[2].min_mm = 1.2
+  file.melt.push(melt.Point { shear_per_s: last_shear_per_s, viscosity_pa_s: 100.0 })
+  file
+}
+
+test "the report ends with a warning if a channel runs beyond the melt's curve" with scenarios {
+  (last_shear_per_s, warning) = each(
+    (10_000.0, "Melt curve     ends at 10,000 /s, but tray gate runs at 39,931 /s\n"),
+    (39_929.5, "Melt curve     ends at 39,930 /s, but tray gate runs at 39,931 /s\n"),
+    (40_000.0, ""),
+  )
+  usual = """
+    Tried the only design.
+
+    Channel    Cutter
+    sprue        4 mm
+    lid gate     1 mm
+    tray gate  1.2 mm
+
+    Order  Cavity   Full at
+        1  lid     1.2925 s
+        2  tray    1.3030 s
+
+    First to last  0.0105 s, within the 0.0124 s goal
+    Peak pressure  27.61 MPa, limit 100 MPa
+    Waste          0.630 cm3, 4.8% of the shot
+    Tolerance      0.0033 s on each time
+
+    """
+  with_tool(() => {
+    expect run_on(sheared_file(last_shear_per_s)) == CommandResult { stdout: usual + warning }
+  })
+}
+
+// The second gate is half as wide again, for 1.5 cubed times the plastic.
+test "of channels whose shear is equal but for rounding, the warning names the first" {
+  var file = sheared_file(1000.0)
+  volume_cm3 = F64(each(1..30)) / 10.0
+  file.cutters_mm = [1.0, 1.5, 4.0]
+  (file.cavities[0].volume_cm3, file.cavities[1].volume_cm3) = (volume_cm3, 3.375 * volume_cm3)
+  expect report_on_widest(file).0.ends_with("but lid gate runs at 23,282 /s\n")
 }
 
 fn number(word: Str) -> F64 { word.to_float() else panic("{word} isn't a number") }
