@@ -1,4 +1,5 @@
 // These tests run the real main on a simulated machine.
+import math { pi }
 import random
 import server/scenarios { CommandResult, run_command }
 import ./generated { Kind }
@@ -547,11 +548,37 @@ fn rows_of(printed: Str, position: Int) -> List<List<Text>> {
   lines.map(line => line.words().map(word => "{word}"))
 }
 
+fn fed_cm3(file: MoldFile, name: Str) -> F64 {
+  file.cavities.filter(it => it.from == name).sum(it => F64(it.volume_cm3))
+    + file.channels.filter(it => it.from == name).sum(it => fed_cm3(file, it.name))
+}
+
+// `warning` is all that follows the words "Melt curve", if the report has them.
+fn expect_true_warning(file: MoldFile, diameters_mm: [F64], warning: Str?) {
+  shears = List.filled_by(diameters_mm.size, at => {
+    part = fed_cm3(file, file.channels[at].name) / fed_cm3(file, file.channels[0].name)
+    32.0 * part * file.machine.flow_cm3_per_s / (pi * (diameters_mm[at] / 10.0).powi(3))
+  })
+
+  highest = shears.max() else panic("it has a sprue")
+  last = file.melt[file.melt.size - 1].shear_per_s
+  expect (warning is not none) == (file.melt.size > 1 and highest > last)
+
+  words = (warning else return).words().map(word => word.replace(",", ""))
+  ["ends", "at", end, "/s", "but", name, "runs", "at", shear, "/s"] =
+    words.map(word => word[..]) else panic("it has those words")
+  first = shears.find_where(other => other.is_near(highest, 1e-12 * highest)) else panic("it's one")
+  expect name == file.channels[first].name
+  expect number(end) == last.round() and number(shear).is_near(highest, 0.5 + 1e-14 * highest)
+}
+
 // Judges a report by the file and the plain version alone. Rounding gets no extra allowance in a
 // filling time, and may move any other number by only a small part of what it's measured against.
 fn expect_true_report(file: MoldFile, printed: Str) {
-  (cutters, filling, summary) = (rows_of(printed, 1), rows_of(printed, 2), rows_of(printed, 3))
-  [peak_row, waste_row, tolerance_row] = summary.last_items(3) else panic("it has those lines")
+  (usual, warning) = printed.cut_text("Melt curve ")
+  (cutters, filling, summary) = (rows_of(usual, 1), rows_of(usual, 2), rows_of(usual, 3))
+  [peak_row, waste_row, tolerance_row] =
+    summary[if file.machine.switch is none { 1 } else { 2 }..] else panic("it has those lines")
   expect cutters[1..].map(row => row[0]) == file.channels.map(channel => "{channel.name}")
   diameters_mm = cutters[1..].map(row => number(row[1]))
   for at, diameter in diameters_mm {
@@ -561,6 +588,7 @@ fn expect_true_report(file: MoldFile, printed: Str) {
   }
 
   if file.step_down == true { expect generated.steps_down(file, diameters_mm) }
+  expect_true_warning(file, diameters_mm, warning)
 
   shot = plain.fill(file, diameters_mm)
   (tolerance_s, stated_s) = (0.0025 * shot.duration_s, number(tolerance_row[1]))
@@ -611,6 +639,17 @@ fn any_runnable_file(seed: u32, kind: Kind, has_switch: Bool, steps_down: Bool) 
   if has_switch { generated.add_switch(edit rng, edit file, limit_mpa) }
   file.machine.max_pressure_mpa = max(limit_mpa, file.machine.switch?.hold_mpa else 0.0)
   file
+}
+
+test "a random mold is warned just when its melt's curve stops short" (seed: u32, kind: Kind) {
+  var file = any_runnable_file(seed, kind, each(false, true), false)
+  file.machine.max_pressure_mpa = 1e30
+  while not file.melt.is_empty() {
+    printed = report_on_widest(file).0
+    diameters_mm = rows_of(printed, 1)[1..].map(row => number(row[1]))
+    expect_true_warning(file, diameters_mm, printed.cut_text("Melt curve ").1)
+    _ = file.melt.pop()
+  }
 }
 
 test "what's printed for a random mold is true of its file" (seed: u32, kind: Kind) with scenarios {
