@@ -39,9 +39,10 @@
   come in the same order as they do without `step_down`.
 - The sprue and the gates are channels like any other, so they take their diameters from the
   cutters, count as waste, and step down with the rest.
-- The melt's curve is straight between its points on log-log paper, level below the first, and goes
-  on at its last slope. It's refused if viscosity rises, or falls more than 7.9-fold for tenfold
-  shear, since the flow then has no clear balance.
+- The melt's curve is refused if viscosity rises, or falls more than 7.9-fold for tenfold shear,
+  since the flow then has no clear balance.
+- The "Melt curve" line goes by the shear before it's rounded, so its two figures can be the same.
+  Of channels whose shears agree to 12 digits, it names the file's first.
 - Numbers far outside any real mold's are refused, with their range, so that the lanes' 32-bit
   floats hold them. So is an unknown field.
 - Pressures are shown rounded up, but a recommended design's is never shown as over the limit.

@@ -134,6 +134,17 @@ proportion to how full it is. The curve is read as apparent viscosity against ap
 the wall. The melt doesn't cool, heat, compress or lose pressure at corners, so check a thin or slow
 part with a trial shot.
 
+The curve is straight between its points on log-log paper, and level below the first. Past the last
+point it goes on at its last slope, which is a guess. So if a recommended channel shears the melt
+faster than that point, the report ends with a line that names the one that shears it most:
+
+    Melt curve     ends at 10,000 /s, but tray gate runs at 39,931 /s
+
+That shear is an estimate, 32 × flow / (π × diameter³), where the flow is the machine's times the
+part of the cavities' volume that the channel feeds. The real flow changes as the mold fills, and is
+higher once other cavities are full. The line affects neither the choice nor the exit code. A curve
+of one point means a melt that doesn't thin, and never gets it.
+
 With no switch, the peak pressure comes at the very end, when the last cavity takes the whole flow.
 If several cavities are within the tolerance of being last, the worst of them counts.
 
@@ -209,5 +220,5 @@ and that each gets its own times back.
   first of designs whose numbers are exactly equal wins.
 - With `step_down`, each design that's bred steps down and is new, up to the very last one, and a
   mold is refused for it just when no design steps down.
-- Parsing the file, refusing a bad one, the default goals, the printed report, and how good a
-  design the search finds.
+- Parsing the file, refusing a bad one, the default goals, the printed report with its warning about
+  the melt's curve, and how good a design the search finds.

@@ -172,6 +172,19 @@ pub fn Mold.widen_feeders(self, edit design: [Size]) {
 
 pub fn Mold.cavities_cm3(self) -> F64 { @cavities.sum(cavity => F64(cavity.volume_cm3)) }
 
+// Each channel's flow in cm3/s, if each cavity got flow in proportion to its volume.
+pub fn Mold.balanced_flows(self) -> List<F64> {
+  total_cm3 = @cavities_cm3()
+  var flows = List.filled(@channels.size, 0.0)
+  for cavity in @cavities {
+    for channel in cavity.route {
+      flows[channel] += @flow_cm3_per_s * cavity.volume_cm3 / total_cm3
+    }
+  }
+
+  flows
+}
+
 pub fn Mold.smallest_cavity_cm3(self) -> F64 {
   @cavities.map(cavity => F64(cavity.volume_cm3)).min() else panic("a mold has a cavity")
 }

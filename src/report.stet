@@ -5,6 +5,7 @@ import ./mold { Mold }
 import ./outcome { Outcome }
 import ./passage
 import ./search { Advice, Recommendation }
+import ./shear
 
 pub fn text(advice: Advice, chosen: Recommendation) -> Text {
   [
@@ -66,7 +67,17 @@ fn summary(mold: Mold, chosen: Recommendation) -> Text {
   rows.push(["Peak pressure", "{peak_within(outcome.peak_mpa, limit)} MPa, limit {limit} MPa"])
   rows.push(["Waste", "{waste} cm3, {percent.to_fixed(1)}% of the shot"])
   rows.push(["Tolerance", "{seconds(error_s, error_s)} on each time"])
+  if shear.beyond_curve(mold, outcome.design) is some(excess) {
+    (end, name) = (per_second(excess.curve_end_per_s), mold.channels[excess.channel].name)
+    rows.push(["Melt curve", "ends at {end}, but {name} runs at {per_second(excess.shear_per_s)}"])
+  }
+
   unicode.format_table(rows, [])
+}
+
+fn per_second(shear_per_s: F64) -> Text {
+  whole = shear_per_s.round().to_int() else panic("the file's ranges keep a shear below 1e13")
+  "{whole.with_commas()} /s"
 }
 
 fn spread_row(mold: Mold, outcome: Outcome, error_s: F64) -> List<Text> {

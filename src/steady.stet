@@ -19,13 +19,10 @@ pub type Model {
 }
 
 pub fn Model.new(mold: Mold) -> Model {
-  total_cm3 = mold.cavities.sum(cavity => F64(cavity.volume_cm3))
-  var flows = List.filled(mold.channels.size, 0.0), cavities_fed = List.filled(flows.size, 0)
+  flows = mold.balanced_flows()
+  var cavities_fed = List.filled(flows.size, 0)
   for cavity in mold.cavities {
-    for channel in cavity.route {
-      flows[channel] += mold.flow_cm3_per_s * cavity.volume_cm3 / total_cm3
-      cavities_fed[channel] += 1
-    }
+    for channel in cavity.route { cavities_fed[channel] += 1 }
   }
 
   stride = mold.cutters_mm.size + window_size
