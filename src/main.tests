@@ -433,6 +433,109 @@ test "a step_down that's neither true nor false is refused by name" with scenari
   })
 }
 
+fn missed_goal_file(take cutters_mm: List<mold_file.Thickness>, tray_cm3: F64) -> MoldFile {
+  var file = lid_and_tray_file()
+  (file.cutters_mm, file.step_down, file.together_s) = (cutters_mm, none, none)
+  file.cavities[1].volume_cm3 = tray_cm3
+  file
+}
+
+test "a missed goal doesn't get a fat sprue for nothing" with scenarios {
+  stdout = """
+    Tried all 125 designs.
+
+    Channel  Cutter
+    sprue      3 mm
+    left       3 mm
+    right      4 mm
+
+    Order  Cavity   Full at
+        1  lid     1.2454 s
+        2  tray    1.2982 s
+
+    First to last  0.0528 s, NOT within the 0.0120 s goal
+    Peak pressure  18.02 MPa, limit 100 MPa
+    Waste          0.982 cm3, 7.6% of the shot
+    Tolerance      0.0032 s on each time
+
+    """
+  file = missed_goal_file([3.0, 4.0, 5.0, 6.0, 8.0], 8.0)
+  with_tool(() => { expect run_on(file) == CommandResult { stdout } })
+}
+
+test "nor does a short shot's missed goal" with scenarios {
+  var file = missed_goal_file([3.0, 4.0, 5.0, 6.0, 8.0], 8.0)
+  file.machine.switch = Switch { at_percent: 98.0, hold_mpa: 60.0 }
+  stdout = """
+    Tried all 125 designs.
+
+    Channel  Cutter
+    sprue      3 mm
+    left       3 mm
+    right      4 mm
+
+    Order  Cavity  Short shot   Full at
+        1  lid         100.0%  1.2454 s
+        2  tray         93.4%  1.2982 s
+
+    Short shot     6.6% apart before the switch, NOT within the 2% goal
+    Switch         1.2742 s, to 60 MPa
+    Peak pressure  60.00 MPa, limit 100 MPa
+    Waste          0.982 cm3, 7.6% of the shot
+    Tolerance      0.0032 s on each time
+
+    """
+  with_tool(() => { expect run_on(file) == CommandResult { stdout } })
+}
+
+// The smallest spread is 0.0625 s, and the margin is 0.001027 s.
+test "a design that's just within the margin wins by wasting less" with scenarios {
+  var file = missed_goal_file([3.0, 4.0, 5.0], 6.27)
+  file.step_down = true
+  stdout = """
+    Tried all 14 designs.
+
+    Channel  Cutter
+    sprue      4 mm
+    left       3 mm
+    right      4 mm
+
+    Order  Cavity   Full at
+        1  tray    1.0728 s
+        2  lid     1.1362 s
+
+    First to last  0.0634 s, NOT within the 0.0103 s goal
+    Peak pressure  18.28 MPa, limit 100 MPa
+    Waste          1.092 cm3, 9.6% of the shot
+    Tolerance      0.0028 s on each time
+
+    """
+  with_tool(() => { expect run_on(file) == CommandResult { stdout } })
+}
+
+test "a design that's just beyond the margin loses, though it wastes less" with scenarios {
+  stdout = """
+    Tried all 27 designs.
+
+    Channel  Cutter
+    sprue      3 mm
+    left       4 mm
+    right      5 mm
+
+    Order  Cavity   Full at
+        1  lid     1.1145 s
+        2  tray    1.1760 s
+
+    First to last  0.0615 s, NOT within the 0.0103 s goal
+    Peak pressure  13.32 MPa, limit 100 MPa
+    Waste          1.500 cm3, 12.8% of the shot
+    Tolerance      0.0029 s on each time
+
+    """
+  file = missed_goal_file([3.0, 4.0, 5.0], 6.26)
+  with_tool(() => { expect run_on(file) == CommandResult { stdout } })
+}
+
 test "a gap that just misses the goal gets the place that shows it" with scenarios {
   var file = gated_file([("lid", 5.21), ("tray", 5.1)], 96.0, 55.0)
   file.machine.max_pressure_mpa = 100.0
