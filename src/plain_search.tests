@@ -21,9 +21,12 @@ pub fn search(mold: Mold, budget: Int) -> (Outcome?, F64) {
 
   lowest_peak_mpa = tried.map(outcome => F64(outcome.peak_mpa)).min() else panic("one is tried")
   runnable = tried.filter(outcome => outcome.peak_mpa <= mold.max_pressure_mpa)
-  together = runnable.filter(outcome => outcome.spread <= mold.together)
-  best = together.min_by(it => it.waste_cm3) else runnable.min_by(it => it.spread)
-  (best.map(it => it), lowest_peak_mpa)
+  least = runnable.map(outcome => F64(outcome.spread)).min() else return (none, lowest_peak_mpa)
+  cavities_cm3 = mold.cavities.sum(cavity => F64(cavity.volume_cm3))
+  margin = if mold.switch is none { 0.001 * (cavities_cm3 / mold.flow_cm3_per_s) } else { 0.1 }
+  widest = if least <= mold.together { mold.together } else { least + margin }
+  even = runnable.filter(outcome => outcome.spread <= widest)
+  (even.min_by(it => it.waste_cm3).map(it => it), lowest_peak_mpa)
 }
 
 // The first `count` designs, or all if there are fewer. The first channel changes fastest.

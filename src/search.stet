@@ -106,6 +106,15 @@ pub fn advise(file: MoldFile, budget: Budget) -> Advice {
     choice.is_winner(result.mold, result.recommended?.outcome, result.filled, result.dropped)
   }
 
+  // The harm: throwing more plastic away for a mold that's no more even.
+  claim if succeeds and result.recommended is some(chosen) {
+    every other in result.filled {
+      if other.peak_mpa <= file.machine.max_pressure_mpa and other.spread <= chosen.outcome.spread {
+        chosen.outcome.waste_cm3 <= other.waste_cm3
+      }
+    }
+  }
+
   mold = Mold(file)
   var search = Search { mold, bench: Bench(mold) }
   var tried_all = false
