@@ -14,7 +14,8 @@
 4. Each filling time is within 0.25% of the shot's time of what a plain version works out. Each
    share of a short shot is within half a point, except in the molds that README.md calls touchy.
 5. No design that was tried, and that my machine can run, is better than the one that I'm given.
-   With a switch, that's judged by the short shot's gap, and without one by time alone.
+   With a switch, that's judged by the short shot's gap, and without one by time alone. If the goal
+   is missed, spreads within the margin of the smallest are equally even, and the least waste wins.
 6. After the switch, the machine exceeds neither the holding pressure nor its flow.
 7. With `step_down`, I'm never told to cut a channel wider than the one that feeds it.
 8. "Tried all" means that each design that counts was tried once. With `step_down`, only those that
@@ -25,7 +26,7 @@
 - The same file and `--designs` always give the same answer. A larger `--designs` is a different
   search, and now and then finds a worse design.
 - A design counts as tried even if it's dropped early because it can't win.
-- If no design fills together, the closest is still recommended, and the report says "NOT within".
+- If no design fills together, one is still recommended, and the report says "NOT within".
 - A verdict makes no allowance for the tolerance.
 - A cavity that's full just as the machine switches counts as "at the switch".
 - With no switch, a cavity that's nearly last is charged the whole flow even if it has an exact twin,

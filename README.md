@@ -2,8 +2,9 @@
 
 Picks the cutters that make a family mold's unequal cavities fill together. It tries 100,000 choices
 of channel diameters, filling the mold under 16 at a time in SIMD lanes and on all cores. Of those
-within the machine's pressure limit, it recommends the one that fills most evenly. If several fill
-together, it takes the one that wastes least.
+that are within the machine's pressure limit and fill together, it recommends the one that wastes
+least. If none fills together, it takes the least waste among those within a margin of the smallest
+spread. The margin is 0.1% of the cavities' volume divided by the flow.
 
     stet build -o balance
     ./balance examples/remote.json
@@ -91,8 +92,9 @@ The times include that stage, and so does the shot's time, of which the toleranc
 
 The short shot is taken at the switch, or when the first cavity is full if that's sooner. It gives
 each cavity's share of its own volume, and the gap is the largest share less the smallest. The
-smallest gap wins, or the least waste among those within `together_percent`. The peak is the most
-pressure needed if the switch came 0.25% later, or `hold_mpa` if that's more.
+least waste wins among those within `together_percent`, or if there are none, among those at most
+0.1 points above the smallest gap. The peak is the most pressure needed if the switch came 0.25%
+later, or `hold_mpa` if that's more.
 
 Each share is good to half a point, unless the mold is **touchy: the channels from the sprue to some
 cavity hold more than 20 times what that cavity does.** A tiny shift in when melt reaches such a
@@ -176,8 +178,8 @@ and that each gets its own times back.
   earliest and latest filling times, and a short shot's gap is its largest share less its smallest.
 - No design that was tried, and is within the limit, is better than the one that's recommended. That
   includes a design that was dropped early, so long as its shot would have ended on time, within the
-  tolerance. If the goal is missed, "better" means only a smaller gap in time or share, even one
-  that's smaller just by rounding. A design that's really as even may then waste much less.
+  tolerance. If any meets the goal, so does the recommended one, and none of those wastes less.
+  Otherwise its spread is within the margin of the smallest, and none within that margin wastes less.
 - If no design is recommended, each one that was tried was filled, and was over the limit. The
   "lowest peak" in that message is only tested.
 - A cavity that's counted as full has no flow, and keeps its plastic and its filling time. That it's

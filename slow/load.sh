@@ -54,19 +54,19 @@ step_down=
 run 4 100000 2940326280
 run 8 100000 1659076895
 run 16 100000 2454941972
-run 32 100000 2955582943
+run 32 100000 512925412
 run 8 1000000 587985645
 
 switch='"switch":{"at_percent":98,"hold_mpa":60}'
 run 4 100000 3433849840 "$switch"
 run 8 100000 649626966 "$switch"
 run 16 100000 3194812153 "$switch"
-run 32 100000 3533681096 "$switch"
+run 32 100000 1384300474 "$switch"
 
 step_down='"step_down":true'
 run 4 100000 4195619106
 run 16 100000 2631041969
-run 32 100000 363424775
+run 32 100000 764018946
 run 4 100000 1859542113 "$switch"
 run 16 100000 1631875838 "$switch"
-run 32 100000 4089477117 "$switch"
+run 32 100000 3423538575 "$switch"

@@ -1,66 +1,173 @@
 // Which of the designs that were tried is the best.
+//
+// The least waste wins, among the designs that meet the goal. If none does, it wins among those
+// within a margin of the smallest spread. A later design may make that spread smaller, and so rule
+// out the leader but not the runner-up. So each design that might yet matter is kept on a
+// shortlist, in the order in which they were tried.
 import ./lanes
 import ./mold { Mold }
 import ./outcome { Dropped, Outcome, is_spread_of }
 import ./passage
 
-// A design is better if its cavities fill closer together. Once they count as filling together,
-// it's better if it wastes less.
-fn is_better(mold: Mold, a: Outcome, b: Outcome) -> Bool {
-  if a.spread <= mold.together and b.spread <= mold.together {
-    a.waste_cm3 < b.waste_cm3
-  } else {
-    a.spread < b.spread
-  }
-}
-
-// The same rule from the mold maker's side. Claims use it, so that they don't rest on `is_better`.
-pub spec fn is_no_worse(mold: Mold, chosen: Outcome, rival: Outcome) -> Bool {
+// The rule from the mold maker's side, where `least` is the smallest spread. Claims use it, so that
+// they don't rest on the shortlist.
+pub spec fn is_no_worse(mold: Mold, chosen: Outcome, rival: Outcome, least: F64) -> Bool {
   if rival.spread <= mold.together {
     chosen.spread <= mold.together and chosen.waste_cm3 <= rival.waste_cm3
   } else {
-    chosen.spread <= rival.spread
+    chosen.spread <= mold.together
+      or (least <= rival.spread
+        and chosen.spread <= least + mold.margin
+        and if rival.spread <= least + mold.margin { chosen.waste_cm3 <= rival.waste_cm3 })
   }
 }
 
 // Of the designs that were tried, none that the machine can run is better, or could have been. If
 // there's no winner, every design was filled, and was over the limit.
 pub spec fn is_winner(mold: Mold, best: Outcome?, filled: [Outcome], dropped: [Dropped]) -> Bool {
+  opaque
+
   limit = mold.max_pressure_mpa
   winner = best else return dropped.is_empty() and every other in filled { other.peak_mpa > limit }
-  winner.peak_mpa <= limit
-    and (any other in filled { identical(other, winner) })
-    and (every other in filled {
-      if other.peak_mpa <= limit { is_no_worse(mold, winner, other) }
-    })
-    and every other in dropped { is_sure_to_lose(mold, other, winner) }
-}
-
-pub spec fn is_sure_to_lose(mold: Mold, dropped: Dropped, leader: Outcome) -> Bool {
-  every rival: Outcome {
-    if dropped.could_end_as(mold, rival) { is_no_worse(mold, leader, rival) }
+  can_run_one_of(mold, winner, filled) and any evenest in filled {
+    evenest.peak_mpa <= limit and beats_all(mold, winner, evenest.spread, filled, dropped)
   }
 }
 
-// The widest spread with which a design that wastes this much could beat the leader, or none if it
-// can't.
-pub fn max_spread(mold: Mold, leader: Outcome, waste_cm3: F64) -> F64? {
+spec fn can_run_one_of(mold: Mold, outcome: Outcome, filled: [Outcome]) -> Bool {
+  outcome.peak_mpa <= mold.max_pressure_mpa and any other in filled { identical(other, outcome) }
+}
+
+spec fn beats_all(
+  mold: Mold,
+  winner: Outcome,
+  least: F64,
+  filled: [Outcome],
+  dropped: [Dropped],
+) -> Bool {
+  (every rival in filled {
+    if rival.peak_mpa <= mold.max_pressure_mpa { is_no_worse(mold, winner, rival, least) }
+  })
+    and every other in dropped {
+      every rival: Outcome {
+        if other.could_end_as(mold, rival) { is_no_worse(mold, winner, rival, least) }
+      }
+    }
+}
+
+// The widest spread that counts as being as even as this design's.
+fn even_up_to(mold: Mold, outcome: Outcome) -> F64 {
+  if outcome.spread <= mold.together { mold.together } else { outcome.spread + mold.margin }
+}
+
+// Whether a design that's tried after this one can be forgotten, whatever else is tried.
+fn outdoes(mold: Mold, kept: Outcome, rival: Outcome) -> Bool {
+  is_as_even = kept.spread <= rival.spread or kept.spread <= mold.together
+  rival.spread > even_up_to(mold, kept) or (is_as_even and kept.waste_cm3 <= rival.waste_cm3)
+}
+
+pub spec fn is_outdone(mold: Mold, shortlist: [Outcome], rival: Outcome) -> Bool {
+  any kept in shortlist { outdoes(mold, kept, rival) }
+}
+
+pub spec fn is_sure_to_lose(mold: Mold, shortlist: [Outcome], dropped: Dropped) -> Bool {
+  not shortlist.is_empty() and every rival: Outcome {
+    if dropped.could_end_as(mold, rival) { is_outdone(mold, shortlist, rival) }
+  }
+}
+
+// No design that was left off the list could bear on the choice.
+pub spec fn is_shortlist_of(
+  mold: Mold,
+  shortlist: [Outcome],
+  filled: [Outcome],
+  dropped: [Dropped],
+) -> Bool {
+  opaque
+
+  (every kept in shortlist { can_run_one_of(mold, kept, filled) })
+    and (every other in filled {
+      if other.peak_mpa <= mold.max_pressure_mpa { is_outdone(mold, shortlist, other) }
+    })
+    and every other in dropped { is_sure_to_lose(mold, shortlist, other) }
+}
+
+// Adds the next design that was tried, if it might matter, and removes those that no longer can.
+pub fn admit(mold: Mold, edit shortlist: List<Outcome>, outcome: Outcome) {
+  spec can_run = outcome.peak_mpa <= mold.max_pressure_mpa
+  claim every kept in shortlist {
+    (can_run and identical(kept, outcome)) or any other in old shortlist { identical(other, kept) }
+  }
+
+  claim if can_run { is_outdone(mold, shortlist, outcome) }
+  claim if shortlist.is_empty() { (old shortlist).is_empty() }
   claim every rival: Outcome {
-    if rival.waste_cm3 == waste_cm3 and is_better(mold, rival, leader) {
+    if is_outdone(mold, old shortlist, rival) { is_outdone(mold, shortlist, rival) }
+  }
+
+  if outcome.peak_mpa > mold.max_pressure_mpa { return }
+  if shortlist.any(kept => outdoes(mold, kept, outcome)) { return }
+
+  shortlist.retain(kept => {
+    wins_a_tie = kept.waste_cm3 == outcome.waste_cm3 and kept.spread <= even_up_to(mold, outcome)
+    wins_a_tie or not outdoes(mold, outcome, kept)
+  })
+
+  shortlist.push(outcome)
+}
+
+// The first of equals wins.
+pub fn winner(mold: Mold, shortlist: [Outcome]) -> Outcome? {
+  claim every filled: List<Outcome>, dropped: List<Dropped> {
+    if is_shortlist_of(mold, shortlist, filled, dropped) {
+      is_winner(mold, result, filled, dropped)
+    }
+  }
+
+  evenest = try shortlist.min_by(kept => kept.spread)
+  even = shortlist.filter(kept => kept.spread <= even_up_to(mold, evenest))
+  chosen = even.min_by(kept => kept.waste_cm3) else panic("a design is as even as itself")
+  prove every kept in shortlist { evenest.spread <= kept.spread }
+  prove chosen.spread <= even_up_to(mold, evenest)
+  prove any kept in shortlist { identical(kept, chosen) }
+  prove every kept in shortlist {
+    if kept.spread <= even_up_to(mold, evenest) { chosen.waste_cm3 <= kept.waste_cm3 }
+  }
+
+  prove every rival: Outcome {
+    if is_outdone(mold, shortlist, rival) { is_no_worse(mold, chosen, rival, evenest.spread) }
+  }
+
+  chosen
+}
+
+// The widest spread with which a design that wastes this much could matter, or none if it can't.
+// Until a design is within the limit, each is filled to the end, to find the lowest peak.
+pub fn max_spread(mold: Mold, shortlist: [Outcome], waste_cm3: F64) -> F64? {
+  claim every rival: Outcome {
+    if rival.waste_cm3 == waste_cm3 and not is_outdone(mold, shortlist, rival) {
       result is some(widest) and rival.spread <= widest
     }
   }
 
-  if not (leader.spread <= mold.together) { return leader.spread }
-  if waste_cm3 < leader.waste_cm3 { mold.together } else { none }
+  var widest = F64.infinity()
+  for kept in shortlist {
+    is_leaner = waste_cm3 < kept.waste_cm3
+    if kept.spread <= mold.together and not is_leaner { return none }
+    limit = if is_leaner { even_up_to(mold, kept) } else { kept.spread }
+    if limit < widest { widest = limit }
+  }
+
+  widest
 }
 
-// Whether enough is known of a dropped design to be sure that it wouldn't have beaten the leader.
-pub fn is_ruled_out(mold: Mold, leader: Outcome, dropped: Dropped) -> Bool {
-  claim if result { is_sure_to_lose(mold, dropped, leader) }
+// Whether enough is known of a dropped design to be sure that it wouldn't have mattered.
+pub fn is_ruled_out(mold: Mold, shortlist: [Outcome], dropped: Dropped) -> Bool {
+  claim if result { is_sure_to_lose(mold, shortlist, dropped) }
 
+  if shortlist.is_empty() { return false }
   waste_cm3 = passage.waste_cm3(mold, dropped.design)
-  widest = max_spread(mold, leader, waste_cm3) else return true
+  widest = max_spread(mold, shortlist, waste_cm3) else return true
   early_s = match dropped.clue {
     some(:early(full_at_s)) => full_at_s
     some(:gap(points)) => return points > widest
@@ -82,34 +189,4 @@ proof fn spread_covers(spread: F64, times: [F64], early_s: F64, end_s: F64) {
   require every time_s in times { 0.0 <= time_s <= 1e30 }
   require times.has(early_s), any time_s in times { time_s >= end_s }
   claim spread >= end_s - early_s
-}
-
-// Returns the position of the best design that the machine can run. The first of equals wins.
-pub fn find_best(mold: Mold, outcomes: [Outcome]) -> Size? {
-  spec limit = mold.max_pressure_mpa
-  claim (result is none) == every other in outcomes { other.peak_mpa > limit }
-  claim if result is some(at) { at < outcomes.size and outcomes[at].peak_mpa <= limit }
-  claim if result is some(at) {
-    every other in outcomes {
-      if other.peak_mpa <= limit { not is_better(mold, other, outcomes[at]) }
-    }
-  }
-
-  // The harm: being given a lopsided mold, or a wasteful one, when a design did fill together.
-  claim if result is some(at) {
-    every other in outcomes {
-      if other.peak_mpa <= limit and other.spread <= mold.together {
-        outcomes[at].spread <= mold.together and outcomes[at].waste_cm3 <= other.waste_cm3
-      }
-    }
-  }
-
-  var best: Size? = none
-  for at, outcome in outcomes {
-    if outcome.peak_mpa > mold.max_pressure_mpa { continue }
-    if best is some(leader) and not is_better(mold, outcome, outcomes[leader]) { continue }
-    best = at
-  }
-
-  best
 }

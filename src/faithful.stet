@@ -6,6 +6,7 @@ pub spec fn Mold.is_described_by(self, file: MoldFile) -> Bool {
     and identical(@max_pressure_mpa, file.machine.max_pressure_mpa)
     and (if file.together_s is some(together_s) { @together == together_s })
     and (if file.together_percent is some(percent) { @together == percent })
+    and @margin == if @switch is none { 0.001 * (@cavities_cm3() / @flow_cm3_per_s) } else { 0.1 }
     and identical(@switch, file.machine.switch)
     and (if @switch is some(switch) { switch.hold_mpa <= @max_pressure_mpa })
     and @steps_down == (file.step_down == true)

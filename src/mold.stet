@@ -7,6 +7,10 @@ import ./mold_file { Switch, Volume, Wall }
 
 const default_together_share = 0.01
 const default_together_percent = 2.0
+const margin_share = 0.001
+const margin_percent = 0.1
+
+pub type Margin = F64 where it >= 0.0
 
 pub type Mold {
   pub readonly flow_cm3_per_s: Flow,
@@ -15,6 +19,8 @@ pub type Mold {
   // The widest spread that counts as filling together. With a switch, a spread is the short shot's
   // gap, in percentage points. Without one, it's the seconds from the first filling to the last.
   pub readonly together: F64,
+  // If no design fills together, a spread this far above the smallest counts as equally even.
+  pub readonly margin: Margin,
   pub readonly cutters_mm: List<Thickness>,  // Narrowest first, with no repeats.
   pub readonly steps_down: Bool,             // No channel may be wider than its feeder.
   pub readonly melt: melt.Curve,
@@ -90,6 +96,7 @@ pub fn Mold.new(file: MoldFile) -> Mold {
     max_pressure_mpa: file.machine.max_pressure_mpa,
     switch: file.machine.switch,
     together,
+    margin: if file.machine.switch is none { margin_share * cavities_s } else { margin_percent },
     cutters_mm,
     steps_down,
     melt: curve,

@@ -39,14 +39,14 @@ type Search {
   bench: Bench,
   tried: Int = 0,
   lowest_peak_mpa: F64 = F64.infinity(),
-  best: Outcome? = none,
+  shortlist: List<Outcome> = [],
   filled: ProofOnly<List<Outcome>> = proof_only([]),
   dropped: ProofOnly<List<Dropped>> = proof_only([]),
 }
   claim @bench.is_for(@mold)
   claim @tried == @filled.size + @dropped.size
   claim every outcome in @filled { outcome.is_right_for(@mold) }
-  claim choice.is_winner(@mold, @best, @filled, @dropped)
+  claim choice.is_shortlist_of(@mold, @shortlist, @filled, @dropped)
 
 pub fn advise(file: MoldFile, budget: Budget) -> Advice {
   claim if succeeds and result.recommended is some(chosen) {
@@ -106,6 +106,16 @@ pub fn advise(file: MoldFile, budget: Budget) -> Advice {
     choice.is_winner(result.mold, result.recommended?.outcome, result.filled, result.dropped)
   }
 
+  // The harm: being given a lopsided mold, or a wasteful one, when a design did fill together.
+  claim if succeeds and result.recommended is some(chosen) {
+    every other in result.filled {
+      if other.peak_mpa <= file.machine.max_pressure_mpa and other.spread <= result.mold.together {
+        chosen.outcome.spread <= result.mold.together
+          and chosen.outcome.waste_cm3 <= other.waste_cm3
+      }
+    }
+  }
+
   // The harm: throwing more plastic away for a mold that's no more even.
   claim if succeeds and result.recommended is some(chosen) {
     every other in result.filled {
@@ -125,7 +135,7 @@ pub fn advise(file: MoldFile, budget: Budget) -> Advice {
     search.breed_designs(budget)
   }
 
-  recommended = search.best.map(outcome => {
+  recommended = search.best().map(outcome => {
     diameters_mm = outcome.design.map(cutter => mold.cutters_mm[cutter])
     Recommendation { diameters_mm, outcome, full_at_s: filling_times(mold, outcome) }
   })
@@ -158,36 +168,37 @@ fn Search.consider(edit self, round: Round) {
     @tried == old @tried + round.outcomes.size + round.dropped.size
   }
 
-  @enter(round.outcomes)
+  for outcome in round.outcomes { @enter(outcome) }
   for dropped in round.dropped {
-    if @best is some(best) and choice.is_ruled_out(@mold, best, dropped) {
+    if choice.is_ruled_out(@mold, @shortlist, dropped) {
       @tried += 1
       @dropped = proof_only(@dropped + [dropped])
     } else {
-      @enter([@bench.fill_to_end(@mold, dropped.design)])
+      @enter(@bench.fill_to_end(@mold, dropped.design))
     }
   }
 }
 
-fn Search.enter(edit self, outcomes: [Outcome]) {
-  proved require every outcome in outcomes { outcome.is_right_for(@mold) }
-  claim identical(@mold, old @mold) and @tried == old @tried + outcomes.size
-  claim identical(@filled, old @filled + outcomes)
+fn Search.enter(edit self, outcome: Outcome) {
+  proved require outcome.is_right_for(@mold)
+  claim identical(@mold, old @mold) and @tried == old @tried + 1
+  claim identical(@filled, old @filled + [outcome])
 
-  @tried += outcomes.size
-  @filled = proof_only(@filled + outcomes)
-  for outcome in outcomes { @lowest_peak_mpa = min(@lowest_peak_mpa, outcome.peak_mpa) }
-  if choice.find_best(@mold, outcomes) is some(at) {
-    var finalists = List<Outcome>()
-    if @best is some(leader) { finalists.push(leader) }
-    finalists.push(outcomes[at])
-    @best = choice.find_best(@mold, finalists).map(winner => finalists[winner])
-  }
+  @tried += 1
+  @filled = proof_only(@filled + [outcome])
+  @lowest_peak_mpa = min(@lowest_peak_mpa, outcome.peak_mpa)
+  choice.admit(@mold, edit @shortlist, outcome)
 }
 
-// Until a design is within the limit, each is filled to the end, to find the lowest peak.
+fn Search.best(self) -> Outcome? {
+  claim choice.is_winner(@mold, result, @filled, @dropped)
+  claim if result is some(best) { best.is_right_for(@mold) }
+
+  choice.winner(@mold, @shortlist)
+}
+
 fn Search.max_spread(self, waste_cm3: F64) -> F64? {
-  if @best is some(best) { choice.max_spread(@mold, best, waste_cm3) } else { F64.infinity() }
+  choice.max_spread(@mold, @shortlist, waste_cm3)
 }
 
 fn wider(a_spread: F64?, b_spread: F64?) -> F64? {

@@ -51,7 +51,7 @@ test "of equal designs in different rounds, the first wins" {
   first = listed.run(search.bench, mold, [each([2, 2, 0], [2, 2, 1])])[0]
   search.consider(Round { outcomes: [first] })
   search.consider(Round { outcomes: [Outcome { ..first, design: [2, 1, 0] }] })
-  expect search.best == first
+  expect search.best() == first
 }
 
 test "a design that was dropped in error still wins" {
@@ -63,7 +63,7 @@ test "a design that was dropped in error still wins" {
 
   dropped = Dropped { design: [2, 2, 0], clue: each(none, some(Clue.early(1.7919))) }
   search.consider(Round { dropped: [dropped] })
-  expect search.best == listed.run(search.bench, mold, [[2, 2, 0]])[0]
+  expect search.best() == listed.run(search.bench, mold, [[2, 2, 0]])[0]
 }
 
 // Filling them again would give the right answer, but slowly.
@@ -71,10 +71,9 @@ test "the designs that are dropped can be ruled out as they are" {
   mold = samples.mold_of(remote_json)
   var search = Search { mold, bench: Bench(mold) }
   search.breed_designs(each(256, 2000))
-  best = search.best else panic("the example can be run")
   round = search.bench.run(mold, Breeder(mold, 256), 256, waste => search.max_spread(waste)).1
   expect round.dropped.any(dropped => dropped.clue is not none)
-  expect round.dropped.all(dropped => choice.is_ruled_out(mold, best, dropped))
+  expect round.dropped.all(dropped => choice.is_ruled_out(mold, search.shortlist, dropped))
 }
 
 test "trying all designs visits each that the file allows, once" (seed: u32) {
