@@ -1,0 +1,44 @@
+# Large molds, for the scripts here and in slow/.
+
+# Prints a mold of $1 cavities, which a tree of two-way forks feeds.
+family_mold() {
+  awk -v count="$1" 'function between(low, high) {
+    seed = (seed * 16807) % 2147483647
+    return low + seed % (high - low + 1)
+  }
+  function grow(from, tips,    side, name, volume) {
+    for (side = 0; side < 2; side++) {
+      name = from side
+      channels = channels sprintf(channel, name, from, between(20, 70))
+      if (tips > 2) { grow(name, tips / 2); continue }
+      channels = channels sprintf(channel, name "g", name, 1)
+      volume = between(2, 24)
+      total += volume
+      cavities = cavities comma sprintf(cavity, name, name, volume, between(15, 22), 30 + 4 * volume)
+      comma = ","
+    }
+  }
+  BEGIN {
+    seed = 12345 * count
+    channel = ",{\"name\":\"%s\",\"from\":\"%s\",\"length_mm\":%d}"
+    cavity = "{\"name\":\"part-%s\",\"from\":\"%sg\",\"volume_cm3\":%d," \
+      "\"wall\":{\"thickness_mm\":%de-1,\"flow_length_mm\":%d}}"
+    point = "{\"shear_per_s\":%s,\"viscosity_pa_s\":%s}"
+    grow("s", count)
+    printf "{\"machine\":{\"flow_cm3_per_s\":%d,\"max_pressure_mpa\":160},", total * 0.85
+    print "\"cutters_mm\":[0.8,1,1.2,1.5,1.8,2,2.5,3,3.5,4,4.5,5,6,7,8],"
+    printf "\"melt\":[" point "," point "," point "," point "," point "],",
+      10, 2400, 100, 900, 1000, 220, 10000, 44, 100000, "8.5"
+    print "\"channels\":[{\"name\":\"s\",\"length_mm\":60}" channels "],"
+    print "\"cavities\":[" cavities "]}"
+  }'
+}
+
+# Prints a family mold of $1 cavities that has been cut, and whose first six gates are to be recut.
+# That leaves 117,649 designs.
+recut_mold() {
+  family_mold "$1" | sed -E 's/:160}/:400}/
+    s/("length_mm":[0-9][0-9])}/\1,"min_mm":5,"max_mm":5}/g
+    s/("length_mm":1)}/\1,"min_mm":1.5,"max_mm":1.5}/7g
+    s/("length_mm":1)}/\1,"max_mm":2.5}/g'
+}

@@ -1,0 +1,22 @@
+#!/bin/sh
+# Trying most of a mold's designs should take about as long as trying them all, at most.
+set -eu
+. "$(dirname "$0")/molds.sh"
+
+# Prints the seconds of CPU time that $1 designs take, which other scripts' load hardly affects.
+cpu_seconds() {
+  STET_CORES=1 "$PROGRAM" mold.json --designs "$1" > "report$1"
+  times > "times$1"
+  awk -F '[ms]' 'NR == 2 { print 60 * $1 + $2 }' "times$1"
+}
+
+recut_mold 16 > mold.json
+cpu_seconds 117649 > all &
+cpu_seconds 100000 > most &
+wait
+
+echo "all take $(cat all) s, and most take $(cat most) s"
+grep -q '^Tried all 117,649 designs' report117649
+grep -q '^Tried 100,000 of the designs' report100000
+test "$(tail -n +2 report100000)" = "$(tail -n +2 report117649)"
+awk -v all="$(cat all)" '{ exit !($1 <= 1.75 * all) }' most
