@@ -22,7 +22,25 @@ test "no design is proposed twice, and each keeps to its channels' cutters" {
   expect seen.size == 8 * generation_size
 }
 
-// The work is measured by the random numbers that are drawn, which doesn't depend on the machine.
+// Proposes all of a mold's designs. The work is measured by the random numbers that are drawn,
+// which doesn't depend on the machine. A child may draw one for each cavity.
+fn expect_cheap_proposals(mold: Mold, count: Int) {
+  var breeder = Breeder(mold, count), follower = copy breeder.rng, draws = 0
+  first_count = min(generation_size, count)
+  (used, round) = Bench(mold).run(mold, breeder, first_count, _ => F64.infinity())
+  breeder = used
+  breeder.learn(mold, round.outcomes)
+  for _ in first_count..count {
+    _ = breeder.next_design(mold)
+    while follower.stand_in() != breeder.rng.stand_in() {
+      _ = follower.next()
+      draws += 1
+    }
+
+    expect draws <= (60 + mold.cavities.size) * count
+  }
+}
+
 test "finding an untried design stays cheap, up to the last one" (seed: u32) {
   var rng = random.new(seed), file = mold_file.parse(fork_json)
   free_count = 1 + rng.below(3)
@@ -32,21 +50,25 @@ test "finding an untried design stays cheap, up to the last one" (seed: u32) {
     (channel.min_mm, channel.max_mm) = (none, if at < free_count { none } else { 2.0 })
   }
 
-  mold = Mold(file)
-  count = cutter_count.pow(free_count)
-  var breeder = Breeder(mold, count), follower = copy breeder.rng, draws = 0
-  (used, round) = Bench(mold).run(mold, breeder, generation_size, _ => F64.infinity())
-  breeder = used
-  breeder.learn(mold, round.outcomes)
-  for _ in generation_size..count {
-    _ = breeder.next_design(mold)
-    while follower.stand_in() != breeder.rng.stand_in() {
-      _ = follower.next()
-      draws += 1
-    }
+  expect_cheap_proposals(Mold(file), cutter_count.pow(free_count))
+}
 
-    expect draws <= 100 * mold.channels.size * count
+test "finding an untried design stays cheap, however many channels are fixed" (seed: u32) {
+  var rng = random.new(seed)
+  cavity_count = 1 + rng.below(12)
+  var file = generated.any_file(edit rng, :realistic, cavity_count)
+  for edit channel in file.channels {
+    (channel.min_mm, channel.max_mm) = (file.cutters_mm[0], file.cutters_mm[0])
   }
+
+  for _ in 0..5 {
+    edit channel = file.channels[rng.below(file.channels.size)]
+    (channel.min_mm, channel.max_mm) = (none, none)
+  }
+
+  if rng.chance(0.5) { generated.add_step_down(edit file) }
+  mold = Mold(file)
+  expect_cheap_proposals(mold, odometer.count_designs(mold, 1024) else panic("it has four cutters"))
 }
 
 // Checks each of `count` proposals against the file, and learns from them as a search does.
