@@ -20,13 +20,10 @@ const overload_weight = 30.0
 // up once the others are full. Without this, refits overshoot.
 const share_lead_weight = 0.25
 
-// An untried design is looked for nearby at first. But the way out of a large patch of tried ones
-// is long in single sizes, so after this it's looked for by leaps.
-const max_shakes_per_channel = 16
-
-// If the mold steps down, a shake may move many channels, and leaps would favor some designs so
-// much that the last few were never found. So after this many shakes, it takes the next in order.
-const max_stepped_shakes = 16
+// An untried design is looked for nearby at first. If this many shakes find none, most of the
+// designs about there have been tried, so a run is taken in order, which costs next to nothing.
+const max_shakes = 16
+const run_size = 16
 
 // Parents are most of what the search holds, so their designs are kept in half the room.
 type Parent { cutters: List<u32>, routes: List<Route>, total_mpa: F64 }
@@ -44,8 +41,10 @@ pub type Breeder {
   parent_count: Size,
   first_generation_size: Size,
   proposed: Int = 0,
-  seen: Fingerprints,  // Of the designs that have been proposed.
-  sweep: Odometer,     // Every design before its own has been proposed.
+  free_channels: List<Size>,  // Those that have a choice of cutters.
+  seen: Fingerprints,         // Of the designs that have been proposed.
+  sweep: Odometer,            // Every design before its own has been proposed.
+  left_in_run: Int = 0,
 }
 
 // The seed is fixed, so a mold always gets the same answer.
@@ -60,6 +59,9 @@ pub fn Breeder.new(mold: Mold, budget: Int) -> Breeder {
     parents: [],
     parent_count,
     first_generation_size: min(generation_size, budget),
+    free_channels: List
+      .filled_by(mold.channels.size, at => Size(at))
+      .filter(at => mold.channels[at].narrowest < mold.channels[at].widest),
     seen: Fingerprints(budget),
     sweep: Odometer(mold),
   }
@@ -68,32 +70,34 @@ pub fn Breeder.new(mold: Mold, budget: Int) -> Breeder {
 pub Breeder is trial.Source {
   // Returns a design that it hasn't returned before. The mold must have one left.
   fn next_design(edit self, mold: Mold) -> Design {
-    var design = if @parents.is_empty() {
-      graded(mold, F64(@proposed) / F64(@first_generation_size))
-    } else {
-      @child(mold)
-    }
-
-    var shakes_left = max_shakes_per_channel * design.size
-    if mold.steps_down {
-      step_down(mold, edit design)
-      shakes_left = max_stepped_shakes
-    }
-
-    while not @seen.add(fingerprint(design)) {
-      if shakes_left > 0 {
-        @shake(mold, edit design)
-      } else if mold.steps_down {
-        design = @sweep.next_design(mold)
-      } else {
-        @leap(mold, edit design)
-      }
-
-      shakes_left -= 1
-    }
-
+    design = if @left_in_run > 0 { @next_in_run(mold) } else { @next_bred(mold) }
     @proposed += 1
     design
+  }
+}
+
+fn Breeder.next_bred(edit self, mold: Mold) -> Design {
+  var design = if @parents.is_empty() {
+    graded(mold, F64(@proposed) / F64(@first_generation_size))
+  } else {
+    @child(mold)
+  }
+
+  if mold.steps_down { step_down(mold, edit design) }
+  for _ in 0..max_shakes {
+    if @seen.add(@fingerprint(design)) { return design }
+    @shake(mold, edit design)
+  }
+
+  @left_in_run = run_size
+  @next_in_run(mold)
+}
+
+fn Breeder.next_in_run(edit self, mold: Mold) -> Design {
+  @left_in_run -= 1
+  loop {
+    design = @sweep.next_design(mold)
+    if @seen.add(@fingerprint(design)) { return design }
   }
 }
 
@@ -220,10 +224,10 @@ fn graft(mold: Mold, edit design: [Size], donor: [u32], root: Size) {
   }
 }
 
-// Changes any channel by a size, if it has a cutter in that direction. If the mold steps down,
+// Changes any free channel by a size, if it has a cutter in that direction. If the mold steps down,
 // the channels that are in its way move with it.
 fn Breeder.shake(edit self, mold: Mold, edit design: [Size]) {
-  at = @rng.below(design.size)
+  at = @free_channels[@rng.below(@free_channels.size)]
   channel = mold.channels[at]
   next = design[at] + if @rng.chance(0.5) { 1 } else { -1 }
   if not (channel.narrowest <= next <= channel.widest) { return }
@@ -249,16 +253,10 @@ fn narrow_to_feeders(mold: Mold, edit design: [Size]) {
   }
 }
 
-// Gives any channel any of its cutters.
-fn Breeder.leap(edit self, mold: Mold, edit design: [Size]) {
-  at = @rng.below(design.size)
-  design[at] = @rng.between(mold.channels[at].narrowest, mold.channels[at].widest)
-}
-
-fn fingerprint(design: [Size]) -> u64 {
+fn Breeder.fingerprint(self, design: [Size]) -> u64 {
   var hash: u64 = 1
-  for cutter in design {
-    hash = ((hash ^ u64(cutter)) *% 0x9e37_79b9_7f4a_7c15).rotate_left(29)
+  for at in @free_channels {
+    hash = ((hash ^ u64(design[at])) *% 0x9e37_79b9_7f4a_7c15).rotate_left(29)
   }
 
   hash

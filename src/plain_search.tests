@@ -82,30 +82,22 @@ fn step_down(mold: Mold, edit design: [Size], narrows_first: Bool) {
 fn breed(mold: Mold, budget: Int, in_order: [Design]) -> List<Outcome> {
   bench = Bench(mold)
   var breeder = Breeder { mold, rng: random.new(1), losses: steady_losses(mold) }
-  var tried = List<Outcome>(), seen = Set<Design>()
+  var tried = List<Outcome>(), seen = Set<Design>(), left_in_run = 0
   while tried.size < budget {
     count = min(256, budget - tried.size)
     var designs = List<Design>()
     for i in 0..count {
-      var design = if tried.is_empty() {
-        graded(mold, F64(i) / F64(count))
-      } else {
-        breeder.child()
+      var bred: Design? = none
+      if left_in_run == 0 {
+        idea = if tried.is_empty() { graded(mold, F64(i) / F64(count)) } else { breeder.child() }
+        bred = breeder.untried_near(idea, seen)
+        if bred is none { left_in_run = 16 }
       }
 
-      step_down(mold, edit design, mold.switch is none)
-      var misses = 0
-      while not seen.add(design) {
-        misses += 1
-        if misses <= if mold.steps_down { 16 } else { 16 * design.size } {
-          breeder.shake(edit design)
-        } else if mold.steps_down {
-          design = in_order.first_where(other => not seen.has(other)) else panic("one is left")
-        } else {
-          breeder.leap(edit design)
-        }
-      }
-
+      if bred is none { left_in_run -= 1 }
+      design =
+        bred else in_order.first_where(other => not seen.has(other)) else panic("one is left")
+      _ = seen.add(design)
       designs.push(design)
     }
 
@@ -117,6 +109,16 @@ fn breed(mold: Mold, budget: Int, in_order: [Design]) -> List<Outcome> {
   }
 
   tried
+}
+
+fn Breeder.untried_near(edit self, take idea: Design, seen: Set<Design>) -> Design? {
+  step_down(@mold, edit idea, @mold.switch is none)
+  for _ in 0..16 {
+    if not seen.has(idea) { return idea }
+    @shake(edit idea)
+  }
+
+  none
 }
 
 fn cost(mold: Mold, outcome: Outcome) -> F64 {
@@ -160,18 +162,16 @@ fn graft(mold: Mold, edit design: [Size], donor: [Size], at: Size) {
 }
 
 fn Breeder.shake(edit self, edit design: [Size]) {
-  at = @rng.below(design.size)
+  free = List
+    .filled_by(design.size, at => Size(at))
+    .filter(at => @mold.channels[at].narrowest != @mold.channels[at].widest)
+  at = free[@rng.below(free.size)]
   next = design[at] + if @rng.chance(0.5) { 1 } else { -1 }
   if @mold.channels[at].narrowest <= next <= @mold.channels[at].widest {
     is_narrower = next < design[at]
     design[at] = next
     step_down(@mold, edit design, is_narrower)
   }
-}
-
-fn Breeder.leap(edit self, edit design: [Size]) {
-  at = @rng.below(design.size)
-  design[at] = @rng.between(@mold.channels[at].narrowest, @mold.channels[at].widest)
 }
 
 fn Breeder.even_out(edit self, edit design: [Size], parent: Outcome) {

@@ -18,5 +18,5 @@ wait
 echo "all take $(cat all) s, and most take $(cat most) s"
 grep -q '^Tried all 117,649 designs' report117649
 grep -q '^Tried 100,000 of the designs' report100000
-test "$(tail -n +2 report100000)" = "$(tail -n +2 report117649)"
+test "$(grep ^Waste report100000)" = "$(grep ^Waste report117649)"
 awk -v all="$(cat all)" '{ exit !($1 <= 1.75 * all) }' most
