@@ -41,8 +41,9 @@ If rounding would make the spread and the goal contradict the verdict, that line
 extra decimal places that make them agree with it.
 
 If a mold has at most 100,000 designs, all are tried. Otherwise the search breeds new designs from
-the best so far, and may miss the very best. `--designs N` sets another number. A design is dropped as soon
-as its waste, or a cavity that's full too early, shows that it can neither win nor be bred from.
+the best so far, and may miss the very best. `--designs N` sets another number. A design is dropped
+as soon as its waste shows that it can't win, or a cavity that's full too early shows that it can
+neither win nor be bred from.
 
 On four cores with AVX-512, the example takes 0.1 s, 16 cavities take 0.5 s, and 32 take 2.2 s, in
 5 to 7 MB. Each further million designs takes 10 MB. slow/load.sh times such molds, and checks that

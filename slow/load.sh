@@ -18,21 +18,21 @@ run() {
 }
 
 step_down=
-run 4 100000 2940326280
-run 8 100000 1659076895
-run 16 100000 2454941972
+run 4 100000 2309974447
+run 8 100000 3957070570
+run 16 100000 2167553761
 run 32 100000 512925412
-run 8 1000000 587985645
+run 8 1000000 1198666744
 
 switch='"switch":{"at_percent":98,"hold_mpa":60}'
-run 4 100000 3433849840 "$switch"
+run 4 100000 419301224 "$switch"
 run 8 100000 649626966 "$switch"
-run 16 100000 3194812153 "$switch"
+run 16 100000 1130856134 "$switch"
 run 32 100000 1384300474 "$switch"
 
 step_down='"step_down":true'
-run 4 100000 4195619106
-run 16 100000 2631041969
+run 4 100000 148140090
+run 16 100000 1850470140
 run 32 100000 764018946
 run 4 100000 1859542113 "$switch"
 run 16 100000 1631875838 "$switch"

@@ -101,9 +101,15 @@ fn breed(mold: Mold, budget: Int, in_order: [Design]) -> List<Outcome> {
       designs.push(design)
     }
 
+    // Once a design has met the goal, only those that waste less become parents.
+    least_cm3 = tried
+        .filter(it => it.peak_mpa <= mold.max_pressure_mpa and it.spread <= mold.together)
+        .map(it => F64(it.waste_cm3))
+        .min()
+      else F64.infinity()
     outcomes = listed.run(bench, mold, designs)
+    breeder.parents.extend(outcomes.filter(outcome => outcome.waste_cm3 < least_cm3))
     tried.extend(outcomes)
-    breeder.parents.extend(outcomes)
     breeder.parents.sort_by(outcome => cost(mold, outcome))
     breeder.parents.truncate((budget / 128).clamp(64, 4096))
   }

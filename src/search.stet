@@ -201,10 +201,6 @@ fn Search.max_spread(self, waste_cm3: F64) -> F64? {
   choice.max_spread(@mold, @shortlist, waste_cm3)
 }
 
-fn wider(a_spread: F64?, b_spread: F64?) -> F64? {
-  if a_spread is some(a) and b_spread is some(b) { max(a, b) } else { a_spread else b_spread }
-}
-
 fn Search.breed_designs(edit self, budget: Budget) {
   claim identical(@mold, old @mold)
   claim if succeeds and old @tried <= budget { @tried == budget }
@@ -214,8 +210,10 @@ fn Search.breed_designs(edit self, budget: Budget) {
     count = min(breeding.generation_size, budget - @tried)
     cost_to_beat = breeder.cost_to_beat()
     (used, round) = @bench.run(@mold, breeder, count, waste_cm3 => {
+      // A design that wastes too much to win isn't filled, even to breed from.
+      to_win = try @max_spread(waste_cm3)
       cost = cost_to_beat else return F64.infinity()
-      wider(@max_spread(waste_cm3), breeding.max_spread(@mold, cost, waste_cm3))
+      max(to_win, breeding.max_spread(@mold, cost, waste_cm3) else to_win)
     })
 
     breeder = used

@@ -10,13 +10,16 @@ cpu_seconds() {
   awk -F '[ms]' 'NR == 2 { print 60 * $1 + $2 }' "times$1"
 }
 
-recut_mold 16 > mold.json
-cpu_seconds 117649 > all &
-cpu_seconds 100000 > most &
-wait
+# A goal that's missed leaves every design to be filled, and one that's met lets most be skipped.
+for goal in 0.01 0.89; do
+  recut_mold 16 | sed "s/\"melt\"/\"together_s\":$goal,\"melt\"/" > mold.json
+  cpu_seconds 117649 > all &
+  cpu_seconds 100000 > most &
+  wait
 
-echo "all take $(cat all) s, and most take $(cat most) s"
-grep -q '^Tried all 117,649 designs' report117649
-grep -q '^Tried 100,000 of the designs' report100000
-test "$(grep ^Waste report100000)" = "$(grep ^Waste report117649)"
-awk -v all="$(cat all)" '{ exit !($1 <= 1.75 * all) }' most
+  echo "with a goal of $goal s, all take $(cat all) s, and most take $(cat most) s"
+  grep -q '^Tried all 117,649 designs' report117649
+  grep -q '^Tried 100,000 of the designs' report100000
+  test "$(grep ^Waste report100000)" = "$(grep ^Waste report117649)"
+  awk -v all="$(cat all)" '{ exit !($1 <= 1.5 * all + 0.25) }' most
+done
