@@ -1,5 +1,10 @@
 # Large molds, for the scripts here and in slow/.
 
+export shop='"cutters_mm":[0.8,1,1.2,1.5,1.8,2,2.5,3,3.5,4,4.5,5,6,7,8],
+"melt":[{"shear_per_s":10,"viscosity_pa_s":2400},{"shear_per_s":100,"viscosity_pa_s":900},
+{"shear_per_s":1000,"viscosity_pa_s":220},{"shear_per_s":10000,"viscosity_pa_s":44},
+{"shear_per_s":100000,"viscosity_pa_s":8.5}],'
+
 # Prints a mold of $1 cavities, which a tree of two-way forks feeds.
 family_mold() {
   awk -v count="$1" 'function between(low, high) {
@@ -23,12 +28,9 @@ family_mold() {
     channel = ",{\"name\":\"%s\",\"from\":\"%s\",\"length_mm\":%d}"
     cavity = "{\"name\":\"part-%s\",\"from\":\"%sg\",\"volume_cm3\":%d," \
       "\"wall\":{\"thickness_mm\":%de-1,\"flow_length_mm\":%d}}"
-    point = "{\"shear_per_s\":%s,\"viscosity_pa_s\":%s}"
     grow("s", count)
     printf "{\"machine\":{\"flow_cm3_per_s\":%d,\"max_pressure_mpa\":160},", total * 0.85
-    print "\"cutters_mm\":[0.8,1,1.2,1.5,1.8,2,2.5,3,3.5,4,4.5,5,6,7,8],"
-    printf "\"melt\":[" point "," point "," point "," point "," point "],",
-      10, 2400, 100, 900, 1000, 220, 10000, 44, 100000, "8.5"
+    print ENVIRON["shop"]
     print "\"channels\":[{\"name\":\"s\",\"length_mm\":60}" channels "],"
     print "\"cavities\":[" cavities "]}"
   }'
@@ -41,4 +43,29 @@ recut_mold() {
     s/("length_mm":[0-9][0-9])}/\1,"min_mm":5,"max_mm":5}/g
     s/("length_mm":1)}/\1,"min_mm":1.5,"max_mm":1.5}/7g
     s/("length_mm":1)}/\1,"max_mm":2.5}/g'
+}
+
+# Prints a mold of 32 identical cavities, which two rows of eight channels feed in pairs.
+fishbone_mold() {
+  awk 'BEGIN {
+    channel = ",{\"name\":\"%s\",\"from\":\"%s\",\"length_mm\":%d}"
+    cavity = "{\"name\":\"part-%s\",\"from\":\"%sg\",\"volume_cm3\":6," \
+      "\"wall\":{\"thickness_mm\":2,\"flow_length_mm\":54}}"
+    for (row = 0; row < 2; row++) {
+      for (place = 0; place < 8; place++) {
+        spine = "s" row place
+        channels = channels sprintf(channel, spine, place ? "s" row (place - 1) : "s", 40)
+        for (side = 0; side < 2; side++) {
+          name = spine side
+          channels = channels sprintf(channel channel, name, spine, 30, name "g", name, 1)
+          cavities = cavities comma sprintf(cavity, name, name)
+          comma = ","
+        }
+      }
+    }
+    printf "{\"machine\":{\"flow_cm3_per_s\":192,\"max_pressure_mpa\":160},"
+    print ENVIRON["shop"]
+    print "\"channels\":[{\"name\":\"s\",\"length_mm\":60}" channels "],"
+    print "\"cavities\":[" cavities "]}"
+  }'
 }
