@@ -69,3 +69,36 @@ fishbone_mold() {
     print "\"cavities\":[" cavities "]}"
   }'
 }
+
+# Prints a mold of 12 to 20 cavities, drawn from the seed $1. Its forks have any number of branches,
+# of any size, so it may be a tree, a star or a fishbone.
+drawn_mold() {
+  awk -v first_seed="$1" 'function between(low, high) {
+    seed = (seed * 16807) % 2147483647
+    return low + seed % (high - low + 1)
+  }
+  function grow(from, tips,    left, part, name, volume) {
+    for (left = tips; left > 0; left -= part) {
+      part = between(1, left < tips ? left : tips - 1)
+      name = "c" ++count
+      channels = channels sprintf(channel, name, from, between(20, 60))
+      if (part > 1) { grow(name, part); continue }
+      channels = channels sprintf(channel, name "g", name, 1)
+      volume = between(4, 16)
+      total += volume
+      cavities = cavities comma sprintf(cavity, name, name, volume, 30 + 4 * volume)
+      comma = ","
+    }
+  }
+  BEGIN {
+    seed = 12345 * first_seed
+    channel = ",{\"name\":\"%s\",\"from\":\"%s\",\"length_mm\":%d}"
+    cavity = "{\"name\":\"part-%s\",\"from\":\"%sg\",\"volume_cm3\":%d," \
+      "\"wall\":{\"thickness_mm\":2,\"flow_length_mm\":%d}}"
+    grow("s", 12 + first_seed % 9)
+    printf "{\"machine\":{\"flow_cm3_per_s\":%d,\"max_pressure_mpa\":160},", total * 0.85
+    print ENVIRON["shop"]
+    print "\"channels\":[{\"name\":\"s\",\"length_mm\":60}" channels "],"
+    print "\"cavities\":[" cavities "]}"
+  }'
+}
