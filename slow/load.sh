@@ -19,21 +19,21 @@ run() {
 
 step_down=
 run 4 100000 2309974447
-run 8 100000 3957070570
-run 16 100000 2167553761
-run 32 100000 512925412
-run 8 1000000 1198666744
+run 8 100000 4291887502
+run 16 100000 1373135905
+run 32 100000 1801298983
+run 8 1000000 92437905
 
 switch='"switch":{"at_percent":98,"hold_mpa":60}'
 run 4 100000 419301224 "$switch"
-run 8 100000 649626966 "$switch"
-run 16 100000 1130856134 "$switch"
-run 32 100000 1384300474 "$switch"
+run 8 100000 4075155595 "$switch"
+run 16 100000 2889599823 "$switch"
+run 32 100000 446718200 "$switch"
 
 step_down='"step_down":true'
 run 4 100000 148140090
-run 16 100000 1850470140
-run 32 100000 764018946
+run 16 100000 2424319140
+run 32 100000 2786300588
 run 4 100000 1859542113 "$switch"
-run 16 100000 1631875838 "$switch"
-run 32 100000 3423538575 "$switch"
+run 16 100000 47465011 "$switch"
+run 32 100000 1937091913 "$switch"

@@ -16,6 +16,12 @@ pub const generation_size = 256
 const waste_weight = 0.7
 const overload_weight = 30.0
 
+// A design is lopsided if it's this many margins apart, which is 3 points or 3% of the time. From
+// there on, 1% more spread costs `lopsided_weight`. Otherwise a strong machine lets thin, lopsided
+// designs save so much waste that they crowd out those that could be made even.
+const lopsided_margins = 30.0
+const lopsided_weight = 4.0
+
 // A change of resistance moves a share several times as far as a time, since a late cavity speeds
 // up once the others are full. Without this, refits overshoot.
 const share_lead_weight = 0.25
@@ -144,13 +150,18 @@ fn cost(mold: Mold, outcome: Outcome) -> F64 {
   imbalance = max(0.5 * outcome.spread + mean_distance, 1e-9)
   miss = max(imbalance, max(mold.together, outcome.spread))
   overload = max(outcome.peak_mpa / mold.max_pressure_mpa, 1.0)
-  miss.ln() + waste_weight * outcome.waste_cm3.ln() + overload_weight * overload.ln()
+  ln_miss = miss.ln() + overload_weight * overload.ln()
+  knee = ln_lopsided(mold)
+  max(ln_miss, knee + lopsided_weight * (ln_miss - knee)) + waste_weight * outcome.waste_cm3.ln()
 }
+
+fn ln_lopsided(mold: Mold) -> F64 { (lopsided_margins * mold.margin).ln() }
 
 // The widest spread with which a design that wastes this much could cost less than `cost_to_beat`,
 // or none if it can't. It errs on the wide side, by far more than `cost` can round.
 pub fn max_spread(mold: Mold, cost_to_beat: F64, waste_cm3: F64) -> F64? {
-  max_miss = (cost_to_beat - waste_weight * waste_cm3.ln() + 1e-9).exp()
+  (left, knee) = (cost_to_beat - waste_weight * waste_cm3.ln() + 1e-9, ln_lopsided(mold))
+  max_miss = min(left, knee + (left - knee) / lopsided_weight).exp()
   if max_miss < mold.together { none } else { max_miss }
 }
 

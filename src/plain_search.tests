@@ -133,7 +133,9 @@ fn cost(mold: Mold, outcome: Outcome) -> F64 {
   imbalance = max(0.5 * outcome.spread + mean_distance, 1e-9)
   miss = max(imbalance, max(mold.together, outcome.spread))
   overload = max(outcome.peak_mpa / mold.max_pressure_mpa, 1.0)
-  miss.ln() + 0.7 * outcome.waste_cm3.ln() + 30.0 * overload.ln()
+  (gentle, knee) = (miss.ln() + 30.0 * overload.ln(), (30.0 * mold.margin).ln())
+  steep = if gentle > knee { knee + 4.0 * (gentle - knee) } else { gentle }
+  steep + 0.7 * outcome.waste_cm3.ln()
 }
 
 fn graded(mold: Mold, part: F64) -> Design {
