@@ -19,21 +19,21 @@ run() {
 
 step_down=
 run 4 100000 2309974447
-run 8 100000 4291887502
-run 16 100000 1373135905
-run 32 100000 1801298983
-run 8 1000000 92437905
+run 8 100000 2059894807
+run 16 100000 1413435049
+run 32 100000 84683585
+run 8 1000000 3995339246
 
 switch='"switch":{"at_percent":98,"hold_mpa":60}'
-run 4 100000 419301224 "$switch"
-run 8 100000 4075155595 "$switch"
-run 16 100000 2889599823 "$switch"
-run 32 100000 446718200 "$switch"
+run 4 100000 3360324938 "$switch"
+run 8 100000 2774735822 "$switch"
+run 16 100000 215976223 "$switch"
+run 32 100000 1870536149 "$switch"
 
 step_down='"step_down":true'
 run 4 100000 148140090
-run 16 100000 2424319140
-run 32 100000 2786300588
+run 16 100000 4146461747
+run 32 100000 625495472
 run 4 100000 1859542113 "$switch"
-run 16 100000 47465011 "$switch"
-run 32 100000 1937091913 "$switch"
+run 16 100000 473776596 "$switch"
+run 32 100000 867448940 "$switch"

@@ -83,12 +83,7 @@ pub Breeder is trial.Source {
 }
 
 fn Breeder.next_bred(edit self, mold: Mold) -> Design {
-  var design = if @parents.is_empty() {
-    graded(mold, F64(@proposed) / F64(@first_generation_size))
-  } else {
-    @child(mold)
-  }
-
+  var design = if @parents.is_empty() { @founder(mold) } else { @child(mold) }
   if mold.steps_down { step_down(mold, edit design) }
   for _ in 0..max_shakes {
     if @seen.add(@fingerprint(design)) { return design }
@@ -163,6 +158,24 @@ pub fn max_spread(mold: Mold, cost_to_beat: F64, waste_cm3: F64) -> F64? {
   (left, knee) = (cost_to_beat - waste_weight * waste_cm3.ln() + 1e-9, ln_lopsided(mold))
   max_miss = min(left, knee + (left - knee) / lopsided_weight).exp()
   if max_miss < mold.together { none } else { max_miss }
+}
+
+// Most of the first generation are sketches that are already about even, at any pressure that the
+// cutters and the machine allow. Breeding seldom gets from fat channels to thin ones that are even.
+fn Breeder.founder(edit self, mold: Mold) -> Design {
+  if @proposed % 4 == 0 {
+    return graded(mold, F64(@proposed) / F64(@first_generation_size))
+  }
+
+  least_mpa = @worst_route_mpa(mold, mold.channels.map(channel => channel.widest))
+  most_mpa = @worst_route_mpa(mold, mold.channels.map(channel => channel.narrowest))
+  total_mpa = least_mpa * (min(most_mpa, mold.max_pressure_mpa) / least_mpa).pow(@rng.float())
+  @model.sketch(mold, total_mpa, gate_part: 0.8 * @rng.float())
+}
+
+fn Breeder.worst_route_mpa(self, mold: Mold, design: Design) -> F64 {
+  routes_mpa = mold.cavities.map(cavity => @model.route_mpa(design, cavity))
+  routes_mpa.max() else panic("a mold has a cavity")
 }
 
 // Every channel is the same part of the way from its widest cutter to its narrowest.

@@ -89,7 +89,7 @@ fn breed(mold: Mold, budget: Int, in_order: [Design]) -> List<Outcome> {
     for i in 0..count {
       var bred: Design? = none
       if left_in_run == 0 {
-        idea = if tried.is_empty() { graded(mold, F64(i) / F64(count)) } else { breeder.child() }
+        idea = if tried.is_empty() { breeder.founder(i, count) } else { breeder.child() }
         bred = breeder.untried_near(idea, seen)
         if bred is none { left_in_run = 16 }
       }
@@ -142,6 +142,44 @@ fn graded(mold: Mold, part: F64) -> Design {
   mold.channels.map(channel => {
     Size(channel.widest - Int(part * F64(channel.widest - channel.narrowest + 1)))
   })
+}
+
+fn Breeder.founder(edit self, place: Int, count: Int) -> Design {
+  if place % 4 == 0 { return graded(@mold, F64(place) / F64(count)) }
+
+  var least_mpa = 0.0, most_mpa = 0.0
+  for cavity in @mold.cavities {
+    least_mpa = max(least_mpa, cavity.route.sum(at => @losses[at][@mold.channels[at].widest]))
+    most_mpa = max(most_mpa, cavity.route.sum(at => @losses[at][@mold.channels[at].narrowest]))
+  }
+
+  total_mpa = least_mpa * (min(most_mpa, @mold.max_pressure_mpa) / least_mpa).pow(@rng.float())
+  gates_mpa = 0.8 * @rng.float() * total_mpa
+  var design = @mold.channels.map(channel => channel.widest)
+  @sketch(edit design, 0, total_mpa, gates_mpa)
+  for cavity in @mold.cavities { @refit(edit design, cavity, total_mpa) }
+  design
+}
+
+// Gives a channel the cutter that's nearest its part of the pressure, and then all that it feeds.
+fn Breeder.sketch(self, edit design: [Size], at: Size, inlet_mpa: F64, gates_mpa: F64) {
+  channel = @mold.channels[at]
+  part_mpa = (inlet_mpa - gates_mpa) * channel.length_mm / longest_way_mm(@mold, at)
+  goal_mpa = if fed_by(@mold, at).is_empty() { inlet_mpa } else { part_mpa }
+  design[at] = List
+      .filled_by(channel.widest + 1, cutter => Size(cutter))
+      .filter(cutter => cutter >= channel.narrowest)
+      .filter(cutter => not @mold.steps_down or at == 0 or cutter <= design[channel.feeder else 0])
+      .min_by(cutter => (@losses[at][cutter] - goal_mpa).abs())
+    else channel.narrowest
+  for fed in fed_by(@mold, at) {
+    @sketch(edit design, fed, inlet_mpa - @losses[at][design[at]], gates_mpa)
+  }
+}
+
+fn longest_way_mm(mold: Mold, at: Size) -> F64 {
+  rest_mm = fed_by(mold, at).map(fed => longest_way_mm(mold, fed)).max() else 0.0
+  mold.channels[at].length_mm + rest_mm
 }
 
 fn Breeder.pick_parent(edit self) -> Outcome {

@@ -2,7 +2,7 @@
 // and that each cavity gets flow in proportion to its volume, as it would in a balanced mold. The
 // pressure along a route is then a sum, with one term for each channel's cutter.
 import ./mold { Cavity, Mold }
-import ./passage
+import ./passage { Design }
 
 const reach = 3  // How many sizes a refit may move a channel.
 
@@ -39,11 +39,48 @@ pub fn Model.new(mold: Mold) -> Model {
 
 pub inline fn Model.route_mpa(self, design: [Size], cavity: Cavity) -> F64 {
   var total = 0.0
-  for channel in cavity.route {
-    total += @losses[channel * @stride + reach + design[channel]]
-  }
+  for channel in cavity.route { total += @loss(channel, design[channel]) }
 
   total
+}
+
+inline fn Model.loss(self, channel: Size, cutter: Size) -> F64 {
+  @losses[channel * @stride + reach + cutter]
+}
+
+// A design in which each route needs about `total_mpa`. The gates are left at least `gate_part` of
+// that, and the rest is spread by length along the longest way from each channel to a cavity.
+pub fn Model.sketch(self, mold: Mold, total_mpa: F64, gate_part: F64) -> Design {
+  var longest_mm = mold.channels.map(channel => F64(channel.length_mm))
+  for at, channel in reverse mold.channels {
+    feeder = channel.feeder else continue
+    longest_mm[feeder] = max(longest_mm[feeder], mold.channels[feeder].length_mm + longest_mm[at])
+  }
+
+  var design = Design(), outlet_mpa = List<F64>()
+  for at, channel in mold.channels {
+    var inlet_mpa = total_mpa, widest = channel.widest
+    if channel.feeder is some(feeder) {
+      inlet_mpa = outlet_mpa[feeder]
+      if mold.steps_down { widest = min(widest, design[feeder]) }
+    }
+
+    goal_mpa = match channel.feeds {
+      :cavity(_) => inlet_mpa
+      :channels(_) => (inlet_mpa - gate_part * total_mpa) * channel.length_mm / longest_mm[at]
+    }
+
+    var best = channel.narrowest
+    for cutter in channel.narrowest..=widest {
+      if (@loss(at, cutter) - goal_mpa).abs() < (@loss(at, best) - goal_mpa).abs() { best = cutter }
+    }
+
+    design.push(best)
+    outlet_mpa.push(inlet_mpa - @loss(at, best))
+  }
+
+  for cavity in mold.cavities { @refit(edit design, cavity, total_mpa) }
+  design
 }
 
 inline fn Model.window(self, channel: Size, cutter: Size) -> Window {

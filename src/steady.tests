@@ -16,3 +16,15 @@ test "a refit finds the gate and the runner that give a pressure" {
   model.refit(edit design, mold.cavities[1], model.route_mpa(wanted, mold.cavities[1]))
   expect design == wanted
 }
+
+test "a sketch of the example brings each route near the pressure, if its cutters can" {
+  mold = mold_of(remote_json)
+  (model, total_mpa) = (Model(mold), each(45.0, 55.0, 65.0))
+  design = model.sketch(mold, total_mpa, each(0.1, 0.3))
+  expect mold.allows(design)
+  for cavity in mold.cavities {
+    route_mpa = model.route_mpa(design, cavity)
+    is_narrowest = cavity.route[..2].all(at => design[at] == mold.channels[at].narrowest)
+    expect route_mpa <= 1.1 * total_mpa and (route_mpa >= 0.9 * total_mpa or is_narrowest)
+  }
+}
