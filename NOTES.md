@@ -37,7 +37,8 @@
   switch is in the shot's last 0.025%, each cavity that's full that late is charged the whole flow,
   since rule 2 would otherwise rest on rounding.
 - Of equally good designs, the first that was tried wins. When all are tried, those that step down
-  come in the same order as they do without `step_down`.
+  come in the same order as they do without `step_down`. Waste is compared as it's added up, so
+  rounding may decide between designs that only swap the cutters of equally long channels.
 - The sprue and the gates are channels like any other, so they take their diameters from the
   cutters, count as waste, and step down with the rest.
 - The melt's curve is refused if viscosity rises, or falls more than 7.9-fold for tenfold shear,

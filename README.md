@@ -14,40 +14,43 @@ Tried 100,000 of the designs (--designs tries more).
 
 Channel        Cutter
 sprue            5 mm
-left           3.5 mm
-right            4 mm
+left             3 mm
+right            3 mm
 top runner       3 mm
-top gate       1.8 mm
+top gate       1.2 mm
 door runner    2.5 mm
 door gate      1.8 mm
-base runner      3 mm
-base gate      1.8 mm
-button runner  2.5 mm
-button gate      1 mm
+base runner    4.5 mm
+base gate        1 mm
+button runner    3 mm
+button gate    0.8 mm
 
 Order  Cavity         Full at
-    1  base shell    1.2886 s
-    2  top shell     1.2922 s
-    3  button frame  1.2924 s
-    4  battery door  1.2994 s
+    1  base shell    1.2870 s
+    2  battery door  1.2870 s
+    3  button frame  1.2901 s
+    4  top shell     1.2987 s
 
-First to last  0.0108 s, within the 0.0122 s goal
-Peak pressure  105.69 MPa, limit 110 MPa
-Waste          3.275 cm3, 6.3% of the shot
+First to last  0.0118 s, within the 0.0122 s goal
+Peak pressure  98.18 MPa, limit 110 MPa
+Waste          3.249 cm3, 6.3% of the shot
 Tolerance      0.0032 s on each time
+Melt curve     ends at 100,000 /s, but base gate runs at 200,790 /s
 ```
 
 If rounding would make the spread and the goal contradict the verdict, that line gets the fewest
 extra decimal places that make them agree with it.
 
 If a mold has at most 100,000 designs, all are tried. Otherwise the search breeds new designs from
-the best so far, and may miss the very best. `--designs N` sets another number. A design is dropped
-as soon as its waste shows that it can't win, or a cavity that's full too early shows that it can
-neither win nor be bred from.
+the best so far, starting from sketches that are about even. It may miss the very best, and a large
+mold's answer varies a little with the machine's limit. `--designs N` sets another number. A design
+is dropped as soon as its waste shows that it can't win, or a cavity that's full too early shows
+that it can neither win nor be bred from.
 
-On four cores with AVX-512, the example takes 0.1 s, 16 cavities take 0.5 s, and 32 take 2.2 s, in
-5 to 7 MB. Each further million designs takes 10 MB. slow/load.sh times such molds, and checks that
-their reports haven't changed.
+On four cores with AVX-512, the example takes 0.1 s, 16 cavities take 0.4 s, and 32 take 2 to 3 s,
+in 5 to 7 MB. Each further million designs takes 10 MB. slow/load.sh times such molds, and checks
+that their reports haven't changed. Trying most of a mold's designs takes about as long as trying
+all.
 
 The exit code is 0 with a recommendation, 1 if every design tried is over the pressure limit, 2 for
 bad input, 3 if the output was lost, and 4 if the simulation failed its own check.
@@ -85,6 +88,7 @@ Switch         1.2709 s, to 60 MPa
 Peak pressure  71.66 MPa, limit 110 MPa
 Waste          3.112 cm3, 6.0% of the shot
 Tolerance      0.0033 s on each time
+Melt curve     ends at 100,000 /s, but top gate runs at 294,126 /s
 ```
 
 The machine holds its flow until it has delivered the channels' volume plus `at_percent` of the
@@ -92,10 +96,10 @@ cavities'. Then it pushes at `hold_mpa`, but never faster than its flow, until e
 The times include that stage, and so does the shot's time, of which the tolerance is 0.25%.
 
 The short shot is taken at the switch, or when the first cavity is full if that's sooner. It gives
-each cavity's share of its own volume, and the gap is the largest share less the smallest. The
-least waste wins among those within `together_percent`, or if there are none, among those at most
-0.1 points above the smallest gap. The peak is the most pressure needed if the switch came 0.25%
-later, or `hold_mpa` if that's more.
+each cavity's share of its own volume, and the gap is the largest share less the smallest. The least
+waste wins among those within `together_percent`, or if there are none, among those at most 0.1
+points above the smallest gap. The peak is the most pressure needed if the switch came 0.25% later,
+or `hold_mpa` if that's more.
 
 Each share is good to half a point, unless the mold is **touchy: the channels from the sprue to some
 cavity hold more than 20 times what that cavity does.** A tiny shift in when melt reaches such a
@@ -112,9 +116,7 @@ The same width is fine. Only such designs count: for the choice, for "Tried all"
 `--designs`, and for the lowest peak. If the channels' `min_mm` and `max_mm` leave none, that's bad
 input, and the message names a channel that can't be cut.
 
-The example's two reports above step down already, and are the same with the field. A family mold's
-search takes about as long either way. One cavity at the end of 24 or more channels in a row takes
-two to three times as long, such as 0.14 s in place of 0.05 s.
+A search takes about as long with the field as without it.
 
 ## The mold's file
 Start from [examples/remote.json](examples/remote.json). Name `-` to read standard input.
@@ -223,5 +225,7 @@ and that each gets its own times back.
   first of designs whose numbers are exactly equal wins.
 - With `step_down`, each design that's bred steps down and is new, up to the very last one, and a
   mold is refused for it just when no design steps down.
+- With a switch, two molds of 32 cavities come out at most 10 points apart at 110 to 250 MPa, and
+  drawn molds of 12 to 20 are at most 5 points worse at 250 MPa than at 110 (slow/strong.sh).
 - Parsing the file, refusing a bad one, the default goals, the printed report with its warning about
   the melt's curve, and how good a design the search finds.

@@ -1,4 +1,5 @@
 # Reviews
+The three bugs below have since been fixed, and the owner has answered the four questions.
 
 ## 2027-01-09, after `step_down` (2485d03)
 Two bugs, and two rules for the owner to look at.
