@@ -29,8 +29,8 @@
 - If no design fills together, one is still recommended, and the report says "NOT within".
 - A verdict makes no allowance for the tolerance.
 - A cavity that's full just as the machine switches counts as "at the switch".
-- With no switch, a cavity that's nearly last is charged the whole flow even if it has an exact twin,
-  since a runner that's cut 0.01 mm over would leave it that flow.
+- With no switch, a cavity that's nearly last is charged the whole flow even if it has an exact
+  twin, since a runner that's cut 0.01 mm over would leave it that flow.
 - The switch goes by the plastic delivered, even if a starved channel isn't full by then.
 - If the mold would be full before a switch that's 0.25% later, the peak is the pressure at the end
   of such a shot, when the last cavity takes the whole flow, or shares it with an exact twin. If the

@@ -42,10 +42,10 @@ If rounding would make the spread and the goal contradict the verdict, that line
 extra decimal places that make them agree with it.
 
 If a mold has at most 100,000 designs, all are tried. Otherwise the search breeds new designs from
-the best so far, starting from sketches that are about even. It may miss the very best, and a large
-mold's answer varies a little with the machine's limit. `--designs N` sets another number. A design
-is dropped as soon as its waste shows that it can't win, or a cavity that's full too early shows
-that it can neither win nor be bred from.
+the best so far, starting from sketches that are about even. It may miss the very best, and for a
+large mold a higher limit may by chance give a worse design. `--designs N` sets another number. A
+design is dropped as soon as its waste shows that it can't win, or a cavity that's full too early
+shows that it can neither win nor be bred from.
 
 On four cores with AVX-512, the example takes 0.1 s, 16 cavities take 0.4 s, and 32 take 2 to 3 s,
 in 5 to 7 MB. Each further million designs takes 10 MB. slow/load.sh times such molds, and checks
@@ -182,7 +182,8 @@ and that each gets its own times back.
 - No design that was tried, and is within the limit, is better than the one that's recommended. That
   includes a design that was dropped early, so long as its shot would have ended on time, within the
   tolerance. If any meets the goal, so does the recommended one, and none of those wastes less.
-  Otherwise its spread is within the margin of the smallest, and none within that margin wastes less.
+  Otherwise its spread is within the margin of the smallest, and none within that margin wastes
+  less.
 - If no design is recommended, each one that was tried was filled, and was over the limit. The
   "lowest peak" in that message is only tested.
 - A cavity that's counted as full has no flow, and keeps its plastic and its filling time. That it's

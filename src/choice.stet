@@ -45,6 +45,8 @@ spec fn beats_all(
   filled: [Outcome],
   dropped: [Dropped],
 ) -> Bool {
+  opaque
+
   (every rival in filled {
     if rival.peak_mpa <= mold.max_pressure_mpa { is_no_worse(mold, winner, rival, least) }
   })
@@ -118,11 +120,7 @@ pub fn admit(mold: Mold, edit shortlist: List<Outcome>, outcome: Outcome) {
 
 // The first of equals wins.
 pub fn winner(mold: Mold, shortlist: [Outcome]) -> Outcome? {
-  claim every filled: List<Outcome>, dropped: List<Dropped> {
-    if is_shortlist_of(mold, shortlist, filled, dropped) {
-      is_winner(mold, result, filled, dropped)
-    }
-  }
+  claim wins_shortlist(mold, result, shortlist)
 
   evenest = try shortlist.min_by(kept => kept.spread)
   even = shortlist.filter(kept => kept.spread <= even_up_to(mold, evenest))
@@ -130,15 +128,51 @@ pub fn winner(mold: Mold, shortlist: [Outcome]) -> Outcome? {
   prove every kept in shortlist { evenest.spread <= kept.spread }
   prove chosen.spread <= even_up_to(mold, evenest)
   prove any kept in shortlist { identical(kept, chosen) }
+  prove any kept in shortlist { identical(kept, evenest) }
   prove every kept in shortlist {
     if kept.spread <= even_up_to(mold, evenest) { chosen.waste_cm3 <= kept.waste_cm3 }
   }
 
-  prove every rival: Outcome {
-    if is_outdone(mold, shortlist, rival) { is_no_worse(mold, chosen, rival, evenest.spread) }
-  }
-
+  prove beats_outdone(mold, chosen, evenest.spread, shortlist)
   chosen
+}
+
+pub spec fn wins_shortlist(mold: Mold, best: Outcome?, shortlist: [Outcome]) -> Bool {
+  opaque
+
+  chosen = best else return shortlist.is_empty()
+  (any kept in shortlist { identical(kept, chosen) })
+    and any evenest in shortlist { beats_outdone(mold, chosen, evenest.spread, shortlist) }
+}
+
+spec fn beats_outdone(mold: Mold, chosen: Outcome, least: F64, shortlist: [Outcome]) -> Bool {
+  opaque
+
+  every rival: Outcome {
+    if is_outdone(mold, shortlist, rival) { is_no_worse(mold, chosen, rival, least) }
+  }
+}
+
+// The shortlist's winner is the winner of all that were tried.
+pub proof fn wins_of_all(
+  mold: Mold,
+  best: Outcome?,
+  shortlist: [Outcome],
+  filled: [Outcome],
+  dropped: [Dropped],
+) {
+  require wins_shortlist(mold, best, shortlist), is_shortlist_of(mold, shortlist, filled, dropped)
+  claim is_winner(mold, best, filled, dropped)
+
+  if best is some(chosen) {
+    prove can_run_one_of(mold, chosen, filled)
+    prove every evenest in shortlist {
+      can_run_one_of(mold, evenest, filled)
+        and if beats_outdone(mold, chosen, evenest.spread, shortlist) {
+          beats_all(mold, chosen, evenest.spread, filled, dropped)
+        }
+    }
+  }
 }
 
 // The widest spread with which a design that wastes this much could matter, or none if it can't.

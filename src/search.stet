@@ -192,9 +192,11 @@ fn Search.enter(edit self, outcome: Outcome) {
 
 fn Search.best(self) -> Outcome? {
   claim choice.is_winner(@mold, result, @filled, @dropped)
-  claim if result is some(best) { best.is_right_for(@mold) }
+  claim if result is some(winner) { winner.is_right_for(@mold) }
 
-  choice.winner(@mold, @shortlist)
+  best = choice.winner(@mold, @shortlist)
+  proof choice.wins_of_all(@mold, best, @shortlist, @filled, @dropped)
+  best
 }
 
 fn Search.max_spread(self, waste_cm3: F64) -> F64? {
