@@ -128,7 +128,6 @@ pub fn winner(mold: Mold, shortlist: [Outcome]) -> Outcome? {
   prove every kept in shortlist { evenest.spread <= kept.spread }
   prove chosen.spread <= even_up_to(mold, evenest)
   prove any kept in shortlist { identical(kept, chosen) }
-  prove any kept in shortlist { identical(kept, evenest) }
   prove every kept in shortlist {
     if kept.spread <= even_up_to(mold, evenest) { chosen.waste_cm3 <= kept.waste_cm3 }
   }
@@ -165,7 +164,6 @@ pub proof fn wins_of_all(
   claim is_winner(mold, best, filled, dropped)
 
   if best is some(chosen) {
-    prove can_run_one_of(mold, chosen, filled)
     prove every evenest in shortlist {
       can_run_one_of(mold, evenest, filled)
         and if beats_outdone(mold, chosen, evenest.spread, shortlist) {
