@@ -106,7 +106,7 @@ cavity hold more than 20 times what that cavity does.** A tiny shift in when mel
 cavity is much of its share. Allow half a point for each 20 times, so at 4,000 times the shares and
 the gap mean nothing. The times keep their tolerance even then.
 
-A search of 1,000 designs or more takes one to two times as long as without a switch. But the winner
+A search of 1,000 designs or more takes one to three times as long as with no switch. But the winner
 is then filled to the end in finer steps, which takes about 1 ms for 4 cavities, 20 ms for 32 and
 3.5 s for 1,000. That can make a run of just a few designs up to seven times as long.
 
