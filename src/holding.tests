@@ -28,7 +28,8 @@ test "a holding pressure may slow the flow by twenty powers of ten" {
 }
 
 test "twins are full at the very same time" {
-  file = samples.two_gates_file((5.0, 5.0), Switch { at_percent: 98.0, hold_mpa: 7.0 })
+  file =
+    samples.gated_file([("lid", 5.0), ("twin", 5.0)], Switch { at_percent: 98.0, hold_mpa: 7.0 })
   times = times_of(file, [1, 0, 0])
   expect times[0] == times[1]
 }

@@ -289,7 +289,8 @@ test "a short shot's shares are the plain version's" (seed: u32, kind: Kind?, is
 test "a short shot is before the switch only if a cavity is full sooner" {
   (small_cm3, is_before) = each((4.899, true), (4.9, false), (4.901, false))
   switch = Switch { at_percent: 98.0, hold_mpa: 20.0 }
-  shot = short_shot_of(samples.two_gates_file((small_cm3, 10.0 - small_cm3), switch), [1, 0, 0])
+  file = samples.gated_file([("lid", small_cm3), ("tray", 10.0 - small_cm3)], switch)
+  shot = short_shot_of(file, [1, 0, 0])
   expect shot.is_before_switch == is_before
   expect shot.shares[0].is_near(min(490.0 / small_cm3, 100.0), 1e-3)
 }

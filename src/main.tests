@@ -4,9 +4,9 @@ import random
 import server/scenarios { CommandResult, run_command }
 import ./generated { Kind }
 import ./melt
-import ./mold_file { CavityEntry, ChannelEntry, MoldFile, Switch }
+import ./mold_file { MoldFile, Switch }
 import ./plain
-import ./samples { fork_json }
+import ./samples { fork_json, gated_file, lid_and_tray_file, named_file }
 
 fn with_tool(scene: fn()) {
   scenarios.run(main, autostart: false, files: [("fork.json", fork_json)], scene)
@@ -99,33 +99,10 @@ test "--designs limits the search, and the report says that it wasn't complete" 
   })
 }
 
-// A 4 mm sprue, and a gate of 1 mm for each cavity.
-fn gated_file(cavities: [(Str, F64)], at_percent: F64, hold_mpa: F64) -> MoldFile {
-  var file = samples.fixed_file(10.0, [(100.0, 100.0)], [(none, 50.0, 4.0)], [])
-  file.machine.max_pressure_mpa = 60.0
-  file.machine.switch = Switch { at_percent, hold_mpa }
-  file.cutters_mm.push(1.0)
-  file.channels[0].name = "sprue"
-  for (name, volume_cm3) in cavities {
-    gate = "{name} gate"
-    file.channels.push(ChannelEntry {
-      name: gate,
-      from: "sprue",
-      length_mm: 1.0,
-      min_mm: none,
-      max_mm: 2.0,
-    })
-
-    file.cavities.push(CavityEntry { name, from: gate, volume_cm3, wall: none })
-  }
-
-  file
-}
-
 fn run_on(file: MoldFile) -> CommandResult { run_command("-", input: json.encode(file)) }
 
 test "a low holding pressure slows the end of the shot" with scenarios {
-  file = gated_file([("cap", 10.0)], 90.0, 20.0)
+  file = gated_file([("cap", 10.0)], Switch { at_percent: 90.0, hold_mpa: 20.0 }, limit_mpa: 60.0)
   stdout = """
     Tried the only design.
 
@@ -147,7 +124,11 @@ test "a low holding pressure slows the end of the shot" with scenarios {
 }
 
 test "a high holding pressure is the peak, and gives no more flow" with scenarios {
-  var file = gated_file([("lid", 5.24), ("tray", 5.1)], 96.0, 55.0)
+  var file = gated_file(
+    [("lid", 5.24), ("tray", 5.1)],
+    Switch { at_percent: 96.0, hold_mpa: 55.0 },
+    limit_mpa: 60.0,
+  )
   file.together_percent = 3.0
   stdout = """
     Tried the only design.
@@ -172,9 +153,12 @@ test "a high holding pressure is the peak, and gives no more flow" with scenario
 }
 
 test "with a switch, the design is chosen by its short shot" with scenarios {
-  var file = gated_file([("lid", 4.0), ("tray", 8.4)], 97.0, 15.0)
-  file.machine.max_pressure_mpa = 40.0
-  file.cutters_mm = [1.0, 1.2, 1.44, 4.0]
+  var file = gated_file(
+    [("lid", 4.0), ("tray", 8.4)],
+    Switch { at_percent: 97.0, hold_mpa: 15.0 },
+    limit_mpa: 40.0,
+  )
+  file.cutters_mm.extend([1.2, 1.44])
   stdout = """
     Tried all 9 designs.
 
@@ -198,7 +182,11 @@ test "with a switch, the design is chosen by its short shot" with scenarios {
 }
 
 test "the short shot is taken before the switch if a cavity is full" with scenarios {
-  file = gated_file([("clip", 2.0), ("tray", 8.0)], 95.0, 25.0)
+  file = gated_file(
+    [("clip", 2.0), ("tray", 8.0)],
+    Switch { at_percent: 95.0, hold_mpa: 25.0 },
+    limit_mpa: 60.0,
+  )
   stdout = """
     Tried the only design.
 
@@ -222,8 +210,11 @@ test "the short shot is taken before the switch if a cavity is full" with scenar
 }
 
 test "a cavity that's full within 0.25% of the switch raises the peak" with scenarios {
-  var file = gated_file([("lid", 5.0), ("tray", 5.2)], 98.0, 20.0)
-  file.machine.max_pressure_mpa = 40.0
+  var file = gated_file(
+    [("lid", 5.0), ("tray", 5.2)],
+    Switch { at_percent: 98.0, hold_mpa: 20.0 },
+    limit_mpa: 40.0,
+  )
   stderr =
     "balance: Tried the only design. None is within 40 MPa, and the lowest peak is 48.71 MPa.\n"
   with_tool(() => {
@@ -240,7 +231,9 @@ test "a bad switch is refused, and its field is named" with scenarios {
     ("at_percent", `"at_percent":90`, `"at_percent":99.5`),
     ("together_s", `"melt"`, `"together_s":0.01,"melt"`),
   )
-  source = json.encode(gated_file([("cap", 10.0)], 90.0, 20.0)).replace(good, bad)
+  source = json.encode(
+    gated_file([("cap", 10.0)], Switch { at_percent: 90.0, hold_mpa: 20.0 }, limit_mpa: 60.0)
+  ).replace(good, bad)
   with_tool(() => {
     result = run_command("-", input: source)
     expect result.exit_code == 2 and result.stdout == "" and result.stderr.contains(field)
@@ -248,43 +241,17 @@ test "a bad switch is refused, and its field is named" with scenarios {
 }
 
 test "a peak that's the holding pressure isn't rounded up past it" with scenarios {
-  var file = gated_file([("cap", 10.0)], 90.0, 64.4)
-  file.machine.max_pressure_mpa = 70.0
+  var file =
+    gated_file([("cap", 10.0)], Switch { at_percent: 90.0, hold_mpa: 64.4 }, limit_mpa: 70.0)
   with_tool(() => {
     expect run_on(file).stdout.contains("to 64.4 MPa\nPeak pressure  64.40 MPa")
   })
 }
 
-// A melt that doesn't thin. A channel is its name, its feeder and its length, and a cavity is its
-// name, its gate and its volume.
-fn stepped_file(
-  take cutters_mm: List<mold_file.Thickness>,
-  channels: [(Str, Str?, F64)],
-  cavities: [(Str, Str, F64)],
-) -> MoldFile {
-  var file = samples.fixed_file(10.0, [(100.0, 100.0)], [], [])
-  file.machine.max_pressure_mpa = 100.0
-  file.cutters_mm = cutters_mm
-  file.step_down = true
-  for (name, from, length_mm) in channels {
-    file.channels.push(ChannelEntry { name, from, length_mm, min_mm: none, max_mm: none })
-  }
-
-  for (name, from, volume_cm3) in cavities {
-    file.cavities.push(CavityEntry { name, from, volume_cm3, wall: none })
-  }
-
-  file
-}
-
-fn lid_and_tray_file() -> MoldFile {
-  var file = stepped_file(
-    [3.0, 4.0, 5.0],
-    [("sprue", none, 20.0), ("left", "sprue", 30.0), ("right", "sprue", 50.0)],
-    [("lid", "left", 4.0), ("tray", "right", 8.0)],
-  )
-  file.together_s = 0.2
-  file
+// The lid and the tray, stepping down, with a goal that's easily met.
+fn stepped_file(limit_mpa: F64 = 100.0) -> MoldFile {
+  file = lid_and_tray_file([3.0, 4.0, 5.0], limit_mpa: limit_mpa)
+  MoldFile { ..file, step_down: true, together_s: 0.2 }
 }
 
 test "with step_down, only the designs that step down count" with scenarios {
@@ -307,13 +274,13 @@ test "with step_down, only the designs that step down count" with scenarios {
 
     """
   with_tool(() => {
-    expect run_command(each("-", "- --designs 14"), input: json.encode(lid_and_tray_file()))
+    expect run_command(each("-", "- --designs 14"), input: json.encode(stepped_file()))
       == CommandResult { stdout }
   })
 }
 
 test "a search that's cut short steps down too" with scenarios {
-  (file, budget) = (lid_and_tray_file(), each(1, 2, 13))
+  (file, budget) = (stepped_file(), each(1, 2, 13))
   with_tool(() => {
     printed = run_command("- --designs {budget}", input: json.encode(file)).stdout
     expect printed.starts_with("Tried {budget} of the designs")
@@ -322,7 +289,7 @@ test "a search that's cut short steps down too" with scenarios {
 }
 
 test "without step_down, a runner may be wider than the sprue" with scenarios {
-  source = json.encode(lid_and_tray_file())
+  source = json.encode(stepped_file())
   stdout = """
     Tried all 27 designs.
 
@@ -349,7 +316,7 @@ test "without step_down, a runner may be wider than the sprue" with scenarios {
 }
 
 test "with a switch, a design that steps down is chosen by its short shot" with scenarios {
-  var file = stepped_file(
+  var file = named_file(
     [2.0, 3.0, 4.0, 5.0],
     [
       ("sprue", none, 40.0),
@@ -362,6 +329,7 @@ test "with a switch, a design that steps down is chosen by its short shot" with 
     [("cap", "a", 3.0), ("base", "b", 9.0), ("ring", "c gate", 5.0)],
   )
   file.machine.switch = Switch { at_percent: 95.0, hold_mpa: 20.0 }
+  file.step_down = true
   file.together_percent = 2.0
   file.channels[0].min_mm = 5.0
   file.channels[5].max_mm = 3.0
@@ -392,11 +360,9 @@ test "with a switch, a design that steps down is chosen by its short shot" with 
 }
 
 test "a channel may be as wide as its feeder" with scenarios {
-  var file = stepped_file(
-    [4.0],
-    [("sprue", none, 50.0), ("runner", "sprue", 30.0)],
-    [("cap", "runner", 10.0)],
-  )
+  var file =
+    named_file([4.0], [("sprue", none, 50.0), ("runner", "sprue", 30.0)], [("cap", "runner", 10.0)])
+  file.step_down = true
   file.together_s = 0.01
   stdout = """
     Tried the only design.
@@ -418,8 +384,7 @@ test "a channel may be as wide as its feeder" with scenarios {
 }
 
 test "the lowest peak is that of the designs that step down" with scenarios {
-  var file = lid_and_tray_file()
-  file.machine.max_pressure_mpa = 3.0
+  file = stepped_file(limit_mpa: 3.0)
   stderr = "balance: Tried all 14 designs. None is within 3 MPa, and the lowest peak is 4.57 MPa.\n"
   with_tool(() => {
     expect run_on(file) == CommandResult { exit_code: 1, stderr }
@@ -428,16 +393,9 @@ test "the lowest peak is that of the designs that step down" with scenarios {
 
 test "a step_down that's neither true nor false is refused by name" with scenarios {
   with_tool(() => {
-    result = run_command("-", input: json.encode(lid_and_tray_file()).replace("true", `"yes"`))
+    result = run_command("-", input: json.encode(stepped_file()).replace("true", `"yes"`))
     expect result.exit_code == 2 and result.stdout == "" and result.stderr.contains("step_down")
   })
-}
-
-fn missed_goal_file(take cutters_mm: List<mold_file.Thickness>, tray_cm3: F64) -> MoldFile {
-  var file = lid_and_tray_file()
-  (file.cutters_mm, file.step_down, file.together_s) = (cutters_mm, none, none)
-  file.cavities[1].volume_cm3 = tray_cm3
-  file
 }
 
 test "a missed goal doesn't get a fat sprue for nothing" with scenarios {
@@ -459,12 +417,12 @@ test "a missed goal doesn't get a fat sprue for nothing" with scenarios {
     Tolerance      0.0032 s on each time
 
     """
-  file = missed_goal_file([3.0, 4.0, 5.0, 6.0, 8.0], 8.0)
+  file = lid_and_tray_file([3.0, 4.0, 5.0, 6.0, 8.0])
   with_tool(() => { expect run_on(file) == CommandResult { stdout } })
 }
 
 test "nor does a short shot's missed goal" with scenarios {
-  var file = missed_goal_file([3.0, 4.0, 5.0, 6.0, 8.0], 8.0)
+  var file = lid_and_tray_file([3.0, 4.0, 5.0, 6.0, 8.0])
   file.machine.switch = Switch { at_percent: 98.0, hold_mpa: 60.0 }
   stdout = """
     Tried all 125 designs.
@@ -490,7 +448,7 @@ test "nor does a short shot's missed goal" with scenarios {
 
 // The smallest spread is 0.0625 s, and the margin is 0.001027 s.
 test "a design that's just within the margin wins by wasting less" with scenarios {
-  var file = missed_goal_file([3.0, 4.0, 5.0], 6.27)
+  var file = lid_and_tray_file([3.0, 4.0, 5.0], tray_cm3: 6.27)
   file.step_down = true
   stdout = """
     Tried all 14 designs.
@@ -532,13 +490,16 @@ test "a design that's just beyond the margin loses, though it wastes less" with 
     Tolerance      0.0029 s on each time
 
     """
-  file = missed_goal_file([3.0, 4.0, 5.0], 6.26)
+  file = lid_and_tray_file([3.0, 4.0, 5.0], tray_cm3: 6.26)
   with_tool(() => { expect run_on(file) == CommandResult { stdout } })
 }
 
 test "a gap that just misses the goal gets the place that shows it" with scenarios {
-  var file = gated_file([("lid", 5.21), ("tray", 5.1)], 96.0, 55.0)
-  file.machine.max_pressure_mpa = 100.0
+  var file = gated_file(
+    [("lid", 5.21), ("tray", 5.1)],
+    Switch { at_percent: 96.0, hold_mpa: 55.0 },
+    limit_mpa: 100.0,
+  )
   stdout = """
     Tried the only design.
 
@@ -562,7 +523,11 @@ test "a gap that just misses the goal gets the place that shows it" with scenari
 }
 
 test "a gap that just meets the goal isn't rounded up past it" with scenarios {
-  var file = gated_file([("lid", 5.25), ("tray", 5.1)], 96.0, 55.0)
+  var file = gated_file(
+    [("lid", 5.25), ("tray", 5.1)],
+    Switch { at_percent: 96.0, hold_mpa: 55.0 },
+    limit_mpa: 60.0,
+  )
   file.together_percent = 2.79
   with_tool(() => {
     expect run_on(file).stdout.contains("2.78% apart at the switch, within the 2.79% goal")
@@ -571,8 +536,7 @@ test "a gap that just meets the goal isn't rounded up past it" with scenarios {
 
 // The exact spread is 0.052791 s. The lanes find 0.052782 s, which is well within the tolerance.
 test "with no switch, a near miss adds a place to both times on its line" with scenarios {
-  var file = lid_and_tray_file()
-  (file.cutters_mm, file.step_down, file.together_s) = ([3.0, 4.0], none, 0.05276)
+  file = MoldFile { ..lid_and_tray_file([3.0, 4.0]), together_s: 0.05276 }
   stdout = """
     Tried all 8 designs.
 
@@ -596,8 +560,7 @@ test "with no switch, a near miss adds a place to both times on its line" with s
 
 // The tray's gate runs at 39,931 /s, and the lid's at 32,858 /s.
 fn sheared_file(last_shear_per_s: F64) -> MoldFile {
-  var file = gated_file([("lid", 4.0), ("tray", 8.4)], 90.0, 20.0)
-  (file.machine.switch, file.machine.max_pressure_mpa) = (none, 100.0)
+  var file = gated_file([("lid", 4.0), ("tray", 8.4)], limit_mpa: 100.0)
   file.cutters_mm.push(1.2)
   file.channels[1].max_mm = 1.0
   file.channels[2].min_mm = 1.2

@@ -4,7 +4,8 @@ import ./samples
 
 test "a short shot's peak is its worst route's, or the holding pressure if that's more" {
   hold_mpa = each(20.0, 55.0)
-  mold = Mold(samples.two_gates_file((2.0, 8.0), Switch { at_percent: 95.0, hold_mpa }))
+  switch = Switch { at_percent: 95.0, hold_mpa }
+  mold = Mold(samples.gated_file([("clip", 2.0), ("tray", 8.0)], switch))
   channels = [(10.0, 1.0), (2.0, 1.0), (8.0, 0.5)].map(((flow_cm3_per_s, filled_part)) => Load {
     flow_cm3_per_s,
     filled_part,

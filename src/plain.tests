@@ -312,7 +312,7 @@ test "the fork fills as it does on paper" {
 
 test "a mold with a switch fills as it does on paper" {
   hold_mpa = each(25.0, 55.0)
-  file = samples.two_gates_file((2.0, 8.0), Switch { at_percent: 95.0, hold_mpa })
+  file = samples.gated_file([("clip", 2.0), ("tray", 8.0)], Switch { at_percent: 95.0, hold_mpa })
   shot = fill(file, [4.0, 1.0, 1.0])
   switching = shot.switching else panic("it has a switch")
   (channels_cm3, whole_flow_mpa) = (0.2005 * pi, 153.0 / pi)

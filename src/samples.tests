@@ -1,7 +1,9 @@
 // Molds that several modules' tests share.
 import ./melt { Point }
 import ./mold { Mold }
-import ./mold_file { CavityEntry, ChannelEntry, Machine, MoldFile, Switch, Wall }
+import ./mold_file { CavityEntry, ChannelEntry, Machine, MoldFile, Switch, Thickness, Wall }
+
+const no_limit_mpa = 1e30
 
 pub const remote_json: [u8] = embed "../examples/remote.json"
 
@@ -43,8 +45,8 @@ pub fn fixed_file(
   cavities: [(Int, F64, Wall?)],
 ) -> MoldFile {
   MoldFile {
-    machine: Machine { flow_cm3_per_s, max_pressure_mpa: 1e30 },
-    cutters_mm: channels.map(channel => mold_file.Thickness(channel.2)),
+    machine: Machine { flow_cm3_per_s, max_pressure_mpa: no_limit_mpa },
+    cutters_mm: channels.map(channel => Thickness(channel.2)),
     melt: points.map(((shear_per_s, viscosity_pa_s)) => Point { shear_per_s, viscosity_pa_s }),
     channels: List.filled_by(channels.size, at => {
       (feeder, length_mm, diameter_mm) = channels[at]
@@ -58,16 +60,67 @@ pub fn fixed_file(
   }
 }
 
-// Two cavities on equal gates, which share the flow evenly until one is full. The whole flow takes
-// 25 / pi MPa in the sprue, and 128 / pi in a gate.
-pub fn two_gates_file(volumes_cm3: (F64, F64), switch: Switch) -> MoldFile {
-  var file = fixed_file(
-    10.0,
-    [(100.0, 100.0)],
-    [(none, 50.0, 4.0), (0, 1.0, 1.0), (0, 1.0, 1.0)],
-    [(1, volumes_cm3.0, none), (2, volumes_cm3.1, none)],
+// A mold whose channels may have any cutter, with a melt that doesn't thin and cavities that don't
+// resist. A channel is its name, its feeder and its length, and a cavity is its name, its gate and
+// its volume.
+pub fn named_file(
+  take cutters_mm: List<Thickness>,
+  channels: [(Str, Str?, F64)],
+  cavities: [(Str, Str, F64)],
+  limit_mpa: F64 = 100.0,
+) -> MoldFile {
+  MoldFile {
+    machine: Machine { flow_cm3_per_s: 10.0, max_pressure_mpa: limit_mpa },
+    cutters_mm,
+    melt: [Point { shear_per_s: 100.0, viscosity_pa_s: 100.0 }],
+    channels: channels.map(((name, from, length_mm)) => {
+      ChannelEntry { name, from, length_mm, min_mm: none, max_mm: none }
+    }),
+    cavities: cavities.map(((name, from, volume_cm3)) => {
+      CavityEntry { name, from, volume_cm3, wall: none }
+    }),
+    together_s: none,
+  }
+}
+
+// A sprue that splits into a short runner for a lid, and a long one for a tray.
+pub fn lid_and_tray_file(
+  take cutters_mm: List<Thickness>,
+  tray_cm3: F64 = 8.0,
+  limit_mpa: F64 = 100.0,
+) -> MoldFile {
+  named_file(
+    cutters_mm,
+    [("sprue", none, 20.0), ("left", "sprue", 30.0), ("right", "sprue", 50.0)],
+    [("lid", "left", 4.0), ("tray", "right", tray_cm3)],
+    limit_mpa,
   )
+}
+
+// A 4 mm sprue with a 1 mm gate for each cavity, so they share the flow evenly until one is full.
+// The whole flow takes 25 / pi MPa in the sprue, and 128 / pi in a gate. A gate may also have any
+// cutter up to 2 mm that's added to the file. A cavity is its name and its volume.
+pub fn gated_file(
+  cavities: [(Str, F64)],
+  switch: Switch? = none,
+  limit_mpa: F64 = no_limit_mpa,
+) -> MoldFile {
+  var file = named_file([4.0, 1.0], [("sprue", none, 50.0)], [], limit_mpa)
   file.machine.switch = switch
+  file.channels[0].min_mm = 4.0
+  for (name, volume_cm3) in cavities {
+    gate = "{name} gate"
+    file.channels.push(ChannelEntry {
+      name: gate,
+      from: "sprue",
+      length_mm: 1.0,
+      min_mm: none,
+      max_mm: 2.0,
+    })
+
+    file.cavities.push(CavityEntry { name, from: gate, volume_cm3, wall: none })
+  }
+
   file
 }
 
@@ -77,7 +130,7 @@ pub fn chain_file(channel_count: Size, cutter_count: Size) -> MoldFile {
     List.filled_by(channel_count, at => (if at > 0 { some(at - 1) } else { none }, 5.0, 2.0))
   var file = fixed_file(10.0, [(100.0, 100.0)], channels, [(channel_count - 1, 10.0, none)])
   for edit channel in file.channels { (channel.min_mm, channel.max_mm) = (none, none) }
-  file.cutters_mm = List.filled_by(cutter_count, at => mold_file.Thickness(2.0 + F64(at) / 100.0))
+  file.cutters_mm = List.filled_by(cutter_count, at => Thickness(2.0 + F64(at) / 100.0))
   file.step_down = true
   file
 }

@@ -132,7 +132,8 @@ test "near twins aren't trusted to share the flow if the switch is too near the 
 
 test "if the mold would be full before a late switch, the peak is that at its end" {
   (other_cm3, gate_part) = each((0.05, 0.5), (0.06, 1.0))
-  mold = Mold(samples.two_gates_file((0.05, other_cm3), Switch { at_percent: 99.0, hold_mpa: 1.0 }))
+  switch = Switch { at_percent: 99.0, hold_mpa: 1.0 }
+  mold = Mold(samples.gated_file([("clip", 0.05), ("other", other_cm3)], switch))
   expect Bench(mold)
     .fill_to_end(mold, [1, 0, 0]).peak_mpa
     .is_near((25.0 + gate_part * 128.0) / pi, 1e-9)
