@@ -201,6 +201,27 @@ pub fn any_barely_reached_case(seed: Int, kind: Kind?) -> (MoldFile, Design) {
   (file, design)
 }
 
+// The machine can just run one of its designs, so it can run the widest, which is always tried.
+pub fn any_runnable_file(
+  seed: u32,
+  kind: Kind,
+  has_switch: Bool,
+  must_step_down: Bool,
+) -> MoldFile {
+  var rng = random.new(seed)
+  cavity_count = 1 + rng.below(4)
+  var file = any_untidy_file(edit rng, kind, cavity_count)
+  if must_step_down { add_step_down(edit file) }
+
+  mold = Mold(file)
+  design = any_designs(edit rng, mold, 1)[0]
+  needs_mpa = plain.fill(file, diameters_mm(mold, design)).if_last_mpa
+  limit_mpa = 1.001 * (needs_mpa.max() else panic("it has a cavity"))
+  if has_switch { add_switch(edit rng, edit file, limit_mpa) }
+  file.machine.max_pressure_mpa = max(limit_mpa, file.machine.switch?.hold_mpa else 0.0)
+  file
+}
+
 pub fn any_designs(edit rng: Rng, mold: Mold, count: Int) -> List<Design> {
   var designs = List<Design>()
   for _ in 0..count {

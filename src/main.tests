@@ -1,11 +1,8 @@
 // These tests run the real main on a simulated machine.
-import math { pi }
-import random
 import server/scenarios { CommandResult, run_command }
 import ./generated { Kind }
-import ./melt
 import ./mold_file { MoldFile, Switch }
-import ./plain
+import ./printed { expect_true_report }
 import ./samples { fork_json, gated_file, lid_and_tray_file, named_file }
 
 fn with_tool(scene: fn()) {
@@ -59,10 +56,10 @@ test "a quick shot's times have enough places to keep to the tolerance" with sce
   with_tool(() => {
     source =
       fork_json.replace(`_s": 10, "max_pressure_mpa": 100`, `_s": 2000, "max_pressure_mpa": 2e4`)
-    printed = run_command("-", input: source).stdout
-    expect printed.contains("1  big     0.008959 s\n    2  small   0.008971 s\n")
-    expect printed.contains("0.000012 s, within the 0.000085 s goal")
-    expect printed.contains("0.000022 s on each time")
+    stdout = run_command("-", input: source).stdout
+    expect stdout.contains("1  big     0.008959 s\n    2  small   0.008971 s\n")
+    expect stdout.contains("0.000012 s, within the 0.000085 s goal")
+    expect stdout.contains("0.000022 s on each time")
   })
 }
 
@@ -282,9 +279,9 @@ test "with step_down, only the designs that step down count" with scenarios {
 test "a search that's cut short steps down too" with scenarios {
   (file, budget) = (stepped_file(), each(1, 2, 13))
   with_tool(() => {
-    printed = run_command("- --designs {budget}", input: json.encode(file)).stdout
-    expect printed.starts_with("Tried {budget} of the designs")
-    expect_true_report(file, printed)
+    stdout = run_command("- --designs {budget}", input: json.encode(file)).stdout
+    expect stdout.starts_with("Tried {budget} of the designs")
+    expect_true_report(file, stdout)
   })
 }
 
@@ -559,15 +556,6 @@ test "with no switch, a near miss adds a place to both times on its line" with s
 }
 
 // The tray's gate runs at 39,931 /s, and the lid's at 32,858 /s.
-fn sheared_file(last_shear_per_s: F64) -> MoldFile {
-  var file = gated_file([("lid", 4.0), ("tray", 8.4)], limit_mpa: 100.0)
-  file.cutters_mm.push(1.2)
-  file.channels[1].max_mm = 1.0
-  file.channels[2].min_mm = 1.2
-  file.melt.push(melt.Point { shear_per_s: last_shear_per_s, viscosity_pa_s: 100.0 })
-  file
-}
-
 test "the report ends with a warning if a channel runs beyond the melt's curve" with scenarios {
   (last_shear_per_s, warning) = each(
     (10_000.0, "Melt curve     ends at 10,000 /s, but tray gate runs at 39,931 /s\n"),
@@ -592,177 +580,17 @@ test "the report ends with a warning if a channel runs beyond the melt's curve" 
     Tolerance      0.0033 s on each time
 
     """
+  file = samples.sheared_file((4.0, 8.4), 1.2, last_shear_per_s)
   with_tool(() => {
-    expect run_on(sheared_file(last_shear_per_s)) == CommandResult { stdout: usual + warning }
+    expect run_on(file) == CommandResult { stdout: usual + warning }
   })
-}
-
-// The second gate is half as wide again, for 1.5 cubed times the plastic.
-test "of channels whose shear is equal but for rounding, the warning names the first" {
-  var file = sheared_file(1000.0)
-  volume_cm3 = F64(each(1..30)) / 10.0
-  file.cutters_mm = [1.0, 1.5, 4.0]
-  (file.cavities[0].volume_cm3, file.cavities[1].volume_cm3) = (volume_cm3, 3.375 * volume_cm3)
-  expect report_on_widest(file).0.ends_with("but lid gate runs at 23,282 /s\n")
-}
-
-fn number(word: Str) -> F64 { word.to_float() else panic("{word} isn't a number") }
-
-// The words of each row in one of the report's tables, with its heading.
-fn rows_of(printed: Str, position: Int) -> List<List<Text>> {
-  lines = printed.split_text("\n\n").list()[position].lines()
-  lines.map(line => line.words().map(word => "{word}"))
-}
-
-fn fed_cm3(file: MoldFile, name: Str) -> F64 {
-  file.cavities.filter(it => it.from == name).sum(it => F64(it.volume_cm3))
-    + file.channels.filter(it => it.from == name).sum(it => fed_cm3(file, it.name))
-}
-
-// `warning` is all that follows the words "Melt curve", if the report has them.
-fn expect_true_warning(file: MoldFile, diameters_mm: [F64], warning: Str?) {
-  shears = List.filled_by(diameters_mm.size, at => {
-    part = fed_cm3(file, file.channels[at].name) / fed_cm3(file, file.channels[0].name)
-    32.0 * part * file.machine.flow_cm3_per_s / (pi * (diameters_mm[at] / 10.0).powi(3))
-  })
-
-  highest = shears.max() else panic("it has a sprue")
-  last = file.melt[file.melt.size - 1].shear_per_s
-  expect (warning is not none) == (file.melt.size > 1 and highest > last)
-
-  words = (warning else return).words().map(word => word.replace(",", ""))
-  ["ends", "at", end, "/s", "but", name, "runs", "at", shear, "/s"] =
-    words.map(word => word[..]) else panic("it has those words")
-  first = shears.find_where(other => other.is_near(highest, 1e-12 * highest)) else panic("it's one")
-  expect name == file.channels[first].name
-  expect number(end) == last.round() and number(shear).is_near(highest, 0.5 + 1e-14 * highest)
-}
-
-// Judges a report by the file and the plain version alone. Rounding gets no extra allowance in a
-// filling time, and may move any other number by only a small part of what it's measured against.
-fn expect_true_report(file: MoldFile, printed: Str) {
-  (usual, warning) = printed.cut_text("Melt curve ")
-  (cutters, filling, summary) = (rows_of(usual, 1), rows_of(usual, 2), rows_of(usual, 3))
-  [peak_row, waste_row, tolerance_row] =
-    summary[if file.machine.switch is none { 1 } else { 2 }..] else panic("it has those lines")
-  expect cutters[1..].map(row => row[0]) == file.channels.map(channel => "{channel.name}")
-  diameters_mm = cutters[1..].map(row => number(row[1]))
-  for at, diameter in diameters_mm {
-    expect file.cutters_mm.any(cutter => cutter == diameter)
-    if file.channels[at].min_mm is some(min_mm) { expect diameter >= min_mm }
-    if file.channels[at].max_mm is some(max_mm) { expect diameter <= max_mm }
-  }
-
-  if file.step_down == true { expect generated.steps_down(file, diameters_mm) }
-  expect_true_warning(file, diameters_mm, warning)
-
-  shot = plain.fill(file, diameters_mm)
-  (tolerance_s, stated_s) = (0.0025 * shot.duration_s, number(tolerance_row[1]))
-
-  // With a switch, the shot's time is itself a filling time, and is only as exact.
-  inexact_s = if shot.switching is none { 1e-9 * shot.duration_s } else { 0.0025 * tolerance_s }
-  expect stated_s.is_near(tolerance_s, min(0.05 * tolerance_s, 1e-4 + inexact_s))
-
-  times = filling[1..].map(row => number(row[row.size - 2]))
-  expect times.size == file.cavities.size and times.is_sorted()
-  places = file.cavities.map(cavity => {
-    filling[1..].find_where(row => row[1] == cavity.name) else panic("it's listed")
-  })
-
-  for at, place in places {
-    expect times[place].is_near(shot.full_at_s[at], min(tolerance_s, stated_s))
-  }
-
-  if shot.switching is some(switching) {
-    shares = places.map(place => number(filling[place + 1][2].trim_suffix("%")))
-    switching.expect_shares(shares)
-    gap = (shares.max() else 0.0) - (shares.min() else 0.0)
-    expect number(summary[0][2].trim_suffix("%")).is_near(gap, 0.11)
-    expect number(summary[1][1]).is_near(switching.at_s, 0.05 * tolerance_s)
-  } else {
-    expect number(summary[0][3])
-      .is_near(times[times.size - 1] - times[0], min(0.2 * tolerance_s, 2e-4))
-  }
-
-  _ = expect_figures_to_agree(printed)
-  (peak_mpa, limit_mpa) = (number(peak_row[2]), number(peak_row[5]))
-  expect shot.peak_mpa <= peak_mpa * (1.0 + 1e-4)
-  expect peak_mpa <= limit_mpa and limit_mpa == file.machine.max_pressure_mpa
-  expect number(waste_row[1]).is_near(shot.waste_cm3, min(0.05 * shot.waste_cm3, 1e-3))
-}
-
-// The machine can just run one of its designs, so it can run the widest, which is always tried.
-fn any_runnable_file(seed: u32, kind: Kind, has_switch: Bool, steps_down: Bool) -> MoldFile {
-  var rng = random.new(seed)
-  cavity_count = 1 + rng.below(4)
-  var file = generated.any_untidy_file(edit rng, kind, cavity_count)
-  if steps_down { generated.add_step_down(edit file) }
-
-  built = mold.Mold(file)
-  design = generated.any_designs(edit rng, built, 1)[0]
-  needs_mpa = plain.fill(file, generated.diameters_mm(built, design)).if_last_mpa
-  limit_mpa = 1.001 * (needs_mpa.max() else panic("it has a cavity"))
-  if has_switch { generated.add_switch(edit rng, edit file, limit_mpa) }
-  file.machine.max_pressure_mpa = max(limit_mpa, file.machine.switch?.hold_mpa else 0.0)
-  file
-}
-
-test "a random mold is warned just when its melt's curve stops short" (seed: u32, kind: Kind) {
-  var file = any_runnable_file(seed, kind, each(false, true), false)
-  file.machine.max_pressure_mpa = 1e30
-  while not file.melt.is_empty() {
-    printed = report_on_widest(file).0
-    diameters_mm = rows_of(printed, 1)[1..].map(row => number(row[1]))
-    expect_true_warning(file, diameters_mm, printed.cut_text("Melt curve ").1)
-    _ = file.melt.pop()
-  }
 }
 
 test "what's printed for a random mold is true of its file" (seed: u32, kind: Kind) with scenarios {
-  file = any_runnable_file(seed, kind, each(false, true), each(false, true))
+  file = generated.any_runnable_file(seed, kind, each(false, true), each(false, true))
   with_tool(() => {
     result = run_command("- --designs 300", input: json.encode(file))
     expect result.exit_code == 0
     expect_true_report(file, result.stdout)
   })
-}
-
-// Reads the verdict's line as the mold maker does, and returns the spread's decimal places.
-fn expect_figures_to_agree(printed: Str) -> Int {
-  line = rows_of(printed, 3)[0]
-  figures = line.map(word => "{word.trim_suffix("%")}").filter(word => word.to_float() is not none)
-  [spread, goal] = figures else panic("it has two figures")
-  expect (number(spread) > number(goal)) == line.has("NOT")
-  if line[0] == "First" { expect places_in(spread) == places_in(goal) }
-  places_in(spread)
-}
-
-fn places_in(figure: Str) -> Int { (figure.cut('.').1 else "").size }
-
-// The report on a mold's widest design, and that design's spread.
-fn report_on_widest(file: MoldFile) -> (Text, F64) {
-  advice = search.advise(file, 1)
-  chosen = advice.recommended else panic("the widest design can be run")
-  (report.text(advice, chosen), chosen.outcome.spread)
-}
-
-test "the figures agree with the verdict, however near the goal is" (seed: u32, kind: Kind) {
-  has_switch = each(false, true)
-  var file = any_runnable_file(seed, kind, has_switch, false), rng = random.new(seed)
-  spread = report_on_widest(file).1
-  nudge = spread * F64(0.1).powi(rng.between(1, 16))
-  for goal in [0.0, 1e-300, spread, spread - nudge, min(spread + nudge, 100.0)] {
-    if has_switch { file.together_percent = goal } else { file.together_s = goal }
-    printed = report_on_widest(file).0
-    expect printed.contains("NOT within") == (spread > goal)
-    places = expect_figures_to_agree(printed)
-
-    // No place is added that isn't needed.
-    usual_places = if has_switch { 1 } else { places_in(rows_of(printed, 3)[3][1]) }
-    expect places >= usual_places
-    for fewer in usual_places..places {
-      shown_goal = if has_switch { goal } else { number(goal.to_fixed(fewer)) }
-      expect (number(spread.to_fixed(fewer)) > shown_goal) != (spread > goal)
-    }
-  }
 }

@@ -124,6 +124,17 @@ pub fn gated_file(
   file
 }
 
+// A mold of one design, for a lid and a tray. The lid's gate is 1 mm, and the tray's is wider. Its
+// melt doesn't thin, but has a second point, so the curve ends there.
+pub fn sheared_file(volumes_cm3: (F64, F64), tray_gate_mm: F64, last_shear_per_s: F64) -> MoldFile {
+  var file = gated_file([("lid", volumes_cm3.0), ("tray", volumes_cm3.1)], limit_mpa: 100.0)
+  file.cutters_mm.push(tray_gate_mm)
+  file.channels[1].max_mm = 1.0
+  file.channels[2].min_mm = tray_gate_mm
+  file.melt.push(Point { shear_per_s: last_shear_per_s, viscosity_pa_s: 100.0 })
+  file
+}
+
 // One cavity at the end of a row of channels, which must step down.
 pub fn chain_file(channel_count: Size, cutter_count: Size) -> MoldFile {
   channels =
