@@ -97,6 +97,22 @@ pub fn lid_and_tray_file(
   )
 }
 
+// Like a real mold, its melt thins and its cavities have walls. The names are those of the sprue,
+// the two runners and the two cavities.
+pub fn walled_file(names: [Str; 5] = ["sprue", "left", "right", "lid", "tray"]) -> MoldFile {
+  [sprue, left, right, lid, tray] = names
+  var file = named_file(
+    [2.0, 2.5, 3.0, 4.0],
+    [(sprue, none, 50.0), (left, sprue, 30.0), (right, sprue, 45.0)],
+    [(lid, left, 5.0), (tray, right, 9.0)],
+  )
+  file.melt = mold_file.parse(remote_json).melt
+  file.channels[0].min_mm = 4.0
+  file.cavities[0].wall = Wall { thickness_mm: 1.8, flow_length_mm: 60.0 }
+  file.cavities[1].wall = Wall { thickness_mm: 2.0, flow_length_mm: 90.0 }
+  file
+}
+
 // A 4 mm sprue with a 1 mm gate for each cavity, so they share the flow evenly until one is full.
 // The whole flow takes 25 / pi MPa in the sprue, and 128 / pi in a gate. A gate may also have any
 // cutter up to 2 mm that's added to the file. A cavity is its name and its volume.

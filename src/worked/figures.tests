@@ -87,6 +87,30 @@ test "a quick shot's times have enough places to keep to the tolerance" with sce
   })
 }
 
+test "a quick shot's missed goal has as many places as its times" with scenarios {
+  var file = lid_and_tray_file([3.0, 4.0], limit_mpa: 5000.0)
+  file.machine.flow_cm3_per_s = 1000.0
+  stdout = """
+    Tried all 8 designs.
+
+    Channel  Cutter
+    sprue      3 mm
+    left       3 mm
+    right      4 mm
+
+    Order  Cavity     Full at
+        1  lid     0.012454 s
+        2  tray    0.012982 s
+
+    First to last  0.000528 s, NOT within the 0.000120 s goal
+    Peak pressure  1801.80 MPa, limit 5000 MPa
+    Waste          0.982 cm3, 7.6% of the shot
+    Tolerance      0.000032 s on each time
+
+    """
+  with_tool(() => { expect run_on(file) == CommandResult { stdout } })
+}
+
 test "a peak that's just within the limit isn't shown as over it" with scenarios {
   with_tool(() => {
     result = run_command("-", input: fork_json.replace(`_mpa": 100`, `_mpa": 58.888`))

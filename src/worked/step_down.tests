@@ -1,7 +1,7 @@
 // Worked reports for a mold in which no channel may be wider than its feeder.
 import json
 import server/scenarios { CommandResult, run_command }
-import ../main { run_on, with_tool }
+import ../main { expect_refusal, run_on, with_tool }
 import ../mold_file { MoldFile, Switch }
 import ../printed { expect_true_report }
 import ../samples { lid_and_tray_file, named_file }
@@ -151,8 +151,15 @@ test "with step_down, the lowest peak is that of the designs that step down" wit
 }
 
 test "a step_down that's neither true nor false is refused by name" with scenarios {
-  with_tool(() => {
-    result = run_command("-", input: json.encode(stepped_file()).replace("true", `"yes"`))
-    expect result.exit_code == 2 and result.stdout == "" and result.stderr.contains("step_down")
-  })
+  source = json.encode(stepped_file()).replace("true", `"yes"`)
+  with_tool(() => expect_refusal(run_command("-", input: source), "step_down"))
+}
+
+test "with step_down, a channel that must be wider than its feeder is refused" with scenarios {
+  var file = lid_and_tray_file([3.0, 4.0, 5.0, 6.0, 8.0])
+  file.step_down = true
+  file.channels[0].max_mm = 4.0
+  file.channels[2].min_mm = 5.0
+  reason = `channel "right": no cutter fits it, since with "step_down" it can be at most 4 mm`
+  with_tool(() => expect_refusal(run_on(file), reason))
 }

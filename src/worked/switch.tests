@@ -1,9 +1,9 @@
 // Worked reports for a machine that switches to a holding pressure.
 import json
 import server/scenarios { CommandResult, run_command }
-import ../main { run_on, with_tool }
+import ../main { expect_refusal, run_on, with_tool }
 import ../mold_file { Switch }
-import ../samples { gated_file }
+import ../samples { gated_file, walled_file }
 
 test "a low holding pressure slows the end of the shot" with scenarios {
   file = gated_file([("cap", 10.0)], Switch { at_percent: 90.0, hold_mpa: 20.0 }, limit_mpa: 60.0)
@@ -85,6 +85,32 @@ test "with a switch, the design is chosen by its short shot" with scenarios {
   with_tool(() => { expect run_on(file) == CommandResult { stdout } })
 }
 
+test "a short shot is taken of cavities that have walls, in a melt that thins" with scenarios {
+  var file = walled_file()
+  file.machine.switch = Switch { at_percent: 95.0, hold_mpa: 30.0 }
+  file.together_percent = 10.0
+  stdout = """
+    Tried all 16 designs.
+
+    Channel  Cutter
+    sprue      4 mm
+    left       2 mm
+    right      3 mm
+
+    Order  Cavity  Short shot   Full at
+        1  tray         99.8%  1.4397 s
+        2  lid          86.3%  1.7614 s
+
+    Short shot     13.5% apart at the switch, NOT within the 10% goal
+    Switch         1.4341 s, to 30 MPa
+    Peak pressure  49.86 MPa, limit 100 MPa
+    Waste          1.041 cm3, 6.9% of the shot
+    Tolerance      0.0044 s on each time
+
+    """
+  with_tool(() => { expect run_on(file) == CommandResult { stdout } })
+}
+
 test "the short shot is taken before the switch if a cavity is full" with scenarios {
   file = gated_file(
     [("clip", 2.0), ("tray", 8.0)],
@@ -137,8 +163,5 @@ test "a bad switch is refused, and its field is named" with scenarios {
   )
   file = gated_file([("cap", 10.0)], Switch { at_percent: 90.0, hold_mpa: 20.0 }, limit_mpa: 60.0)
   source = json.encode(file).replace(good, bad)
-  with_tool(() => {
-    result = run_command("-", input: source)
-    expect result.exit_code == 2 and result.stdout == "" and result.stderr.contains(field)
-  })
+  with_tool(() => expect_refusal(run_command("-", input: source), field))
 }
