@@ -1,6 +1,7 @@
 // Proposes designs when there are too many to try them all. Each generation is bred from the most
 // promising designs so far. This only decides what's tried, and src/choice decides what wins.
 import random { Rng }
+import ./breeding/ranking { Parent, Ranking }
 import ./fingerprints { Fingerprints }
 import ./mold { Mold }
 import ./odometer { Odometer }
@@ -11,40 +12,15 @@ import ./trial
 
 pub const generation_size = 256
 
-// What 1% more waste costs, beside 1% more spread. With much less, the search settles among fat
-// runners, which are too free to steer the flow.
-const waste_weight = 0.7
-const overload_weight = 30.0
-
-// A design is lopsided if it's this many margins apart, which is 3 points or 3% of the time. From
-// there on, 1% more spread costs `lopsided_weight`. Otherwise a strong machine lets thin, lopsided
-// designs save so much waste that they crowd out those that could be made even.
-const lopsided_margins = 30.0
-const lopsided_weight = 4.0
-
-// A change of resistance moves a share several times as far as a time, since a late cavity speeds
-// up once the others are full. Without this, refits overshoot.
-const share_lead_weight = 0.25
-
 // An untried design is looked for nearby at first. If this many shakes find none, most of the
 // designs about there have been tried, so a run is taken in order, which costs next to nothing.
 const max_shakes = 16
 const run_size = 16
 
-// Parents are most of what the search holds, so their designs are kept in half the room.
-type Parent { cutters: List<u32>, routes: List<Route>, total_mpa: F64 }
-
-// A cavity's pressure in the steady model, and how far ahead it was, as a part of the mean time or
-// share.
-type Route { mpa: F64, lead: F64 }
-
-type Ranked { cost: F64, parent: Box<Parent> }
-
 pub type Breeder {
   rng: Rng,
   model: steady.Model,
-  parents: List<Ranked>,  // The most promising is first.
-  parent_count: Size,
+  parents: Ranking,
   first_generation_size: Size,
   proposed: Int = 0,
   free_channels: List<Size>,  // Those that have a choice of cutters.
@@ -57,13 +33,10 @@ pub type Breeder {
 pub fn Breeder.new(mold: Mold, budget: Int) -> Breeder {
   require budget >= 1
 
-  // A longer search keeps more parents, so that it doesn't settle long before it ends.
-  parent_count = (budget / 128).clamp(64, 4096)
   Breeder {
     rng: random.new(1),
     model: steady.Model(mold),
-    parents: [],
-    parent_count,
+    parents: Ranking(budget),
     first_generation_size: min(generation_size, budget),
     free_channels: List
       .filled_by(mold.channels.size, at => Size(at))
@@ -87,7 +60,7 @@ fn Breeder.next_bred(edit self, mold: Mold) -> Design {
   if mold.steps_down { step_down(mold, edit design) }
   for _ in 0..max_shakes {
     if @seen.add(@fingerprint(design)) { return design }
-    @shake(mold, edit design)
+    shake(edit @rng, mold, @free_channels, edit design)
   }
 
   @left_in_run = run_size
@@ -102,63 +75,11 @@ fn Breeder.next_in_run(edit self, mold: Mold) -> Design {
   }
 }
 
-// Of designs that are equally promising, the older ranks first.
 pub fn Breeder.learn(edit self, mold: Mold, outcomes: [Outcome]) {
-  for outcome in outcomes {
-    new_cost = cost(mold, outcome)
-    if @cost_to_beat() is some(worst) {
-      if new_cost >= worst { continue }
-      _ = @parents.pop()
-    }
-
-    rank = @parents.partition_point(other => other.cost <= new_cost)
-    @parents.insert(rank, Ranked { cost: new_cost, parent: Box.of(Parent(@model, mold, outcome)) })
-  }
+  for outcome in outcomes { @parents.consider(@model, mold, outcome) }
 }
 
-// What a design must cost less than to become a parent, or none while there's room for any.
-pub fn Breeder.cost_to_beat(self) -> F64? {
-  @parents.get(@parent_count - 1).map(worst => worst.cost)
-}
-
-fn Parent.new(model: steady.Model, mold: Mold, outcome: Outcome) -> Parent {
-  marks = outcome.reading.marks()
-  mean = marks.sum() / F64(marks.size)
-  routes = List.filled_by(mold.cavities.size, at => Route {
-    mpa: model.route_mpa(outcome.design, mold.cavities[at]),
-    lead: match outcome.reading {
-      :whole(full_at_s) => 1.0 - full_at_s[at] / mean
-      :short(shot, _) => share_lead_weight * (shot.shares[at] / mean - 1.0)
-    },
-  })
-
-  cutters = outcome.design.map(cutter => u32(cutter))
-  Parent { cutters, total_mpa: routes.sum(route => route.mpa), routes }
-}
-
-// Lower is more promising. This has the same aims as the final choice, but slopes where that has
-// cliffs, so a near miss is kept to breed from, and so is a gain in any one cavity.
-fn cost(mold: Mold, outcome: Outcome) -> F64 {
-  marks = outcome.reading.marks()
-  most = marks.max() else panic("a mold has a cavity")
-  mean_distance = most - marks.sum() / F64(marks.size)
-  imbalance = max(0.5 * outcome.spread + mean_distance, 1e-9)
-  miss = max(imbalance, max(mold.together, outcome.spread))
-  overload = max(outcome.peak_mpa / mold.max_pressure_mpa, 1.0)
-  ln_miss = miss.ln() + overload_weight * overload.ln()
-  knee = ln_lopsided(mold)
-  max(ln_miss, knee + lopsided_weight * (ln_miss - knee)) + waste_weight * outcome.waste_cm3.ln()
-}
-
-fn ln_lopsided(mold: Mold) -> F64 { (lopsided_margins * mold.margin).ln() }
-
-// The widest spread with which a design that wastes this much could cost less than `cost_to_beat`,
-// or none if it can't. It errs on the wide side, by far more than `cost` can round.
-pub fn max_spread(mold: Mold, cost_to_beat: F64, waste_cm3: F64) -> F64? {
-  (left, knee) = (cost_to_beat - waste_weight * waste_cm3.ln() + 1e-9, ln_lopsided(mold))
-  max_miss = min(left, knee + (left - knee) / lopsided_weight).exp()
-  if max_miss < mold.together { none } else { max_miss }
-}
+pub fn Breeder.cost_to_beat(self) -> F64 { @parents.cost_to_beat() }
 
 // Most of the first generation are sketches that are already about even, at any pressure that the
 // cutters and the machine allow. Breeding seldom gets from fat channels to thin ones that are even.
@@ -185,26 +106,22 @@ fn graded(mold: Mold, part: F64) -> Design {
   })
 }
 
-fn Breeder.pick_parent(edit self) -> Size {
-  min(@rng.below(@parents.size), @rng.below(@parents.size))
-}
-
 fn Breeder.child(edit self, mold: Mold) -> Design {
-  mother = @pick_parent()
-  var design = @parents[mother].parent.cutters.map(cutter => Size(cutter)), is_shaken = false
+  mother = @parents.pick(edit @rng)
+  var design = mother.cutters.map(cutter => Size(cutter)), is_shaken = false
   if @rng.chance(0.3) {
-    father = @pick_parent()
-    graft(mold, edit design, @parents[father].parent.cutters, @rng.below(design.size))
+    father = @parents.pick(edit @rng)
+    graft(mold, edit design, father.cutters, @rng.below(design.size))
     return design
   }
 
   while @rng.chance(0.5) {
-    @shake(mold, edit design)
+    shake(edit @rng, mold, @free_channels, edit design)
     is_shaken = true
   }
 
   if @rng.chance(0.8) {
-    even_out(edit @rng, @model, mold, edit design, @parents[mother].parent, is_shaken)
+    even_out(edit @rng, @model, mold, edit design, mother, is_shaken)
   }
 
   design
@@ -250,10 +167,10 @@ fn graft(mold: Mold, edit design: [Size], donor: [u32], root: Size) {
 
 // Changes any free channel by a size, if it has a cutter in that direction. If the mold steps down,
 // the channels that are in its way move with it.
-fn Breeder.shake(edit self, mold: Mold, edit design: [Size]) {
-  at = @free_channels[@rng.below(@free_channels.size)]
+fn shake(edit rng: Rng, mold: Mold, free_channels: [Size], edit design: [Size]) {
+  at = free_channels[rng.below(free_channels.size)]
   channel = mold.channels[at]
-  next = design[at] + if @rng.chance(0.5) { 1 } else { -1 }
+  next = design[at] + if rng.chance(0.5) { 1 } else { -1 }
   if not (channel.narrowest <= next <= channel.widest) { return }
 
   is_narrower = next < design[at]

@@ -108,14 +108,3 @@ test "the first design is the widest, which is the likeliest to be within the pr
   var breeder = Breeder(mold, 1)
   expect breeder.next_design(mold) == mold.channels.map(channel => channel.widest)
 }
-
-test "a design is never ruled out if it could become a parent" (seed: u32) {
-  mold = mold_of(remote_json)
-  var rng = random.new(seed)
-  full_at_s = List.filled_by(4, _ => 1.0 + rng.float().powi(8))
-  spread = (full_at_s.max() else 0.0) - (full_at_s.min() else 0.0)
-  (peak_mpa, waste_cm3) = (120.0 * rng.float(), 1e-4 * 1e8.pow(rng.float()))
-  outcome = Outcome { design: [], reading: :whole(full_at_s), spread, peak_mpa, waste_cm3 }
-  barely_more = cost(mold, outcome).nextafter(F64.infinity())
-  expect max_spread(mold, barely_more, waste_cm3) is some(widest) and spread <= widest
-}

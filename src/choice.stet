@@ -175,7 +175,7 @@ pub proof fn wins_of_all(
 
 // The widest spread with which a design that wastes this much could matter, or none if it can't.
 // Until a design is within the limit, each is filled to the end, to find the lowest peak.
-pub fn max_spread(mold: Mold, shortlist: [Outcome], waste_cm3: F64) -> F64? {
+pub fn max_spread_to_win(mold: Mold, shortlist: [Outcome], waste_cm3: F64) -> F64? {
   claim every rival: Outcome {
     if rival.waste_cm3 == waste_cm3 and not is_outdone(mold, shortlist, rival) {
       result is some(widest) and rival.spread <= widest
@@ -199,7 +199,7 @@ pub fn is_ruled_out(mold: Mold, shortlist: [Outcome], dropped: Dropped) -> Bool 
 
   if shortlist.is_empty() { return false }
   waste_cm3 = passage.waste_cm3(mold, dropped.design)
-  widest = max_spread(mold, shortlist, waste_cm3) else return true
+  widest = max_spread_to_win(mold, shortlist, waste_cm3) else return true
   early_s = match dropped.clue {
     some(:early(full_at_s)) => full_at_s
     some(:gap(points)) => return points > widest

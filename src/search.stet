@@ -1,5 +1,6 @@
 // Tries a mold's designs, and recommends one.
 import ./breeding { Breeder }
+import ./breeding/ranking
 import ./choice
 import ./holding
 import ./lanes
@@ -199,8 +200,15 @@ fn Search.best(self) -> Outcome? {
   best
 }
 
-fn Search.max_spread(self, waste_cm3: F64) -> F64? {
-  choice.max_spread(@mold, @shortlist, waste_cm3)
+fn Search.max_spread_to_win(self, waste_cm3: F64) -> F64? {
+  choice.max_spread_to_win(@mold, @shortlist, waste_cm3)
+}
+
+// A bred design is of use if it could win or become a parent. But one that wastes too much to win
+// isn't filled at all, even to breed from.
+fn Search.max_useful_spread(self, cost_to_beat: F64, waste_cm3: F64) -> F64? {
+  to_win = @max_spread_to_win(waste_cm3) else return none
+  max(to_win, ranking.max_spread_to_breed(@mold, cost_to_beat, waste_cm3))
 }
 
 fn Search.breed_designs(edit self, budget: Budget) {
@@ -211,13 +219,8 @@ fn Search.breed_designs(edit self, budget: Budget) {
   while @tried < budget {
     count = min(breeding.generation_size, budget - @tried)
     cost_to_beat = breeder.cost_to_beat()
-    (used, round) = @bench.run(@mold, breeder, count, waste_cm3 => {
-      // A design that wastes too much to win isn't filled, even to breed from.
-      to_win = try @max_spread(waste_cm3)
-      cost = cost_to_beat else return F64.infinity()
-      max(to_win, breeding.max_spread(@mold, cost, waste_cm3) else to_win)
-    })
-
+    (used, round) =
+      @bench.run(@mold, breeder, count, waste_cm3 => @max_useful_spread(cost_to_beat, waste_cm3))
     breeder = used
     @consider(round)
     breeder.learn(@mold, round.outcomes)
@@ -228,7 +231,7 @@ fn Search.try_every_design(edit self, total: Int) {
   var odometer = Odometer(@mold)
   while @tried < total {
     count = min(designs_per_round, total - @tried)
-    (used, round) = @bench.run(@mold, odometer, count, waste_cm3 => @max_spread(waste_cm3))
+    (used, round) = @bench.run(@mold, odometer, count, waste_cm3 => @max_spread_to_win(waste_cm3))
     odometer = used
     @consider(round)
   }

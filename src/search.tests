@@ -71,7 +71,8 @@ test "the designs that are dropped can be ruled out as they are" {
   mold = samples.mold_of(remote_json)
   var search = Search { mold, bench: Bench(mold) }
   search.breed_designs(each(256, 2000))
-  round = search.bench.run(mold, Breeder(mold, 256), 256, waste => search.max_spread(waste)).1
+  round =
+    search.bench.run(mold, Breeder(mold, 256), 256, waste => search.max_spread_to_win(waste)).1
   expect round.dropped.any(dropped => dropped.clue is not none)
   expect round.dropped.all(dropped => choice.is_ruled_out(mold, search.shortlist, dropped))
 }
