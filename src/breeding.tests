@@ -3,6 +3,7 @@ import ./generated
 import ./mold_file
 import ./samples { fork_json, mold_of, remote_json }
 import ./trial { Bench }
+import ./odometer
 
 test "no design is proposed twice, and each keeps to its channels' cutters" {
   mold = mold_of(remote_json)
