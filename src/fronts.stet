@@ -79,8 +79,8 @@ inline fn Batch.arrive(edit self, at: Size, edit pace: Row) {
   (first_child, end_child) = (branch.first_child, branch.end_child)
   if first_child == end_child {
     for k in 0..lane_count {
-      is_too_early = (is_ending[k] > 0.0) & (@clocks.now[k] < @too_early[k])
-      @has_stopped[k] = if is_too_early { 1.0 } else { @has_stopped[k] }
+      first = smaller(@clocks.now[k], @first_full_at[k])
+      @first_full_at[k] = if is_ending[k] > 0.0 { first } else { @first_full_at[k] }
     }
   }
 

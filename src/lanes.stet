@@ -7,8 +7,14 @@
 // settle, so lanes don't wait for each other, and a design's answer doesn't depend on its
 // neighbors.
 //
+// A Batch only fills. A Watch follows it, to stop each lane and to say what it found. With no
+// switch, that's the time at which each cavity is full (src/whole_shots). If the machine switches
+// to a holding pressure, it's a short shot and the loads at the peak (src/short_shots). The lanes
+// never slow down for the holding pressure. That stage is src/holding's, and only the winner gets
+// it.
+//
 // Flows are parts of the machine's flow, and so volumes are in seconds of that flow.
-part balancing, fronts, short_shots
+part balancing, fronts, short_shots, whole_shots
 
 import cpu/simd
 import ./branches
@@ -39,6 +45,11 @@ const max_rounds_per_segment = 2000
 
 // A design to fill. Its lane gives up once the spread is sure to be over `max_spread`.
 pub data Entry { design: Design, waste_cm3: F64, max_spread: F64 }
+
+// Spare lanes repeat the last entry.
+inline fn entry_in(entries: [Entry], lane: Int) -> read Entry {
+  entries[min(lane, entries.size - 1)]
+}
 
 pub type Ending = filled(Reading) | gave_up(Clue)
 
@@ -145,9 +156,10 @@ type Batch {
   moving: List<Size>,    // Those that have been reached in some lane, and aren't full in all.
   arrivals: List<Size>,  // Room to list those in which a front has reached a segment's end.
   clocks: Clocks,
-  too_early: Row,            // A lane gives up if a cavity is full before this.
-  has_stopped: Row = zeros,  // It gave up, or has got as far past a switch as it needs to.
+  first_full_at: Row = [F32.infinity(); lane_count],  // When a cavity was first full, if one is.
 }
+
+type Watch = whole(WholeWatch) | short(ShortWatch)
 
 // The flow found no balance in some lane, the filling didn't end, or the plastic didn't add up. No
 // mold is known to cause this.
@@ -203,51 +215,60 @@ pub fn Filler.fill(self, mold: Mold, entries: [Entry]) -> List<Ending> {
     }
   }
 
-  if mold.switch is some(switch) { return @fill_short(mold, switch, entries) }
-
-  var batch = @load(mold, entries), rounds_left = max_rounds_per_segment * batch.segments.size
-  while batch.run_round(@pieces) {
+  var batch = @load(entries), watch = Watch(self, mold, entries)
+  var rounds_left = max_rounds_per_segment * batch.segments.size
+  while batch.run_round(self, edit watch) {
     if rounds_left <= 0 { fail Unsettled {} }
     rounds_left -= 1
   }
 
   held = batch.held()
-  List.filled_by(entries.size, lane => @ending(mold, batch, entries[lane], lane, held[lane]))
+  List.filled_by(entries.size, lane => {
+    @ending(mold, batch, edit watch, entries[lane], lane, held[lane])
+  })
+}
+
+fn Watch.new(filler: Filler, mold: Mold, entries: [Entry]) -> Watch {
+  match mold.switch {
+    none => :whole(WholeWatch(mold, entries))
+    some(switch) => :short(ShortWatch(mold, switch, entries, filler.tree.size))
+  }
+}
+
+// Returns false once no lane needs another step.
+fn Batch.run_round(edit self, filler: Filler, edit watch: Watch) -> Bool {
+  claim all_stay_full(old @branches, @branches)
+
+  match edit watch {
+    :whole(whole) => @run_whole_round(filler, whole)
+    :short(short) => @run_short_round(filler, edit short)
+  }
 }
 
 // No step tells the lanes when the shot should end, or how much the mold should hold by now, so
-// these are real checks of their work. They'd fail if a full cavity took more, or plastic went
-// missing.
-fn Filler.ending(self, mold: Mold, batch: Batch, entry: Entry, lane: Int, held: F32) -> Ending {
+// each ending has a real check of their work. It would fail if a full cavity took more, or plastic
+// went missing.
+fn Filler.ending(
+  self,
+  mold: Mold,
+  batch: Batch,
+  edit watch: Watch,
+  entry: Entry,
+  lane: Int,
+  held: F32,
+) -> Ending {
   claim if succeeds and result is :filled(:whole(times)) {
     ends_on_time(times, passage.shot_s(mold, entry.waste_cm3))
   }
 
-  shot_s = passage.shot_s(mold, entry.waste_cm3)
-  if batch.has_stopped[lane] > 0.0 {
-    batch.check_held(lane, held, shot_s)
-    return :gave_up(:early(batch.early_s(lane)))
+  match edit watch {
+    :whole(whole) => @whole_ending(mold, batch, whole, entry, lane, held)
+    :short(short) => @short_ending(mold, batch, edit short, entry, lane, held)
   }
-
-  var times = List.filled(mold.cavities.size, 0.0)
-  for at, branch in @tree {
-    if branch.cavity is some(cavity) { times[cavity] = F64(batch.branches[at].full_at[lane]) }
-  }
-
-  last_s = times.max() else panic("it has a tip")
-  earliest_s = earliest_end_s(mold, entry.waste_cm3)
-  if not (earliest_s <= last_s <= (1.0 + tolerance) * shot_s) { fail Unsettled {} }
-  :filled(:whole(times))
 }
 
 fn Batch.check_held(self, lane: Int, held: F32, shot_s: F64) {
   if not F64(@clocks.now[lane]).is_near(F64(held), tolerance * shot_s) { fail Unsettled {} }
-}
-
-fn Batch.early_s(self, lane: Int) -> F64 {
-  tip = @branches.first_where(branch => branch.is_tip() and branch.has_room[lane] == 0.0)
-    else panic("a lane only gives up when a cavity is full")
-  F64(tip.full_at[lane])
 }
 
 inline fn Segment.new(shape_in: fn(Int) -> Shape) -> Segment {
@@ -263,8 +284,8 @@ inline fn Segment.new(shape_in: fn(Int) -> Shape) -> Segment {
   segment
 }
 
-// Spare lanes repeat the last entry.
-fn Filler.load(self, mold: Mold, entries: [Entry]) -> Batch {
+// Lays out the tree with each lane's design, and starts the front at the sprue.
+fn Filler.load(self, entries: [Entry]) -> Batch {
   var segments = List<Segment>(), tree = List<Branch>(), forks = List<Size>()
   segments.reserve(@channel_shapes.size + @cavity_shapes.size)
   tree.reserve(@tree.size)
@@ -272,7 +293,7 @@ fn Filler.load(self, mold: Mold, entries: [Entry]) -> Batch {
     first_segment = segments.size
     for channel in branch.channels {
       shapes = @channel_shapes[channel][..]
-      segments.push(Segment(k => shapes[entries[min(k, entries.size - 1)].design[channel]]))
+      segments.push(Segment(k => shapes[entry_in(entries, k).design[channel]]))
     }
 
     match branch.cavity {
@@ -298,41 +319,22 @@ fn Filler.load(self, mold: Mold, entries: [Entry]) -> Batch {
     for k in 0..lane_count { longest[k] += segment.volume[k] / min_steps }
   }
 
-  // With no switch, the last cavity is full at the end of the shot, within the tolerance.
-  var too_early = zeros
-  if mold.switch is none {
-    for k in 0..lane_count {
-      entry = entries[min(k, entries.size - 1)]
-      end_s = earliest_end_s(mold, entry.waste_cm3)
-      too_early[k] = F32(end_s - entry.max_spread).nextafter(-F32.infinity())
-    }
-  }
-
   // The sprue's flow never changes, so it has no drift.
   for edit segment in segments[..tree[0].end_segment] { segment.drift_weight = zeros }
   tree[0].start_front(ones, zeros)
   arrivals = List.filled(tree.size, Size(0))
   clocks = Clocks { longest, stride: longest }
-  Batch { segments, branches: tree, forks, moving: [0], arrivals, clocks, too_early }
+  Batch { segments, branches: tree, forks, moving: [0], arrivals, clocks }
 }
 
-// Returns false once every lane has filled all its cavities or given up.
-simd fn Batch.run_round(edit self, pieces: Pieces) -> Bool {
-  claim all_stay_full(old @branches, @branches)
-
-  simd.enable_gathers()
-  pace = @advance()
-  @choose_steps(pieces, pace, min_pace: zeros)
-}
-
-// No step is longer than the inverse of `min_pace`. Returns false if no lane needs another.
+// A lane whose `fronts_pace` is 0 takes no step, which is how a watch stops one. No step is longer
+// than the inverse of `min_pace`. Returns false if no lane needs another.
 inline fn Batch.choose_steps(edit self, pieces: Pieces, fronts_pace: Row, min_pace: Row) -> Bool {
   claim all_stay_full(old @branches, @branches)
 
   var pace = zeros
   for k in 0..lane_count {
-    is_done = (@has_stopped[k] > 0.0) | (fronts_pace[k] == 0.0)
-    pace[k] = if is_done { 0.0 } else { larger(min_pace[k], fronts_pace[k]) }
+    pace[k] = if fronts_pace[k] == 0.0 { 0.0 } else { larger(min_pace[k], fronts_pace[k]) }
   }
 
   if not any_lane(k => pace[k] != 0.0) { return false }

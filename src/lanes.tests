@@ -203,20 +203,28 @@ test "a shot that's given up is refused if the mold doesn't hold what was delive
   mold = mold_of(fork_json)
   filler = Filler(mold)
   entries = entries_for(mold, [[2, 2, 1]], 0.01)
-  var batch = filler.load(mold, entries)
-  while batch.run_round(filler.pieces) {}
+  var batch = filler.load(entries), watch = Watch(filler, mold, entries)
+  while batch.run_round(filler, edit watch) {}
   held = batch.held()[0]
-  expect filler.ending(mold, batch, entries[0], 0, held) is :gave_up(_)
-  expect filler.ending(mold, batch, entries[0], 0, held + each(-0.005, 0.005)) fails Unsettled {}
+  expect filler.ending(mold, batch, edit watch, entries[0], 0, held) is :gave_up(_)
+  expect filler.ending(
+    mold,
+    batch,
+    edit watch,
+    entries[0],
+    0,
+    held + each(-0.005, 0.005),
+  ) fails Unsettled {}
 }
 
 // This meters the plastic from outside, so that it doesn't rely on what the lanes say they hold.
 test "a full cavity takes no more plastic, and each gets its volume" (seed: u32, kind: Kind) {
   (_, mold, designs) = any_case(seed, kind)
   filler = Filler(mold)
-  var batch = filler.load(mold, entries_for(mold, designs, F64.infinity()))
+  entries = entries_for(mold, designs, F64.infinity())
+  var batch = filler.load(entries), watch = Watch(filler, mold, entries)
   var metered = List.filled(filler.tree.size, [0.0; lane_count])
-  while batch.run_round(filler.pieces) {
+  while batch.run_round(filler, edit watch) {
     for at, branch in batch.branches {
       if filler.tree[at].cavity is none { continue }
       cavity = batch.segments[branch.end_segment - 1]
@@ -244,8 +252,9 @@ test "a full cavity takes no more plastic, and each gets its volume" (seed: u32,
 test "no number overflows, and each step's flow all reaches the fronts" (seed: u32, kind: Kind) {
   (_, mold, designs) = any_case(seed, kind)
   filler = Filler(mold)
-  var batch = filler.load(mold, entries_for(mold, designs, F64.infinity()))
-  while batch.run_round(filler.pieces) {
+  entries = entries_for(mold, designs, F64.infinity())
+  var batch = filler.load(entries), watch = Watch(filler, mold, entries)
+  while batch.run_round(filler, edit watch) {
     for k in 0..lane_count {
       // The sprue's aren't worked out, since it takes the whole flow.
       expect batch.branches[1..].all(it => it.give[k].is_finite() and it.need[k].is_finite())

@@ -18,8 +18,8 @@ const near_tie = F32(0.1 * tolerance)
 // A flow this near `min_flow` may be held up by it, and so show a pressure that isn't there.
 const starved_flow: F32 = 1000.0 * min_flow
 
-// Follows a batch. It knows each moment by the room that's left in the mold.
-type Watch {
+// It knows each moment by the room that's left in the mold.
+type ShortWatch {
   switch_room: F32,
   peak_room: Row,  // Below 0 if the mold is full before then.
   instant: F32,
@@ -28,20 +28,22 @@ type Watch {
   has_shot: Row = zeros,
   is_switched: Row = zeros,
   is_at_peak: Row = zeros,
-  left: Row = ones,  // The time to the switch, and after that to the peak.
-  flows: List<Row>,  // For each branch, in the lane's last step.
+  has_given_up: Row = zeros,  // Its gap is too wide.
+  has_finished: Row = zeros,  // It has taken its step at the peak.
+  left: Row = ones,           // The time to the switch, and after that to the peak.
+  flows: List<Row>,           // For each branch, in the lane's last step.
 }
 
-fn Watch.new(mold: Mold, switch: Switch, entries: [Entry], branch_count: Size) -> Watch {
+fn ShortWatch.new(mold: Mold, switch: Switch, entries: [Entry], branch_count: Size) -> ShortWatch {
   switch_room = passage.room_at_switch_cm3(mold, switch) / mold.flow_cm3_per_s
   var peak_room = zeros, max_gaps = [0.0; lane_count]
   for k in 0..lane_count {
-    entry = entries[min(k, entries.size - 1)]
+    entry = entry_in(entries, k)
     peak_room[k] = F32(switch_room - switch_delay * passage.switch_s(mold, switch, entry.waste_cm3))
     max_gaps[k] = entry.max_spread
   }
 
-  Watch {
+  ShortWatch {
     switch_room: F32(switch_room),
     peak_room,
     instant: F32(instant_part * mold.cavities_cm3() / mold.flow_cm3_per_s),
@@ -51,45 +53,44 @@ fn Watch.new(mold: Mold, switch: Switch, entries: [Entry], branch_count: Size) -
   }
 }
 
-fn Filler.fill_short(self, mold: Mold, switch: Switch, entries: [Entry]) -> List<Ending> {
-  var batch = @load(mold, entries), rounds_left = max_rounds_per_segment * batch.segments.size
-  var watch = Watch(mold, switch, entries, @tree.size)
-  while batch.run_watched_round(self, edit watch) {
-    if rounds_left <= 0 { fail Unsettled {} }
-    rounds_left -= 1
-  }
-
-  held = batch.held()
-  List.filled_by(entries.size, lane => {
-    batch.check_held(lane, held[lane], passage.shot_s(mold, entries[lane].waste_cm3))
-    shot = watch.shots[lane].take() else fail Unsettled {}
-    gap = reading.spread_of(shot.shares)
-    if gap > entries[lane].max_spread { return Ending.gave_up(:gap(gap)) }
-    Ending.filled(:short(shot, @loads(mold, batch, watch, lane)))
-  })
-}
-
-// Returns false once every lane has stopped, or filled all its cavities.
-simd fn Batch.run_watched_round(edit self, filler: Filler, edit watch: Watch) -> Bool {
+// Returns false once every lane has given up, finished or filled all its cavities.
+simd fn Batch.run_short_round(edit self, filler: Filler, edit watch: ShortWatch) -> Bool {
   claim all_stay_full(old @branches, @branches)
 
   simd.enable_gathers()
-  pace = @advance()
-  (room, all_have_room) = room_in(@branches, @segments)
-  min_pace = watch.follow(room, @clocks.taken)
-  is_due = watch.due_shots(all_have_room)
-  if any_lane(k => is_due[k] > 0.0) {
-    watch.take_shots(filler, @branches, is_due, edit @has_stopped)
+  var pace = @advance()
+  min_pace = watch.follow(room_in(@branches, @segments), @clocks.taken)
+  is_due = watch.due_shots(@first_full_at)
+  if any_lane(k => is_due[k] > 0.0) { watch.take_shots(filler, @branches, is_due) }
+
+  for k in 0..lane_count {
+    needs_no_step = (watch.has_given_up[k] > 0.0) | (watch.has_finished[k] > 0.0)
+    pace[k] = if needs_no_step { 0.0 } else { pace[k] }
   }
 
   if not @choose_steps(filler.pieces, pace, min_pace) { return false }
-  watch.note_flows(@branches, @clocks.taken, edit @has_stopped)
+  watch.note_flows(@branches, @clocks.taken)
   true
+}
+
+fn Filler.short_ending(
+  self,
+  mold: Mold,
+  batch: Batch,
+  edit watch: ShortWatch,
+  entry: Entry,
+  lane: Int,
+  held: F32,
+) -> Ending {
+  batch.check_held(lane, held, passage.shot_s(mold, entry.waste_cm3))
+  shot = watch.shots[lane].take() else fail Unsettled {}
+  if watch.has_given_up[lane] > 0.0 { return :gave_up(:gap(reading.spread_of(shot.shares))) }
+  :filled(:short(shot, @loads(mold, batch, watch, lane)))
 }
 
 // Returns the inverse of the longest step that each lane may take. The last is an instant, so that
 // the flows are balanced for the very moment of the peak.
-inline fn Watch.follow(edit self, room: Row, taken: Row) -> Row {
+inline fn ShortWatch.follow(edit self, room: Row, taken: Row) -> Row {
   var min_pace = zeros
   for k in 0..lane_count {
     (to_switch, to_peak) = (room[k] - @switch_room, room[k] - @peak_room[k])
@@ -110,9 +111,9 @@ inline fn Watch.follow(edit self, room: Row, taken: Row) -> Row {
   min_pace
 }
 
-// The room that's left in the mold, and 1 where every cavity has some.
-inline fn room_in(tree: [Branch], segments: [Segment]) -> (Row, Row) {
-  var total = zeros, all_have_room = ones
+// The room that's left in the mold.
+inline fn room_in(tree: [Branch], segments: [Segment]) -> Row {
+  var total = zeros
   for branch in tree {
     var room = zeros, place: F32 = 1.0
     for k in 0..lane_count { room[k] = branch.volume[k] - branch.held[k] }
@@ -125,19 +126,16 @@ inline fn room_in(tree: [Branch], segments: [Segment]) -> (Row, Row) {
     }
 
     for k in 0..lane_count { total[k] += room[k] }
-    if branch.is_tip() {
-      for k in 0..lane_count { all_have_room[k] *= branch.has_room[k] }
-    }
   }
 
-  (total, all_have_room)
+  total
 }
 
 // Returns 1 for each lane whose short shot has just become due.
-inline fn Watch.due_shots(edit self, all_have_room: Row) -> Row {
+inline fn ShortWatch.due_shots(edit self, first_full_at: Row) -> Row {
   var is_due = zeros
   for k in 0..lane_count {
-    is_time = (@is_switched[k] > 0.0) | (all_have_room[k] == 0.0)
+    is_time = (@is_switched[k] > 0.0) | (first_full_at[k] < F32.infinity())
     is_due[k] = if is_time { 1.0 - @has_shot[k] } else { 0.0 }
     @has_shot[k] += is_due[k]
   }
@@ -145,11 +143,11 @@ inline fn Watch.due_shots(edit self, all_have_room: Row) -> Row {
   is_due
 }
 
-fn Watch.take_shots(edit self, filler: Filler, tree: [Branch], is_due: Row, edit has_stopped: Row) {
+fn ShortWatch.take_shots(edit self, filler: Filler, tree: [Branch], is_due: Row) {
   for lane in 0..lane_count {
     if is_due[lane] == 0.0 { continue }
     shares = filler.shares(tree, lane)
-    if reading.spread_of(shares) > @max_gaps[lane] { has_stopped[lane] = 1.0 }
+    if reading.spread_of(shares) > @max_gaps[lane] { @has_given_up[lane] = 1.0 }
     is_before_switch = @is_switched[lane] == 0.0 and @left[lane] > instants_in_a_tie * @instant
     @shots[lane] = ShortShot { shares, is_before_switch }
   }
@@ -165,7 +163,7 @@ fn Filler.shares(self, tree: [Branch], lane: Int) -> List<F64> {
 }
 
 // Any step after the switch may be a lane's last, since the mold may be full by its end.
-inline fn Watch.note_flows(edit self, tree: [Branch], taken: Row, edit has_stopped: Row) {
+inline fn ShortWatch.note_flows(edit self, tree: [Branch], taken: Row) {
   if not any_lane(k => taken[k] * @is_switched[k] > 0.0) { return }
   for at, branch in tree {
     edit flow = @flows[at]
@@ -175,17 +173,17 @@ inline fn Watch.note_flows(edit self, tree: [Branch], taken: Row, edit has_stopp
   }
 
   for k in 0..lane_count {
-    has_stopped[k] = if taken[k] * @is_at_peak[k] > 0.0 { 1.0 } else { has_stopped[k] }
+    @has_finished[k] = if taken[k] * @is_at_peak[k] > 0.0 { 1.0 } else { @has_finished[k] }
   }
 }
 
-fn Watch.flow_in(self, branch: Size, lane: Int) -> F64 {
+fn ShortWatch.flow_in(self, branch: Size, lane: Int) -> F64 {
   flow = @flows[branch][lane]
   if flow > starved_flow { F64(flow) } else { 0.0 }
 }
 
 // Each junction's flows are scaled afresh to add up, so that rounding can't lower the peak.
-fn Filler.loads(self, mold: Mold, batch: Batch, watch: Watch, lane: Int) -> Loads {
+fn Filler.loads(self, mold: Mold, batch: Batch, watch: ShortWatch, lane: Int) -> Loads {
   var channels = List.filled(mold.channels.size, Load {})
   var cavities = List.filled(mold.cavities.size, Load {})
   var flows = List.filled(@tree.size, 0.0)
@@ -218,7 +216,7 @@ fn Filler.loads(self, mold: Mold, batch: Batch, watch: Watch, lane: Int) -> Load
 
 // Channels that dwarf the cavities put the switch so near the end that no delay is a safe margin.
 // Any cavity that's in a near tie for last might then have the whole flow before the switch.
-fn Filler.tied_for_last(self, batch: Batch, watch: Watch, lane: Int) -> List<Size> {
+fn Filler.tied_for_last(self, batch: Batch, watch: ShortWatch, lane: Int) -> List<Size> {
   end = batch.clocks.now[lane]
   if watch.switch_room > near_tie * end { return [] }
 
