@@ -85,23 +85,27 @@ pub fn Mold.new(file: MoldFile) -> Mold {
   }
 
   flow_cm3_per_s = file.machine.flow_cm3_per_s
-  cavities_s = cavities.sum(cavity => F64(cavity.volume_cm3)) / flow_cm3_per_s
-  together: F64 = match file.machine.switch {
-    some(_) => file.together_percent else default_together_percent
-    none => file.together_s else (default_together_share * cavities_s)
-  }
-
+  (together, margin) = goal_and_margin(file, volume_cm3_of(cavities) / flow_cm3_per_s)
   Mold {
     flow_cm3_per_s,
     max_pressure_mpa: file.machine.max_pressure_mpa,
     switch: file.machine.switch,
     together,
-    margin: if file.machine.switch is none { margin_share * cavities_s } else { margin_percent },
+    margin,
     cutters_mm,
     steps_down,
     melt: curve,
     channels,
     cavities,
+  }
+}
+
+// With a switch, both are in points of the short shot's gap. Without one, they're in seconds, and
+// go by `cavities_s`, the time that the machine takes to deliver the cavities' volume.
+fn goal_and_margin(file: MoldFile, cavities_s: F64) -> (F64, Margin) {
+  match file.machine.switch {
+    some(_) => (file.together_percent else default_together_percent, margin_percent)
+    none => (file.together_s else (default_together_share * cavities_s), margin_share * cavities_s)
   }
 }
 
@@ -177,7 +181,9 @@ pub fn Mold.widen_feeders(self, edit design: [Size]) {
   }
 }
 
-pub fn Mold.cavities_cm3(self) -> F64 { @cavities.sum(cavity => F64(cavity.volume_cm3)) }
+pub fn Mold.cavities_cm3(self) -> F64 { volume_cm3_of(@cavities) }
+
+fn volume_cm3_of(cavities: [Cavity]) -> F64 { cavities.sum(cavity => F64(cavity.volume_cm3)) }
 
 // Each channel's flow in cm3/s, if each cavity got flow in proportion to its volume.
 pub fn Mold.balanced_flows(self) -> List<F64> {

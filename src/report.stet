@@ -4,15 +4,32 @@ import ./lanes
 import ./mold { Mold }
 import ./outcome { Outcome }
 import ./passage
+import ./reading { ShortShot }
 import ./search { Advice, Recommendation }
 import ./shear
 
+const share_places = 1
+
+// All of the report that depends on whether the design was judged by time or by its short shot.
+type Balance {
+  tolerance_s: F64,
+  columns: List<Column>,   // Those of the filling table that follow the cavities' names.
+  rows: List<List<Text>>,  // The first of the summary.
+}
+
+type Column { heading: Text, cells: List<Text> }  // It has a cell for each cavity.
+
 pub fn text(advice: Advice, chosen: Recommendation) -> Text {
+  balance = match chosen.outcome.reading {
+    :whole(_) => by_time(advice.mold, chosen)
+    :short(shot, _) => by_short_shot(advice.mold, chosen, shot)
+  }
+
   [
     "{searched(advice)}\n",
     cutter_table(advice.mold, chosen),
-    filling_table(advice.mold, chosen),
-    summary(advice.mold, chosen),
+    filling_table(advice.mold, chosen, balance.columns),
+    summary(advice.mold, chosen.outcome, balance),
   ].join("\n")
 }
 
@@ -37,36 +54,59 @@ fn cutter_table(mold: Mold, chosen: Recommendation) -> Text {
   unicode.format_table(rows, [:left, :right])
 }
 
-fn filling_table(mold: Mold, chosen: Recommendation) -> Text {
-  var rows: List<List<Text>> = [["Order", "Cavity", "Full at"]]
-  error_s = tolerance_s(mold, chosen)
+fn by_time(mold: Mold, chosen: Recommendation) -> Balance {
+  outcome = chosen.outcome
+  tolerance_s = lanes.tolerance * passage.shot_s(mold, outcome.waste_cm3)
+  (spread, goal) = spread_and_goal(mold, outcome.spread, time_places(tolerance_s), :rounded)
+  Balance {
+    tolerance_s,
+    columns: [time_column(chosen, tolerance_s)],
+    rows: [["First to last", "{spread} s, {verdict(mold, outcome)} the {goal} s goal"]],
+  }
+}
+
+fn by_short_shot(mold: Mold, chosen: Recommendation, shot: ShortShot) -> Balance {
+  outcome = chosen.outcome
+  switch = mold.switch else panic("a shot is short just if the machine has a switch")
+
+  // The holding pressure may make a shot last longer than the machine's flow would.
+  tolerance_s = lanes.tolerance * (chosen.full_at_s.max() else panic("a mold has a cavity"))
+  shares = shot.shares.map(share => "{share.to_fixed(share_places)}%")
+  (gap, goal) = spread_and_goal(mold, outcome.spread, share_places, :as_given)
+  moment = if shot.is_before_switch { "before" } else { "at" }
+  switch_time = seconds(passage.switch_s(mold, switch, outcome.waste_cm3), tolerance_s)
+  Balance {
+    tolerance_s,
+    columns: [Column { heading: "Short shot", cells: shares }, time_column(chosen, tolerance_s)],
+    rows: [
+      ["Short shot", "{gap}% apart {moment} the switch, {verdict(mold, outcome)} the {goal}% goal"],
+      ["Switch", "{switch_time}, to {switch.hold_mpa} MPa"],
+    ],
+  }
+}
+
+fn time_column(chosen: Recommendation, tolerance_s: F64) -> Column {
+  Column { heading: "Full at", cells: chosen.full_at_s.map(time_s => seconds(time_s, tolerance_s)) }
+}
+
+fn filling_table(mold: Mold, chosen: Recommendation, columns: [Column]) -> Text {
+  var rows: List<List<Text>> = [["Order", "Cavity"] + columns.map(column => column.heading)]
   order = List.filled_by(mold.cavities.size, at => at).sorted_by(at => chosen.full_at_s[at])
   for place, at in order {
-    rows.push(["{place + 1}", mold.cavities[at].name, seconds(chosen.full_at_s[at], error_s)])
-  }
-
-  if chosen.outcome.reading is :short(shot, _) {
-    rows[0].insert(2, "Short shot")
-    for place, at in order { rows[place + 1].insert(2, "{shot.shares[at].to_fixed(1)}%") }
+    rows.push(["{place + 1}", mold.cavities[at].name] + columns.map(column => column.cells[at]))
   }
 
   unicode.format_table(rows, [:right, :left, :right, :right])
 }
 
-fn summary(mold: Mold, chosen: Recommendation) -> Text {
-  (outcome, error_s) = (chosen.outcome, tolerance_s(mold, chosen))
-  limit = mold.max_pressure_mpa
+fn summary(mold: Mold, outcome: Outcome, balance: Balance) -> Text {
+  (limit, tolerance_s) = (mold.max_pressure_mpa, balance.tolerance_s)
   waste = outcome.waste_cm3.to_fixed(max(3, places_to_show(outcome.waste_cm3)))
   percent = 100.0 * outcome.waste_cm3 / passage.shot_cm3(mold, outcome.waste_cm3)
-  var rows: List<List<Text>> = [spread_row(mold, outcome, error_s)]
-  if mold.switch is some(switch) {
-    time = seconds(passage.switch_s(mold, switch, outcome.waste_cm3), error_s)
-    rows.push(["Switch", "{time}, to {switch.hold_mpa} MPa"])
-  }
-
+  var rows = copy balance.rows
   rows.push(["Peak pressure", "{peak_within(outcome.peak_mpa, limit)} MPa, limit {limit} MPa"])
   rows.push(["Waste", "{waste} cm3, {percent.to_fixed(1)}% of the shot"])
-  rows.push(["Tolerance", "{seconds(error_s, error_s)} on each time"])
+  rows.push(["Tolerance", "{seconds(tolerance_s, tolerance_s)} on each time"])
   if shear.beyond_curve(mold, outcome.design) is some(excess) {
     (end, name) = (per_second(excess.curve_end_per_s), mold.channels[excess.channel].name)
     rows.push(["Melt curve", "ends at {end}, but {name} runs at {per_second(excess.shear_per_s)}"])
@@ -80,30 +120,21 @@ fn per_second(shear_per_s: F64) -> Text {
   "{whole.with_commas()} /s"
 }
 
-fn spread_row(mold: Mold, outcome: Outcome, error_s: F64) -> List<Text> {
-  verdict = if outcome.spread <= mold.together { "within" } else { "NOT within" }
-  match outcome.reading {
-    :whole(_) => {
-      (spread, goal) = spread_and_goal(mold, outcome.spread, time_places(error_s))
-      ["First to last", "{spread} s, {verdict} the {goal} s goal"]
-    }
-    :short(shot, _) => {
-      (gap, goal) = spread_and_goal(mold, outcome.spread, 1)
-      moment = if shot.is_before_switch { "before" } else { "at" }
-      ["Short shot", "{gap}% apart {moment} the switch, {verdict} the {goal}% goal"]
-    }
-  }
+fn verdict(mold: Mold, outcome: Outcome) -> Str {
+  if outcome.spread <= mold.together { "within" } else { "NOT within" }
 }
 
-// Adds decimal places until the two figures agree with the verdict. A short shot's goal is shown as
-// it was given.
-fn spread_and_goal(mold: Mold, spread: F64, usual_places: Int) -> (Text, Text) {
+// A goal is shown to the spread's places, or just as it was given.
+type GoalStyle = rounded | as_given
+
+// Adds decimal places until the two figures agree with the verdict.
+fn spread_and_goal(mold: Mold, spread: F64, usual_places: Int, style: GoalStyle) -> (Text, Text) {
   claim (as_read(result.0) <= as_read(result.1)) == (spread <= mold.together)
 
   var places = usual_places
   loop {
     figure = spread.to_fixed(places)
-    goal = if mold.switch is none { mold.together.to_fixed(places) } else { "{mold.together}" }
+    goal = if style is :rounded { mold.together.to_fixed(places) } else { "{mold.together}" }
     if (as_read(figure) <= as_read(goal)) == (spread <= mold.together) { return (figure, goal) }
     places += 1
   }
@@ -111,23 +142,15 @@ fn spread_and_goal(mold: Mold, spread: F64, usual_places: Int) -> (Text, Text) {
 
 fn as_read(figure: Str) -> F64 { figure.to_float() else panic("a figure is a finite number") }
 
-// The holding pressure may make a shot last longer than the machine's flow would.
-fn tolerance_s(mold: Mold, chosen: Recommendation) -> F64 {
-  shot_s = match mold.switch {
-    some(_) => chosen.full_at_s.max() else panic("a mold has a cavity")
-    none => passage.shot_s(mold, chosen.outcome.waste_cm3)
-  }
-
-  lanes.tolerance * shot_s
-}
-
 // The decimal places that show an amount's first two digits.
 fn places_to_show(amount: F64) -> Int { 1 - Int(amount.log10().floor()) }
 
 // Rounding takes at most a twentieth of the tolerance.
-fn time_places(error_s: F64) -> Int { max(4, places_to_show(error_s)) }
+fn time_places(tolerance_s: F64) -> Int { max(4, places_to_show(tolerance_s)) }
 
-fn seconds(time_s: F64, error_s: F64) -> Text { "{time_s.to_fixed(time_places(error_s))} s" }
+fn seconds(time_s: F64, tolerance_s: F64) -> Text {
+  "{time_s.to_fixed(time_places(tolerance_s))} s"
+}
 
 // A pressure is never shown as less than it is. A holding pressure such as 64.4 needs no rounding,
 // though a hundred times its F64 is just over a whole number.
