@@ -4,58 +4,18 @@
 // within a margin of the smallest spread. A later design may make that spread smaller, and so rule
 // out the leader but not the runner-up. So each design that might yet matter is kept on a
 // shortlist, in the order in which they were tried.
+//
+// This file has the code. What it's proved to do is in src/choice/: `rule` states the mold maker's
+// rule, `shortlist` describes the shortlist, and `lemmas` only serves the proofs.
+part choice/lemmas, choice/shortlist
+
+import ./choice/rule {
+  is_right_choice, is_runnable_among, stands_against, stands_against_all_tried,
+}
 import ./lanes
 import ./mold { Mold }
 import ./outcome { Dropped, Outcome, is_spread_of }
 import ./passage
-
-// The rule from the mold maker's side, where `least` is the smallest spread. Claims use it, so that
-// they don't rest on the shortlist.
-pub spec fn is_no_worse(mold: Mold, chosen: Outcome, rival: Outcome, least: F64) -> Bool {
-  if rival.spread <= mold.together {
-    chosen.spread <= mold.together and chosen.waste_cm3 <= rival.waste_cm3
-  } else {
-    chosen.spread <= mold.together
-      or (least <= rival.spread
-        and chosen.spread <= least + mold.margin
-        and if rival.spread <= least + mold.margin { chosen.waste_cm3 <= rival.waste_cm3 })
-  }
-}
-
-// Of the designs that were tried, none that the machine can run is better, or could have been. If
-// there's no winner, every design was filled, and was over the limit.
-pub spec fn is_winner(mold: Mold, best: Outcome?, filled: [Outcome], dropped: [Dropped]) -> Bool {
-  opaque
-
-  limit = mold.max_pressure_mpa
-  winner = best else return dropped.is_empty() and every other in filled { other.peak_mpa > limit }
-  can_run_one_of(mold, winner, filled) and any evenest in filled {
-    evenest.peak_mpa <= limit and beats_all(mold, winner, evenest.spread, filled, dropped)
-  }
-}
-
-spec fn can_run_one_of(mold: Mold, outcome: Outcome, filled: [Outcome]) -> Bool {
-  outcome.peak_mpa <= mold.max_pressure_mpa and any other in filled { identical(other, outcome) }
-}
-
-spec fn beats_all(
-  mold: Mold,
-  winner: Outcome,
-  least: F64,
-  filled: [Outcome],
-  dropped: [Dropped],
-) -> Bool {
-  opaque
-
-  (every rival in filled {
-    if rival.peak_mpa <= mold.max_pressure_mpa { is_no_worse(mold, winner, rival, least) }
-  })
-    and every other in dropped {
-      every rival: Outcome {
-        if other.could_end_as(mold, rival) { is_no_worse(mold, winner, rival, least) }
-      }
-    }
-}
 
 // The widest spread that counts as being as even as this design's.
 fn even_up_to(mold: Mold, outcome: Outcome) -> F64 {
@@ -66,32 +26,6 @@ fn even_up_to(mold: Mold, outcome: Outcome) -> F64 {
 fn outdoes(mold: Mold, kept: Outcome, rival: Outcome) -> Bool {
   is_as_even = kept.spread <= rival.spread or kept.spread <= mold.together
   rival.spread > even_up_to(mold, kept) or (is_as_even and kept.waste_cm3 <= rival.waste_cm3)
-}
-
-pub spec fn is_outdone(mold: Mold, shortlist: [Outcome], rival: Outcome) -> Bool {
-  any kept in shortlist { outdoes(mold, kept, rival) }
-}
-
-pub spec fn is_sure_to_lose(mold: Mold, shortlist: [Outcome], dropped: Dropped) -> Bool {
-  not shortlist.is_empty() and every rival: Outcome {
-    if dropped.could_end_as(mold, rival) { is_outdone(mold, shortlist, rival) }
-  }
-}
-
-// No design that was left off the list could bear on the choice.
-pub spec fn is_shortlist_of(
-  mold: Mold,
-  shortlist: [Outcome],
-  filled: [Outcome],
-  dropped: [Dropped],
-) -> Bool {
-  opaque
-
-  (every kept in shortlist { can_run_one_of(mold, kept, filled) })
-    and (every other in filled {
-      if other.peak_mpa <= mold.max_pressure_mpa { is_outdone(mold, shortlist, other) }
-    })
-    and every other in dropped { is_sure_to_lose(mold, shortlist, other) }
 }
 
 // Adds the next design that was tried, if it might matter, and removes those that no longer can.
@@ -120,7 +54,7 @@ pub fn admit(mold: Mold, edit shortlist: List<Outcome>, outcome: Outcome) {
 
 // The first of equals wins.
 pub fn winner(mold: Mold, shortlist: [Outcome]) -> Outcome? {
-  claim wins_shortlist(mold, result, shortlist)
+  claim is_right_on_shortlist(mold, result, shortlist)
 
   evenest = try shortlist.min_by(kept => kept.spread)
   even = shortlist.filter(kept => kept.spread <= even_up_to(mold, evenest))
@@ -132,45 +66,8 @@ pub fn winner(mold: Mold, shortlist: [Outcome]) -> Outcome? {
     if kept.spread <= even_up_to(mold, evenest) { chosen.waste_cm3 <= kept.waste_cm3 }
   }
 
-  prove beats_outdone(mold, chosen, evenest.spread, shortlist)
+  prove stands_against_all_outdone(mold, chosen, evenest.spread, shortlist)
   chosen
-}
-
-pub spec fn wins_shortlist(mold: Mold, best: Outcome?, shortlist: [Outcome]) -> Bool {
-  opaque
-
-  chosen = best else return shortlist.is_empty()
-  (any kept in shortlist { identical(kept, chosen) })
-    and any evenest in shortlist { beats_outdone(mold, chosen, evenest.spread, shortlist) }
-}
-
-spec fn beats_outdone(mold: Mold, chosen: Outcome, least: F64, shortlist: [Outcome]) -> Bool {
-  opaque
-
-  every rival: Outcome {
-    if is_outdone(mold, shortlist, rival) { is_no_worse(mold, chosen, rival, least) }
-  }
-}
-
-// The shortlist's winner is the winner of all that were tried.
-pub proof fn wins_of_all(
-  mold: Mold,
-  best: Outcome?,
-  shortlist: [Outcome],
-  filled: [Outcome],
-  dropped: [Dropped],
-) {
-  require wins_shortlist(mold, best, shortlist), is_shortlist_of(mold, shortlist, filled, dropped)
-  claim is_winner(mold, best, filled, dropped)
-
-  if best is some(chosen) {
-    prove every evenest in shortlist {
-      can_run_one_of(mold, evenest, filled)
-        and if beats_outdone(mold, chosen, evenest.spread, shortlist) {
-          beats_all(mold, chosen, evenest.spread, filled, dropped)
-        }
-    }
-  }
 }
 
 // The widest spread with which a design that wastes this much could matter, or none if it can't.
@@ -214,11 +111,4 @@ pub fn is_ruled_out(mold: Mold, shortlist: [Outcome], dropped: Dropped) -> Bool 
   }
 
   early_s < end_s and end_s - early_s > widest
-}
-
-proof fn spread_covers(spread: F64, times: [F64], early_s: F64, end_s: F64) {
-  require is_spread_of(spread, times), early_s < end_s
-  require every time_s in times { 0.0 <= time_s <= 1e30 }
-  require times.has(early_s), any time_s in times { time_s >= end_s }
-  claim spread >= end_s - early_s
 }

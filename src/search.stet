@@ -2,6 +2,7 @@
 import ./breeding { Breeder }
 import ./breeding/ranking
 import ./choice
+import ./choice/rule { is_right_choice }
 import ./holding
 import ./lanes
 import ./mold { Mold, is_within_limits }
@@ -104,7 +105,7 @@ pub fn advise(file: MoldFile, budget: Budget) -> Advice {
   }
 
   claim if succeeds {
-    choice.is_winner(result.mold, result.recommended?.outcome, result.filled, result.dropped)
+    is_right_choice(result.mold, result.recommended?.outcome, result.filled, result.dropped)
   }
 
   // The harm: being given a lopsided mold, or a wasteful one, when a design did fill together.
@@ -192,11 +193,11 @@ fn Search.enter(edit self, outcome: Outcome) {
 }
 
 fn Search.best(self) -> Outcome? {
-  claim choice.is_winner(@mold, result, @filled, @dropped)
+  claim is_right_choice(@mold, result, @filled, @dropped)
   claim if result is some(winner) { winner.is_right_for(@mold) }
 
   best = choice.winner(@mold, @shortlist)
-  proof choice.wins_of_all(@mold, best, @shortlist, @filled, @dropped)
+  proof choice.shortlist_decides_for_all(@mold, best, @shortlist, @filled, @dropped)
   best
 }
 
