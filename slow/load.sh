@@ -7,33 +7,35 @@ set -eu
 folder=$(mktemp -d)
 trap 'rm -r "$folder"' EXIT
 
-# Takes the cavities, the designs, the checksum of the report, and any switch. $step_down is a field
-# to add.
+# Takes the cavities, the designs, the checksum of the report, and any of the mold's settings.
 run() {
-  family_mold "$1" | sed "s/:160}/:160${4:+,$4}}${step_down:+,$step_down}/" > "$folder/mold.json"
-  env time -f "$1 cavities, $2 designs${4:+, with a switch}${step_down:+, stepping down}: %e s, %M KB" \
-    "$PROGRAM" "$folder/mold.json" --designs "$2" > "$folder/report"
+  cavities=$1 designs=$2 expected=$3
+  shift 3
+  family_mold "$cavities" "$@" > "$folder/mold.json"
+  env time -f "$cavities cavities, $designs designs${*:+, $*}: %e s, %M KB" \
+    "$PROGRAM" "$folder/mold.json" --designs "$designs" > "$folder/report"
   sum=$(cksum < "$folder/report" | cut -d ' ' -f 1)
-  test "$sum" = "$3" || { echo "the report has changed, to $sum:"; cat "$folder/report"; exit 1; }
+  if [ "$sum" != "$expected" ]; then
+    echo "the report has changed, to $sum:"
+    cat "$folder/report"
+    exit 1
+  fi
 }
 
-step_down=
 run 4 100000 2309974447
 run 8 100000 2059894807
 run 16 100000 1413435049
 run 32 100000 84683585
 run 8 1000000 3995339246
 
-switch='"switch":{"at_percent":98,"hold_mpa":60}'
-run 4 100000 3360324938 "$switch"
-run 8 100000 2774735822 "$switch"
-run 16 100000 215976223 "$switch"
-run 32 100000 1870536149 "$switch"
+run 4 100000 3360324938 switch=true
+run 8 100000 2774735822 switch=true
+run 16 100000 215976223 switch=true
+run 32 100000 1870536149 switch=true
 
-step_down='"step_down":true'
-run 4 100000 148140090
-run 16 100000 4146461747
-run 32 100000 625495472
-run 4 100000 1859542113 "$switch"
-run 16 100000 473776596 "$switch"
-run 32 100000 867448940 "$switch"
+run 4 100000 148140090 step_down=true
+run 16 100000 4146461747 step_down=true
+run 32 100000 625495472 step_down=true
+run 4 100000 1859542113 switch=true step_down=true
+run 16 100000 473776596 switch=true step_down=true
+run 32 100000 867448940 switch=true step_down=true

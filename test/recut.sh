@@ -1,5 +1,6 @@
 #!/bin/sh
-# Trying most of a mold's designs should take about as long as trying them all, at most.
+# Trying most of a mold's designs should take about as long as trying them all, at most. The mold
+# has been cut, and six of its gates are to be recut.
 set -eu
 . "$(dirname "$0")/molds.sh"
 
@@ -12,7 +13,7 @@ cpu_seconds() {
 
 # A goal that's missed leaves every design to be filled, and one that's met lets most be skipped.
 for goal in 0.01 0.89; do
-  recut_mold 16 | sed "s/\"melt\"/\"together_s\":$goal,\"melt\"/" > mold.json
+  family_mold 16 ranges=recut limit=400 together_s="$goal" > mold.json
   cpu_seconds 117649 > all &
   cpu_seconds 100000 > most &
   wait

@@ -18,9 +18,11 @@ expect_text() {
   grep -qF -- "$2" "$1" || { echo "expected '$2' in $1, but got: $(cat "$1")"; exit 1; }
 }
 
-cat > mold.json <<'END'
+# Prints a small mold, whose machine's limit is $1 MPa.
+fork_mold() {
+  cat <<END
 {
-  "machine": { "flow_cm3_per_s": 10, "max_pressure_mpa": 100 },
+  "machine": { "flow_cm3_per_s": 10, "max_pressure_mpa": $1 },
   "cutters_mm": [2, 3, 4],
   "melt": [{ "shear_per_s": 1, "viscosity_pa_s": 100 }],
   "channels": [
@@ -34,12 +36,15 @@ cat > mold.json <<'END'
   ]
 }
 END
+}
+
+fork_mold 100 > mold.json
 expect_exit 0 "$PROGRAM" mold.json
 expect_text out '主流道     4 mm'
 expect_text out 'b          2 mm'
 expect_text out '1  外壳    1.7919 s'
 
-sed 's/_mpa": 100/_mpa": 11/' mold.json > weak.json
+fork_mold 11 > weak.json
 expect_exit 1 "$PROGRAM" weak.json
 test ! -s out
 

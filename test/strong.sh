@@ -2,12 +2,11 @@
 # A strong machine gets an even mold. slow/strong.sh runs this with more cases.
 set -eu
 . "$(dirname "$0")/molds.sh"
-switch='"switch":{"at_percent":98,"hold_mpa":60}'
 
 # Takes the command that prints a mold, the limit and step_down. It prints the short shot's gap, if
 # the recommended design is within the limit.
 gap() {
-  $1 | sed "s/:160}/:$2,$switch},\"step_down\":$3/" | "$PROGRAM" - | awk -v limit="$2" '
+  $1 switch=true limit="$2" step_down="$3" | "$PROGRAM" - | awk -v limit="$2" '
     /^Short shot/ { gap = $3 + 0 }
     /^Peak pressure/ { ok = $3 <= limit }
     END { print gap; exit !ok }'
