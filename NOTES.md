@@ -16,10 +16,7 @@
 7. The printed spread and goal never contradict the verdict.
 
 ## Other rules
-- The same file and `--designs` always give the same answer. A larger `--designs` is a different
-  search, and now and then finds a worse design.
-- A design counts as tried even if it's dropped early because it can't win.
-- If no design fills together, one is still recommended, and the report says "NOT within".
+- The same file and `--designs` always give the same answer.
 - The verdict, and the figure that a near miss shows, go by the spread that the design was judged
   by, with no allowance for the tolerance. So an exact 0.052791 s may be shown as 0.05278 s.
 - The switch goes by the plastic delivered, even if a starved channel isn't full by then. A cavity
