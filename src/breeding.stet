@@ -50,7 +50,8 @@ pub Breeder is trial.Source {
   }
 }
 
-fn Breeder.next_bred(edit self, mold: Mold) -> Design {
+// Only one core can breed at a time, so this and its short steps are inlined.
+inline fn Breeder.next_bred(edit self, mold: Mold) -> Design {
   var design = if @parents.is_empty() {
     founders.founder(edit @rng, @model, mold, @proposed, @first_generation_size)
   } else {

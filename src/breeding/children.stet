@@ -24,7 +24,7 @@ const max_gain = 2.0
 const drift_chance = 0.3
 const typical_drift = 0.05
 
-pub fn child(
+pub inline fn child(
   edit rng: Rng,
   model: steady.Model,
   mold: Mold,

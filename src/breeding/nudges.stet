@@ -11,7 +11,7 @@ pub fn free_channels_of(mold: Mold) -> List<Size> {
 
 // Changes any free channel by a size, if it has a cutter in that direction. If the mold steps down,
 // the channels that are in its way move with it.
-pub fn shake(edit rng: Rng, mold: Mold, free_channels: [Size], edit design: [Size]) {
+pub inline fn shake(edit rng: Rng, mold: Mold, free_channels: [Size], edit design: [Size]) {
   at = free_channels[rng.below(free_channels.size)]
   channel = mold.channels[at]
   next = design[at] + if rng.chance(0.5) { 1 } else { -1 }

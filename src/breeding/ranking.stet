@@ -70,7 +70,7 @@ pub fn Ranking.consider(edit self, model: steady.Model, mold: Mold, outcome: Out
 }
 
 // The more promising of two that are drawn at random.
-pub fn Ranking.pick(self, edit rng: Rng) -> read Parent {
+pub inline fn Ranking.pick(self, edit rng: Rng) -> read Parent {
   @ranked[min(rng.below(@ranked.size), rng.below(@ranked.size))].parent
 }
 

@@ -27,7 +27,7 @@ pub fn Untried.new(mold: Mold, budget: Int) -> Untried {
 }
 
 // Returns the design itself, or one that's near it, or else the first of a new run.
-pub fn Untried.near(edit self, edit rng: Rng, mold: Mold, take design: Design) -> Design {
+pub inline fn Untried.near(edit self, edit rng: Rng, mold: Mold, take design: Design) -> Design {
   for _ in 0..max_shakes {
     if @seen.add(@fingerprint(design)) { return design }
     nudges.shake(edit rng, mold, @free_channels, edit design)
